@@ -1,0 +1,157 @@
+// Plane geometry. An outline is a polygon's corners in order, without a repeat of the first.
+//
+// The yes-or-no questions are answered exactly, since answers that were rounded could contradict
+// each other, and let a fold through.
+
+import math
+import vectors { Vec2 }
+
+pub type Point = Vec2<F64>
+
+// Past this, the product of two distances could overflow.
+const max_coordinate = 1e150
+
+pub fn is_in_range(point: Point) -> Bool {
+  point.x.abs() <= max_coordinate and point.y.abs() <= max_coordinate
+}
+
+// The item that follows position `at`, in a list whose end joins its start.
+pub fn after<T: Copy>(items: [T], at: Int) -> T {
+  require 0 <= at < items.size
+
+  items[if at + 1 == items.size { 0 } else { at + 1 }]
+}
+
+pub fn before<T: Copy>(items: [T], at: Int) -> T {
+  require 0 <= at < items.size
+
+  items[if at == 0 { items.size - 1 } else { at - 1 }]
+}
+
+// The area is negative if the outline runs clockwise.
+pub fn area(outline: [Point]) -> F64 {
+  var twice = 0.0
+  for i in 2..outline.size {
+    twice += (outline[i - 1] - outline[0]).cross(outline[i] - outline[0])
+  }
+
+  twice / 2.0
+}
+
+// The center of mass of a simple outline.
+pub fn center(outline: [Point]) -> Point {
+  whole = 6.0 * area(outline)
+  var offset = Point.zero()
+  for i in 2..outline.size {
+    (a, b) = (outline[i - 1] - outline[0], outline[i] - outline[0])
+    offset += (a + b) * (a.cross(b) / whole)
+  }
+
+  outline[0] + offset
+}
+
+type Turn = left | straight | right
+
+// Which way a path turns as it goes from a through b to c.
+fn turn(a: Point, b: Point, c: Point) -> Turn {
+  (plus, minus) = ((b.x - a.x) * (c.y - a.y), (b.y - a.y) * (c.x - a.x))
+  rounding = 4.0 * F64.epsilon() * (plus.abs() + minus.abs()) + F64.smallest_normal()
+  if plus - minus > rounding { return :left }
+  if minus - plus > rounding { return :right }
+  if a == c or b == c or a.x == b.x == c.x or a.y == b.y == c.y { return :straight }
+  exact_turn(a, b, c)
+}
+
+fn exact_turn(a: Point, b: Point, c: Point) -> Turn {
+  twice_area = math.exact_dot([a.x, b.x, c.x, -a.y, -b.y, -c.y], [b.y, c.y, a.y, b.x, c.x, a.x])
+  if twice_area > 0.0 { :left } else if twice_area < 0.0 { :right } else { :straight }
+}
+
+// Whether a point on the line through a and b is strictly between them.
+fn is_between(point: Point, a: Point, b: Point) -> Bool {
+  a.x < point.x < b.x or b.x < point.x < a.x or a.y < point.y < b.y or b.y < point.y < a.y
+}
+
+fn are_apart(a: F64, b: F64, c: F64, d: F64) -> Bool {
+  ((a < c) & (a < d) & (b < c) & (b < d)) | ((a > c) & (a > d) & (b > c) & (b > d))
+}
+
+// Whether the segments ab and cd cross, or one has an end partway along the other.
+pub fn segments_cross(a: Point, b: Point, c: Point, d: Point) -> Bool {
+  if are_apart(a.x, b.x, c.x, d.x) | are_apart(a.y, b.y, c.y, d.y) { return false }
+  (to_a, to_b, to_c, to_d) = (turn(c, d, a), turn(c, d, b), turn(a, b, c), turn(a, b, d))
+  if to_a != :straight and to_b != :straight and to_c != :straight and to_d != :straight {
+    return to_a != to_b and to_c != to_d
+  }
+
+  (to_a == :straight and is_between(a, c, d))
+    or (to_b == :straight and is_between(b, c, d))
+    or (to_c == :straight and is_between(c, a, b))
+    or (to_d == :straight and is_between(d, a, b))
+}
+
+// Whether an outline goes counterclockwise around some area, without crossing or touching itself.
+// A cell whose outline doesn't is folded.
+pub fn is_simple(outline: [Point]) -> Bool {
+  if outline.size < 3 or not outline.all(is_in_range) { return false }
+  var leftmost = 0
+  for i, point in outline {
+    for j in 0..i {
+      if point == outline[j] { return false }
+      if segments_cross(point, after(outline, i), outline[j], outline[j + 1]) { return false }
+    }
+
+    best = outline[leftmost]
+    if point.x < best.x or (point.x == best.x and point.y < best.y) { leftmost = i }
+  }
+
+  // The turn settles the direction. The rounded area is tested too, because callers divide by it.
+  turn(before(outline, leftmost), outline[leftmost], after(outline, leftmost)) == :left
+    and area(outline) >= F64.smallest_normal()
+}
+
+// Whether two simple outlines have anything in common besides whole sides and corners.
+pub fn overlap(first: [Point], second: [Point]) -> Bool {
+  var share_a_corner = false
+  for i, a in first {
+    b = after(first, i)
+    for j, c in second {
+      d = after(second, j)
+      if segments_cross(a, b, c, d) { return true }
+      if a == c {
+        if leads_inside(first, i, d) or leads_inside(second, j, b) { return true }
+        share_a_corner = true
+      }
+    }
+  }
+
+  not share_a_corner and (encloses(first, second[0]) or encloses(second, first[0]))
+}
+
+// Whether a side that leaves the corner `at` for `goal` starts with the outline's inside on its
+// left.
+fn leads_inside(outline: [Point], at: Int, goal: Point) -> Bool {
+  (previous, corner, next) = (before(outline, at), outline[at], after(outline, at))
+  if goal == next { return true }
+  if goal == previous { return false }
+  is_past_next = turn(corner, next, goal) == :left
+  is_short_of_previous = turn(corner, previous, goal) == :right
+  if turn(previous, corner, next) == :left {
+    is_past_next and is_short_of_previous
+  } else {
+    is_past_next or is_short_of_previous
+  }
+}
+
+// Whether a point that isn't on a simple outline is inside it.
+fn encloses(outline: [Point], point: Point) -> Bool {
+  var is_inside = false
+  for i, a in outline {
+    b = after(outline, i)
+    if (a.y > point.y) != (b.y > point.y) and (turn(a, b, point) == :left) == (b.y > a.y) {
+      is_inside = not is_inside
+    }
+  }
+
+  is_inside
+}

@@ -1,0 +1,82 @@
+import random
+import vectors { vec2 }
+
+fn shape(corners: [(Int, Int)]) -> List<Point> { corners.map(((x, y)) => vec2(F64(x), F64(y))) }
+
+fn square(x: Int, y: Int, side: Int) -> List<Point> {
+  shape([(x, y), (x + side, y), (x + side, y + side), (x, y + side)])
+}
+
+test "area and center keep their precision far from the origin" {
+  far = square(1_000_000_000_000, 0, 2)
+  expect area(far) == 4.0 and area(far.reversed()) == -4.0
+  expect center(far) == vec2(1_000_000_000_001.0, 1.0)
+}
+
+test "a turn too slight for plain floats is still seen" {
+  nudge = F64(each(1..20)) * F64.epsilon() / 2.0
+  expect turn(vec2(0.5, 0.5 + nudge), vec2(12.0, 12.0), vec2(24.0, 24.0)) == :left
+  expect turn(vec2(0.5 + nudge, 0.5), vec2(12.0, 12.0), vec2(24.0, 24.0)) == :right
+  expect turn(vec2(0.5 + nudge, 0.5 + nudge), vec2(12.0, 12.0), vec2(24.0, 24.0)) == :straight
+}
+
+test "dents and straight corners aren't folds" {
+  expect is_simple(shape([(0, 0), (4, 0), (4, 4), (2, 1), (0, 4)]))
+  expect is_simple(shape([(0, 0), (2, 0), (4, 0), (0, 4), (0, 2)]))
+}
+
+test "each kind of fold is found" {
+  expect not is_simple(square(0, 0, 1).reversed())
+  expect not is_simple(shape([(0, 0), (1, 0)]))
+  expect not is_simple(shape([(0, 0), (1, 1), (2, 2)]))                          // flat
+  expect not is_simple(shape([(0, 0), (9, 0), (3, 4), (5, 4)]))                  // bow tie
+  expect not is_simple(shape([(0, 0), (4, 0), (4, 4), (2, 0), (0, 4)]))          // corner on a side
+  expect not is_simple(shape([(0, 0), (6, 0), (4, 0), (0, 4)]))                  // spike
+  expect not is_simple(shape([(0, 0), (2, 2), (4, 0), (4, 4), (2, 2), (0, 4)]))  // pinch
+  expect not is_simple(shape([(0, 3), (5, 0), (3, 5), (1, 0), (6, 3)]))          // star
+  expect not is_simple([vec2(0.0, 0.0), vec2(1.0, 0.0), vec2(0.0, each(F64.nan(), 1e200))])
+}
+
+test "sharing a side or a corner isn't overlapping" {
+  expect not overlap(square(0, 0, 2), square(2, each(0, 2, 3), 2))
+  dented = shape([(0, 0), (4, 0), (4, 4), (2, 1), (0, 4)])
+  expect not overlap(dented, shape([(2, 1), (4, 4), (0, 4)]))
+}
+
+test "each kind of overlap is found" {
+  hexagon = shape([(0, 2), (2, 0), (6, 0), (8, 2), (6, 4), (2, 4)])
+  other = each(
+    copy hexagon,
+    square(3, 1, 1),
+    square(5, 3, 4),
+    square(3, 4, 1),
+    shape([(0, 2), (6, 0), (6, 4)]),
+  )
+
+  expect overlap(hexagon, other) and overlap(other, hexagon)
+}
+
+// These two are a plain model for triangles with small whole coordinates, where floats are exact.
+fn has_separating_side(a: [Point], b: [Point]) -> Bool {
+  [0, 1, 2].any(i => b.all(p => (a[(i + 1) % 3] - a[i]).cross(p - a[i]) <= 0.0))
+}
+
+fn has_corner_on_side(a: [Point], b: [Point]) -> Bool {
+  [0, 1, 2].any(i => b.any(p => {
+    (back, ahead) = (a[i] - p, a[(i + 1) % 3] - p)
+    back.cross(ahead) == 0.0 and back.dot(ahead) < 0.0
+  }))
+}
+
+test "triangles overlap unless a line separates them" {
+  var rng = random.new(1)
+  for _ in 0..30_000 {
+    a = shape(List.filled_by(3, _ => (rng.below(4), rng.below(4))))
+    b = shape(List.filled_by(3, _ => (rng.below(4), rng.below(4))))
+    expect is_simple(a) == ((a[1] - a[0]).cross(a[2] - a[0]) > 0.0)
+    if not is_simple(a) or not is_simple(b) { continue }
+    are_separate = has_separating_side(a, b) or has_separating_side(b, a)
+    do_touch = has_corner_on_side(a, b) or has_corner_on_side(b, a)
+    expect overlap(a, b) == (do_touch or not are_separate)
+  }
+}
