@@ -1,0 +1,11 @@
+test "the tree remembers cells that divided or vanished" {
+  var tree = FamilyTree.new(2)
+  tree.record_division(1)
+  tree.record_division(3)
+  tree.record_vanishing(2)
+  expect tree.lives.map(life => life.fate)
+    == [:living, :divided(2, 3), :vanished, :divided(4, 5), :living, :living]
+  expect tree.lives[5] == Life { parent: 3, founder: 1, generation: 2, fate: :living }
+  expect tree.lineage(5) == [5, 3, 1] and tree.lineage(2) == [2, 1] and tree.lineage(0) == [0]
+  expect tree.is_living(0) and not tree.is_living(each(-1, 1, 2, 6))
+}
