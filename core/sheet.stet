@@ -1,0 +1,109 @@
+// Cells that share corners. Only this module can change a Sheet, and it refuses any cell that's
+// folded or doesn't fit, so the code that proposes changes can't damage one.
+
+import ../family { CellId }
+import ./nearby { Bounds, Index }
+import ./polygon { Point, after, before, is_simple }
+
+// A position in `points`.
+pub type Corner = Size
+
+// A cell's corners, counterclockwise. So the cell is on the left of each of its walls.
+pub type Ring = List<Corner>
+
+// One cell's share of a corner, between its walls from `previous` and to `next`.
+pub data Wedge { cell: CellId, previous: Corner, next: Corner }
+
+pub type Misfit = folded | overlaps(CellId)
+
+pub type Sheet {
+  pub readonly points: List<Point>,
+  pub readonly wedges: List<List<Wedge>>,  // by corner
+  pub readonly rings: List<Ring>,          // by cell, and empty for one that isn't in the sheet
+  index: Index,
+}
+
+pub fn Sheet.new() -> Sheet {
+  Sheet { points: [], wedges: [], rings: [], index: Index.new() }
+}
+
+pub fn Sheet.has(self, cell: Int) -> Bool {
+  0 <= cell < @rings.size and not @rings[cell].is_empty()
+}
+
+pub fn Sheet.cells(self) -> List<CellId> {
+  var cells = List<CellId>()
+  for cell, ring in @rings {
+    if not ring.is_empty() { cells.push(cell) }
+  }
+
+  cells
+}
+
+pub fn Sheet.outline(self, cell: CellId) -> List<Point> { outline_of(@rings[cell], @points) }
+
+fn outline_of(ring: [Corner], points: [Point]) -> List<Point> { ring.map(corner => points[corner]) }
+
+// The cell that's on your left as you follow a wall. It's none if that's the outside.
+pub fn Sheet.left_of(self, start: Corner, end: Corner) -> CellId? {
+  @wedges[start].first_where(wedge => wedge.next == end)?.cell
+}
+
+// Calls `visit(start, end, left, right)` once for each wall. The older cell is on the left.
+pub fn Sheet.each_wall(self, visit: fn(Corner, Corner, CellId, CellId?)) {
+  for cell, ring in @rings {
+    for at, start in ring {
+      end = after(ring, at)
+      right = @left_of(end, start)
+      if right is some(other) and other < cell { continue }
+      visit(start, end, cell, right)
+    }
+  }
+}
+
+// Makes a corner that no cell has yet.
+pub fn Sheet.add_corner(edit self, point: Point) -> Corner {
+  @points.push(point)
+  @wedges.push([])
+  @points.size - 1
+}
+
+// Adds a cell, if it fits.
+pub fn Sheet.place(edit self, cell: CellId, ring: [Corner]) fails Misfit {
+  require not @has(cell)
+
+  outline = outline_of(ring, @points)
+  if not is_simple(outline) { fail :folded }
+  for at, corner in ring {
+    if @left_of(corner, after(ring, at)) is some(other) { fail :overlaps(other) }
+  }
+
+  bounds = Bounds.around(outline)
+  for other in @index.near(bounds) {
+    if clash(ring, @rings[other], @points) { fail :overlaps(other) }
+  }
+
+  for at, corner in ring {
+    @wedges[corner].push(Wedge { cell, previous: before(ring, at), next: after(ring, at) })
+  }
+
+  if cell >= @rings.size { @rings.grow_to(cell + 1, []) }
+  @rings[cell] = copy ring
+  @index.put(cell, bounds)
+}
+
+// Takes a cell out, which leaves a gap.
+pub fn Sheet.lift(edit self, cell: CellId) {
+  require @has(cell)
+
+  for corner in @rings[cell] { @wedges[corner].retain(wedge => wedge.cell != cell) }
+  @rings[cell] = []
+  @index.remove(cell)
+}
+
+// Whether two cells overlap, or touch anywhere but at corners and walls that they share.
+fn clash(first: [Corner], second: [Corner], points: [Point]) -> Bool {
+  (one, other) = (outline_of(first, points), outline_of(second, points))
+  if not Bounds.around(one).touches(Bounds.around(other)) { return false }
+  polygon.overlap(one, other) or first.any(a => second.any(b => a != b and points[a] == points[b]))
+}

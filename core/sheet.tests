@@ -1,0 +1,29 @@
+import ./helpers { two_squares }
+
+test "a shared wall has a cell on each side, and is visited once" {
+  sheet = two_squares()
+  expect sheet.left_of(1, 4) == 0 and sheet.left_of(4, 1) == 1 and sheet.left_of(1, 0) is none
+  var shared = List<(Corner, Corner, CellId, CellId)>(), on_rim = 0
+  sheet.each_wall((start, end, left, right) => {
+    if right is some(other) { shared.push((start, end, left, other)) } else { on_rim += 1 }
+  })
+
+  expect shared == [(1, 4, 0, 1)] and on_rim == 6
+}
+
+test "a cell that doesn't fit is refused until there's room" {
+  var sheet = two_squares()
+  expect sheet.place(2, [0, 4, 1]) fails :folded
+  expect sheet.place(2, [0, 1, 4]) fails :overlaps(0)
+  sheet.lift(0)
+  expect sheet.left_of(1, 4) is none
+  sheet.place(2, [0, 1, 4])
+  expect sheet.cells() == [1, 2] and sheet.left_of(1, 4) == 2
+}
+
+test "two corners can't be in the same place" {
+  var sheet = two_squares()
+  ring = [(2.0, 1.0), (3.0, 1.0), (3.0, 2.0)].map(((x, y)) => sheet.add_corner(Point { x, y }))
+  expect sheet.place(2, ring) fails :overlaps(1)
+  sheet.place(2, [5, ring[1], ring[2]])
+}
