@@ -1,0 +1,93 @@
+// Joins separate polygons into one sheet.
+
+import ./nearby { Bounds, Index }
+import ./polygon { Point, after }
+import ./sheet { Corner, Ring, Sheet }
+
+// Each number is a position in the list of seeds.
+pub type BadSeed = not_simple(Size) | overlapping(Size, Size)
+
+pub BadSeed is Shown {
+  fn text(self) -> Text {
+    match self {
+      :not_simple(seed) => "seed {seed} crosses or touches itself, has no area, or has a coordinate that isn't within 1e150 of 0"
+      :overlapping(first, second) => "seeds {first} and {second} overlap"
+    }
+  }
+}
+
+// As a share of the smallest outline's size. It's enough to hide the rounding in sines and cosines.
+const default_snap = 1e-6
+
+// Makes a sheet whose cell n has outline n. Points no farther apart than `snap` count as the same.
+pub fn weld(outlines: [List<Point>], snap: F64?) -> Sheet fails BadSeed {
+  var index = Index.new(), smallest = F64.infinity()
+  for seed, outline in outlines {
+    if not outline.all(polygon.is_in_range) or polygon.area(outline) == 0.0 {
+      fail :not_simple(seed)
+    }
+
+    bounds = Bounds.around(outline)
+    index.put(seed, bounds)
+    smallest = min(smallest, bounds.longer_side())
+  }
+
+  reach = snap else (smallest * default_snap)
+  near = outlines.map(outline => index.near(Bounds.around(outline).widened(2.0 * reach)))
+
+  var sheet = Sheet.new(), rings = List<Ring>()
+  for seed, outline in outlines {
+    known = near[seed].filter(other => other < seed).flat_map(other => copy rings[other])
+    rings.push(trace_ring(edit sheet, outline, known, reach))
+  }
+
+  for seed, ring in rings {
+    others = Set.of(near[seed].flat_map(other => copy rings[other])).difference(Set.of(ring)).keys()
+    sheet.place(seed, with_junctions(ring, others, sheet.points, reach)) catch misfit {
+      match misfit {
+        :folded => fail :not_simple(seed)
+        :overlaps(other) => fail :overlapping(other, seed)
+      }
+    }
+  }
+
+  sheet
+}
+
+// Turns an outline into a counterclockwise ring, using the `known` corners where it can.
+fn trace_ring(edit sheet: Sheet, outline: [Point], take known: List<Corner>, reach: F64) -> Ring {
+  var ring = Ring()
+  for point in outline {
+    if known.find_where(corner => (sheet.points[corner] - point).length() <= reach) is some(at) {
+      ring.push(known[at])
+    } else {
+      corner = sheet.add_corner(point)
+      known.push(corner)
+      ring.push(corner)
+    }
+  }
+
+  ring.dedup()
+  if ring.size > 1 and ring[0] == ring[ring.size - 1] { _ = ring.pop() }
+  if polygon.area(outline) < 0.0 { ring.reverse() }
+  ring
+}
+
+// Adds to a ring the corners of other cells that lie along its sides, as they do in a brick wall.
+fn with_junctions(ring: [Corner], others: [Corner], points: [Point], reach: F64) -> Ring {
+  var joined = Ring()
+  for at, corner in ring {
+    (start, end) = (points[corner], points[after(ring, at)])
+    along = others.filter(other => is_beside(points[other], start, end, reach))
+    joined.push(corner)
+    joined.extend(along.sorted_by(other => (points[other] - start).dot(end - start)))
+  }
+
+  joined
+}
+
+fn is_beside(point: Point, start: Point, end: Point, reach: F64) -> Bool {
+  (side, offset) = (end - start, point - start)
+  0.0 < offset.dot(side) < side.length_squared()
+    and side.cross(offset).abs() <= reach * side.length()
+}
