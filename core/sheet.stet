@@ -49,6 +49,16 @@ pub fn Sheet.left_of(self, start: Corner, end: Corner) -> CellId? {
   @wedges[start].first_where(wedge => wedge.next == end)?.cell
 }
 
+// Each cell that shares a wall with this one, once, counterclockwise.
+pub fn Sheet.neighbors(self, cell: CellId) -> List<CellId> {
+  var neighbors = List<CellId>()
+  for at, corner in @rings[cell] {
+    if @left_of(after(@rings[cell], at), corner) is some(other) { neighbors.push_unique(other) }
+  }
+
+  neighbors
+}
+
 // Calls `visit(start, end, left, right)` once for each wall. The older cell is on the left.
 pub fn Sheet.each_wall(self, visit: fn(Corner, Corner, CellId, CellId?)) {
   for cell, ring in @rings {

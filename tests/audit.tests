@@ -1,0 +1,107 @@
+// Checks a whole tissue against the rules, using only what a user sees and none of the package's
+// own geometry.
+
+import math
+import tissue { Point, Seed, Tissue, Wall }
+
+pub fn shape(corners: [(F64, F64)]) -> List<Point> { corners.map(((x, y)) => Point { x, y }) }
+
+pub fn rectangle(x: F64, y: F64, width: F64, height: F64) -> List<Point> {
+  shape([(x, y), (x + width, y), (x + width, y + height), (x, y + height)])
+}
+
+// Unit squares, row by row.
+pub fn grid(columns: Size, rows: Size) -> List<List<Point>> {
+  List.filled_by(columns * rows, i => rectangle(F64(i % columns), F64(i / columns), 1.0, 1.0))
+}
+
+// Each cell's data is its seed's number.
+pub fn numbered(outlines: [List<Point>]) -> Tissue<Int> {
+  Tissue.new(List.filled_by(outlines.size, i => Seed<Int> {
+    outline: outlines[i],
+    target_area: 1.0,
+    data: i,
+  }))
+}
+
+pub fn total_area(sheet: Tissue<Int>) -> F64 { math.sum_of(sheet.cells(), cell => cell.area) }
+
+pub fn audit(sheet: Tissue<Int>) {
+  audit_walls(sheet)
+  audit_shapes(sheet)
+  audit_family(sheet)
+}
+
+fn key(start: Point, end: Point) -> (u64, u64, u64, u64) {
+  (start.x.bits(), start.y.bits(), end.x.bits(), end.y.bits())
+}
+
+fn audit_walls(sheet: Tissue<Int>) {
+  var owners = Map<(u64, u64, u64, u64), Size>(), adjacent = Set<(Size, Size)>()
+  for cell in sheet.cells() {
+    for i, start in cell.outline {
+      side = key(start, cell.outline[(i + 1) % cell.outline.size])
+      expect not owners.has(side)
+      owners[side] = cell.id
+    }
+  }
+
+  for wall in sheet.walls() {
+    expect owners.swap_remove(key(wall.start, wall.end)) == wall.left
+    expect owners.swap_remove(key(wall.end, wall.start)) == wall.right
+    right = wall.right else continue
+    expect wall.left < right
+    adjacent.extend([(wall.left, right), (right, wall.left)])
+  }
+
+  expect owners.is_empty()
+  expect sheet.cells().sum(cell => cell.neighbors.size) == adjacent.size
+  expect sheet.cells().all(cell => cell.neighbors.all(other => adjacent.has((cell.id, other))))
+}
+
+fn audit_shapes(sheet: Tissue<Int>) {
+  walls = sheet.walls().sorted_by(wall => min(wall.start.x, wall.end.x))
+  for i, wall in walls {
+    for other in walls[i + 1..] {
+      if min(other.start.x, other.end.x) > max(wall.start.x, wall.end.x) { break }
+      expect not (straddles(wall, other) and straddles(other, wall))
+    }
+  }
+
+  rim = walls.filter(wall => wall.right is none).map(wall => wall.start)
+  for cell in sheet.cells() {
+    expect cell.area > 0.0
+    expect cell.outline.all(point => cell.outline.count(other => other == point) == 1)
+    expect rim.all(point => not is_inside(point, cell.outline) or cell.outline.has(point))
+  }
+}
+
+// Whether a wall's ends are on opposite sides of another's line, by more than rounding.
+fn straddles(wall: Wall, line: Wall) -> Bool {
+  along = line.end - line.start
+  (a, b) = (along.cross(wall.start - line.start), along.cross(wall.end - line.start))
+  rounding = 1e-13 * along.length_squared()
+  min(a, b) < -rounding and max(a, b) > rounding
+}
+
+fn is_inside(point: Point, outline: [Point]) -> Bool {
+  var crossings = 0
+  for i, a in outline {
+    b = outline[(i + 1) % outline.size]
+    if (a.y > point.y) == (b.y > point.y) { continue }
+    if point.x < a.x + (b.x - a.x) * (point.y - a.y) / (b.y - a.y) { crossings += 1 }
+  }
+
+  crossings % 2 == 1
+}
+
+fn audit_family(sheet: Tissue<Int>) {
+  tree = sheet.family
+  expect sheet.cells().size == tree.lives.count(life => life.fate == :living)
+  for cell in sheet.cells() {
+    expect tree.lives[cell.id].fate == :living
+    var oldest = cell.id
+    while tree.lives[oldest].parent is some(parent) { oldest = parent }
+    expect oldest < tree.founder_count and oldest == tree.lives[cell.id].founder
+  }
+}

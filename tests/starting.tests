@@ -1,0 +1,36 @@
+import tissue { honeycomb }
+import ./audit { audit, grid, numbered, rectangle }
+
+test "a honeycomb's cells are joined" {
+  comb = numbered(honeycomb(1, 4.0))
+  audit(comb)
+  middle = comb.cell(3) else panic("there are seven cells")
+  expect middle.neighbors == [6, 4, 1, 0, 2, 5] and middle.data == 3
+  expect middle.area.is_near(4.0, 1e-12) and middle.center.length() < 1e-12
+  expect comb.walls().size == 30 and comb.walls().count(wall => wall.right is none) == 18
+  expect comb.cell(each(-1, 7)) is none
+}
+
+test "cells that only share a corner aren't neighbors" {
+  squares = numbered(grid(2, 2))
+  audit(squares)
+  expect squares.cell(0)?.neighbors == [1, 2]
+}
+
+test "a tissue may be empty" {
+  expect numbered([]).cells().is_empty() and numbered([]).walls().is_empty()
+}
+
+test "a refusal names the seeds" {
+  var message = ""
+  _ = numbered(grid(2, 1) + [rectangle(1.5, 0.5, 1.0, 1.0)]) catch e { message = "{e}" }
+  expect message == "seeds 1 and 2 overlap"
+}
+
+test "data and targets can be changed" {
+  var pair = numbered(grid(2, 1))
+  if edit pair.data(1) is some(number) { number = 7 }
+  pair.set_targets(cell => cell.target_area + F64(cell.data))
+  expect pair.cell(0)?.target_area == 1.0 and pair.cell(1)?.target_area == 8.0
+  expect pair.data(2) is none
+}
