@@ -111,3 +111,15 @@ pub fn Tissue.data(self, id: Int) -> edit T? { @contents.get(id) }
 pub fn Tissue.set_targets(edit self, target_of: fn(Cell<T>) -> Amount) {
   for id in @sheet.cells() { @targets[id] = target_of(@view(id)) }
 }
+
+// Moves each corner to the point that `goal_of` returns for it, as to stretch, shake or poke the
+// tissue. A move that would fold a cell, or push it over another, is declined, and that corner
+// stays where it was. Returns the number that were declined.
+pub fn Tissue.move_corners(edit self, goal_of: fn(Point) -> Point) -> Size {
+  var goals = copy @sheet.points
+  for corner, wedges in @sheet.wedges {
+    if not wedges.is_empty() { goals[corner] = goal_of(goals[corner]) }
+  }
+
+  @sheet.move_corners(goals)
+}

@@ -1,6 +1,8 @@
 // Cells that share corners. Only this module can change a Sheet, and it refuses any cell that's
 // folded or doesn't fit, so the code that proposes changes can't damage one.
 
+part moving
+
 import ../family { CellId }
 import ./nearby { Bounds, Index }
 import ./polygon { Point, after, before, is_simple }

@@ -1,0 +1,102 @@
+// Moves a sheet's corners all at once, apart from those that would cause a fold or an overlap.
+
+part of sheet
+
+// `goals` has a point for each corner. Returns the number of corners whose moves were declined.
+pub fn Sheet.move_corners(edit self, goals: [Point]) -> Size {
+  require goals.size == @points.size
+
+  var moved = List.filled_by(goals.size, at => if polygon.is_in_range(goals[at]) {
+    goals[at]
+  } else {
+    @points[at]
+  })
+
+  // While no cell is folded, the number of cells over a spot only changes at the rim. So if any
+  // cells overlap, a cell on the rim does.
+  var changed = @undo_folds(edit moved, @cells())
+  var suspects = changed.filter(cell => @is_on_rim(cell))
+  while not changed.is_empty() {
+    for cell in changed {
+      @index.put(cell, Bounds.around(outline_of(@rings[cell], moved)))
+    }
+
+    var held = List<CellId>()
+    @hold_back(@overlapping_corners(suspects, moved), edit moved, edit held)
+    changed = @undo_folds(edit moved, held)
+    suspects = Set.of(changed).keys()
+  }
+
+  var declined: Size = 0
+  for corner, goal in goals { declined += Int(goal != moved[corner]) }
+  @points = moved
+  declined
+}
+
+pub fn Sheet.is_on_rim(self, cell: CellId) -> Bool {
+  for at, corner in @rings[cell] {
+    if @left_of(after(@rings[cell], at), corner) is none { return true }
+  }
+
+  false
+}
+
+// Holds corners back until no cell is folded, given that only `cells` may be. Returns those cells,
+// and any others whose corners it held.
+fn Sheet.undo_folds(self, edit moved: List<Point>, take cells: List<CellId>) -> List<CellId> {
+  var done = 0
+  while done < cells.size {
+    ring = @rings[cells[done]]
+    if is_simple(outline_of(ring, moved)) {
+      done += 1
+    } else {
+      @hold_back(@culprits(ring, ring, moved), edit moved, edit cells)
+    }
+  }
+
+  cells
+}
+
+fn Sheet.overlapping_corners(self, suspects: [CellId], moved: [Point]) -> List<Corner> {
+  var corners = Set<Corner>()
+  for cell in suspects {
+    ring = @rings[cell]
+    for other in @index.near(Bounds.around(outline_of(ring, moved))) {
+      if other != cell and clash(ring, @rings[other], moved) {
+        corners.extend(@culprits(ring, @rings[other], moved))
+      }
+    }
+  }
+
+  corners.keys()
+}
+
+// The moves to blame for a clash between two rings, or a fold in one. Where walls cross, only their
+// ends are blamed, or a cell that's pressed against something would be frozen whole.
+fn Sheet.culprits(self, first: [Corner], second: [Corner], moved: [Point]) -> List<Corner> {
+  var blamed = Set<Corner>()
+  for i, a in first {
+    for j, c in second {
+      (b, d) = (after(first, i), after(second, j))
+      if polygon.segments_cross(moved[a], moved[b], moved[c], moved[d]) {
+        blamed.extend(@moving([a, b, c, d], moved))
+      }
+    }
+  }
+
+  if blamed.is_empty() { blamed.extend(@moving(first + second, moved)) }
+  if blamed.is_empty() { panic("the cells fitted before they moved") }
+  blamed.keys()
+}
+
+fn Sheet.moving(self, corners: [Corner], moved: [Point]) -> List<Corner> {
+  corners.filter(corner => moved[corner] != @points[corner])
+}
+
+// Puts corners back where they were, and adds their cells to `affected`.
+fn Sheet.hold_back(self, corners: [Corner], edit moved: List<Point>, edit affected: List<CellId>) {
+  for corner in corners {
+    moved[corner] = @points[corner]
+    for wedge in @wedges[corner] { affected.push(wedge.cell) }
+  }
+}
