@@ -7,6 +7,8 @@ import math
 import vectors { vec2 }
 import ./core/polygon { after }
 import ./core/sheet { Sheet }
+import ./core/split
+import ./core/patch { Patch }
 import ./core/weld
 import ./family
 
@@ -36,6 +38,21 @@ pub data Cell<T: Owned> {
 
 // `left` is on your left as you go from `start` to `end`. On the rim, nothing is on the right.
 pub data Wall { start: Point, end: Point, left: CellId, right: CellId? }
+
+// How a cell was cut. The first daughter got `first_share` of its area, and the second the rest.
+pub data Division { first_share: F64, first_center: Point, second_center: Point }
+
+// Why a change wasn't made. The tissue is as it was.
+pub type Declined = not_living | would_fold
+
+pub Declined is Shown {
+  fn text(self) -> Text {
+    match self {
+      :not_living => "no living cell has that id"
+      :would_fold => "it would fold a cell over itself or another"
+    }
+  }
+}
 
 pub type Tissue<T: Owned> {
   pub readonly family: FamilyTree,
@@ -122,4 +139,32 @@ pub fn Tissue.move_corners(edit self, goal_of: fn(Point) -> Point) -> Size {
   }
 
   @sheet.move_corners(goals)
+}
+
+// Cuts a cell across its short width, and returns its two daughters. They share its target area in
+// proportion to their own areas. `inherit` returns their data, and is only called if the cut is
+// made.
+pub fn Tissue.divide(edit self, id: Int, inherit: fn(T, Division) -> (T, T)) -> (CellId, CellId)
+    fails Declined {
+  if not @sheet.has(id) { fail :not_living }
+  (first, second) = @family.next_daughters()
+  changes = split.plan(edit @sheet, id, first, second) else fail :would_fold
+  patch.apply(edit @sheet, changes) catch _ { fail :would_fold }
+
+  division = Division.between(@sheet.outline(first), @sheet.outline(second))
+  (first_data, second_data) = inherit(@contents[id], division)
+  @contents.push(first_data)
+  @contents.push(second_data)
+  @targets.push(@targets[id] * division.first_share)
+  @targets.push(@targets[id] * (1.0 - division.first_share))
+  @family.record_division(id)
+  (first, second)
+}
+
+fn Division.between(first: [Point], second: [Point]) -> Division {
+  Division {
+    first_share: polygon.area(first) / (polygon.area(first) + polygon.area(second)),
+    first_center: polygon.center(first),
+    second_center: polygon.center(second),
+  }
 }

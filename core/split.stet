@@ -1,0 +1,102 @@
+// Plans a cut across a cell's short width.
+
+import math
+
+import ../family { CellId }
+import ./patch { Patch }
+import ./polygon { Point, after }
+import ./sheet { Corner, Sheet }
+
+// Cuts are tried every five degrees.
+const direction_count = 36
+
+// A cut keeps this share of a wall's length away from its corners, so it leaves no stub of a wall.
+const clearance = 0.1
+
+// A point on the wall that starts at the cell's corner number `wall`.
+data Spot { wall: Size, point: Point }
+
+data Cut { start: Spot, end: Spot } where start.wall < end.wall
+
+// Replaces a cell with two daughters. Returns none if every cut would leave one of them folded.
+pub fn plan(edit sheet: Sheet, cell: CellId, first: CellId, second: CellId) -> Patch? {
+  cut = try best_cut(sheet.outline(cell))
+  var changes = Patch()
+  start = add_junction(edit sheet, edit changes, cell, cut.start)
+  end = add_junction(edit sheet, edit changes, cell, cut.end)
+  (first_ring, second_ring) = cut.halves(sheet.rings[cell], start, end)
+  changes[cell] = []
+  changes[first] = first_ring
+  changes[second] = second_ring
+  changes
+}
+
+// Makes a corner partway along a cell's wall, and gives it to the neighbor on the other side.
+fn add_junction(edit sheet: Sheet, edit changes: Patch, cell: CellId, spot: Spot) -> Corner {
+  (start, end) = (sheet.rings[cell][spot.wall], after(sheet.rings[cell], spot.wall))
+  junction = sheet.add_corner(spot.point)
+  if sheet.left_of(end, start) is some(neighbor) {
+    edit ring = changes.get_or_insert(neighbor, sheet.rings[neighbor])
+    at = ring.find(start) else panic("neighbors share the ends of their wall")
+    ring.insert(at, junction)
+  }
+
+  junction
+}
+
+fn best_cut(outline: [Point]) -> Cut? {
+  center = polygon.center(outline)
+
+  // Starting square to the longest wall makes the cut independent of the axes, and exact for a
+  // rectangle.
+  walls = List.filled_by(outline.size, at => after(outline, at) - outline[at])
+  square = (try walls.max_by(wall => wall.length())).perpendicular()
+
+  var cuts = List<Cut>()
+  for turn in 0..direction_count {
+    angle = math.pi * F64(turn) / F64(direction_count)
+    cuts.append(cuts_along(outline, center, square.rotate(Point {
+      x: angle.cos(),
+      y: angle.sin(),
+    })))
+  }
+
+  cuts.sort_by(cut => -cut.merit(outline))
+  try cuts.first_where(cut => {
+    (first, second) = cut.halves(outline, cut.start.point, cut.end.point)
+    polygon.is_simple(first) and polygon.is_simple(second)
+  })
+}
+
+// The stretches of a line that are inside an outline. There can be several if it has a dent.
+fn cuts_along(outline: [Point], through: Point, direction: Point) -> List<Cut> {
+  var crossings = List<(F64, Spot)>()
+  for wall, start in outline {
+    end = after(outline, wall)
+    (from, to) = (direction.cross(start - through), direction.cross(end - through))
+    if (from > 0.0) == (to > 0.0) { continue }
+    share = from / (from - to)
+    point = start.mix(end, share.clamp(clearance, 1.0 - clearance))
+    crossings.push((direction.dot(start.mix(end, share) - through), Spot { wall, point }))
+  }
+
+  crossings.sort_by(((distance, _)) => distance)
+  crossings.chunks(2).map(pair => {
+    (a, b) = (pair[0].1, pair[1].1)
+    if a.wall < b.wall { Cut { start: a, end: b } } else { Cut { start: b, end: a } }
+  })
+}
+
+// Short cuts are better. Evenness hardly varies in a convex cell, but it keeps a dented one from
+// just losing a tip.
+fn Cut.merit(self, outline: [Point]) -> F64 {
+  length = (@end.point - @start.point).length()
+  share = polygon.area(@halves(outline, @start.point, @end.point).0) / polygon.area(outline)
+  if length > 0.0 { share * (1.0 - share) / length } else { 0.0 }
+}
+
+// Cuts a ring or an outline in two. `start` and `end` stand for the ends of the cut.
+fn Cut.halves<T: Copy + Owned>(self, items: [T], start: T, end: T) -> (List<T>, List<T>) {
+  (i, j) = (@start.wall + 1, @end.wall + 1)
+  ([end] + items[j..] + items[..i] + [start], [start] + items[i..j] + [end])
+}

@@ -1,0 +1,83 @@
+import random
+import tissue { Division, Seed, Tissue, honeycomb }
+import vectors { vec2 }
+
+import ./audit { audit, grid, numbered, rectangle, shape, total_area }
+
+test "a long cell is cut across its short width, however it's turned" {
+  angle = each(0.0, 0.3, 2.0)
+  turn = vec2(angle.cos(), angle.sin())
+  var sheet = numbered([rectangle(-2.0, -0.5, 4.0, 1.0).map(p => p.rotate(turn))])
+  expect sheet.divide(0, (n, _) => (n, n)) == (1, 2)
+  cut = sheet.walls().first_where(wall => wall.right is not none) else panic("sisters share a wall")
+  expect (cut.end - cut.start).length().is_near(1.0, 1e-12)
+  expect (cut.end + cut.start).length() < 1e-12
+}
+
+test "each daughter gets her own data and her share of the target" {
+  wedge = shape([(0.0, 0.0), (9.0, 0.0), (0.0, 1.0)])
+  var sheet = Tissue.new([Seed<Text> { outline: wedge, target_area: 9.0, data: "P" }])
+  var seen = List<Division>()
+  _ = sheet.divide(0, (name, division) => {
+    seen.push(division)
+    ("{name}a", "{name}b")
+  })
+
+  [first, second] = sheet.cells() else panic("there are two cells")
+  expect first.data == "Pa" and second.data == "Pb" and sheet.data(0) == "P"
+  expect seen.size == 1 and seen[0].first_share.is_near(first.area / 4.5, 1e-12)
+  expect seen[0].first_center == first.center and seen[0].second_center == second.center
+  expect not first.area.is_near(second.area, 0.1)
+  expect sheet.cells().all(cell => cell.target_area.is_near(2.0 * cell.area, 1e-12))
+  expect sheet.family.lives[0].fate == :divided(1, 2)
+}
+
+test "the neighbors at the ends of the cut each gain a corner" {
+  var comb = numbered(honeycomb(1))
+  _ = comb.divide(3, (n, _) => (n, n))
+  audit(comb)
+  expect comb.cells().map(cell => cell.outline.size).sorted() == [5, 5, 6, 6, 6, 6, 7, 7]
+}
+
+test "a horseshoe, whose center is outside it, is cut at its bend" {
+  horseshoe = shape([
+    (0.0, 0.0),
+    (5.0, 0.0),
+    (5.0, 5.0),
+    (4.0, 5.0),
+    (4.0, 1.0),
+    (1.0, 1.0),
+    (1.0, 5.0),
+    (0.0, 5.0),
+  ])
+  var sheet = numbered([horseshoe])
+  _ = sheet.divide(0, (n, _) => (n, n))
+  expect sheet.cells().all(cell => cell.area.is_near(6.5, 1e-9))
+}
+
+test "a cut that would fold a cell is declined" {
+  // Out here floats are whole numbers, so there's no point between two of these corners.
+  far = F64(1 << 52)
+  var sheet = numbered([shape([(far, far), (far + 1.0, far), (far, far + 1.0)])])
+  walls = sheet.walls()
+  expect sheet.divide(0, (_, _) => panic("there are no daughters")) fails :would_fold
+  expect sheet.walls() == walls and sheet.family.lives.size == 1
+}
+
+test "only a living cell can divide" {
+  var sheet = numbered(grid(1, 1))
+  _ = sheet.divide(0, (n, _) => (n, n))
+  expect sheet.divide(each(-1, 0, 3), (n, _) => (n, n)) fails :not_living
+}
+
+test "cutting crumpled cells keeps their area and their data" {
+  var rng = random.new(each(0..4)), sheet = numbered(grid(3, 2))
+  for done in 1..=30 {
+    _ = sheet.move_corners(p => p + vec2(rng.normal(), rng.normal()) * 0.1)
+    area = total_area(sheet)
+    _ = sheet.divide(sheet.cells()[rng.below(5 + done)].id, (n, _) => (n, n))
+    audit(sheet)
+    expect sheet.cells().size == 6 + done and total_area(sheet).is_near(area, 1e-9)
+    expect sheet.cells().all(cell => cell.data == sheet.family.lives[cell.id].founder)
+  }
+}
