@@ -9,6 +9,7 @@ import ./core/polygon { after }
 import ./core/sheet { Sheet }
 import ./core/split
 import ./core/patch { Patch }
+import ./core/swapping
 import ./core/weld
 import ./family
 
@@ -43,13 +44,15 @@ pub data Wall { start: Point, end: Point, left: CellId, right: CellId? }
 pub data Division { first_share: F64, first_center: Point, second_center: Point }
 
 // Why a change wasn't made. The tissue is as it was.
-pub type Declined = not_living | would_fold
+pub type Declined = not_living | would_fold | would_tear | no_single_wall
 
 pub Declined is Shown {
   fn text(self) -> Text {
     match self {
       :not_living => "no living cell has that id"
       :would_fold => "it would fold a cell over itself or another"
+      :would_tear => "it would tear the tissue, as there's no cell at either end of the wall"
+      :no_single_wall => "the cells don't share exactly one wall"
     }
   }
 }
@@ -167,4 +170,15 @@ fn Division.between(first: [Point], second: [Point]) -> Division {
     first_center: polygon.center(first),
     second_center: polygon.center(second),
   }
+}
+
+// Gives the wall between two cells a quarter turn, so that they part and the cells at its ends
+// meet.
+pub fn Tissue.swap(edit self, one: Int, other: Int) fails Declined {
+  if not @sheet.has(one) or not @sheet.has(other) { fail :not_living }
+  walls = @sheet.walls_between(one, other)
+  [(start, end)] = walls else fail :no_single_wall
+  changes =
+    swapping.plan(edit @sheet, start, end, @sheet.distance(start, end)) else fail :would_tear
+  patch.apply(edit @sheet, changes) catch _ { fail :would_fold }
 }

@@ -13,6 +13,13 @@ pub type Corner = Size
 // A cell's corners, counterclockwise. So the cell is on the left of each of its walls.
 pub type Ring = List<Corner>
 
+// Drops each corner that's the same as the one before it.
+pub fn without_repeats(take ring: Ring) -> Ring {
+  ring.dedup()
+  if ring.size > 1 and ring[0] == ring[ring.size - 1] { _ = ring.pop() }
+  ring
+}
+
 // One cell's share of a corner, between its walls from `previous` and to `next`.
 pub data Wedge { cell: CellId, previous: Corner, next: Corner }
 
@@ -46,9 +53,32 @@ pub fn Sheet.outline(self, cell: CellId) -> List<Point> { outline_of(@rings[cell
 
 fn outline_of(ring: [Corner], points: [Point]) -> List<Point> { ring.map(corner => points[corner]) }
 
+pub fn Sheet.distance(self, start: Corner, end: Corner) -> F64 {
+  (@points[end] - @points[start]).length()
+}
+
 // The cell that's on your left as you follow a wall. It's none if that's the outside.
 pub fn Sheet.left_of(self, start: Corner, end: Corner) -> CellId? {
   @wedges[start].first_where(wedge => wedge.next == end)?.cell
+}
+
+// The far end of each wall that meets at a corner, in no particular order.
+pub fn Sheet.spokes(self, corner: Corner) -> List<Corner> {
+  var spokes: List<Corner> = @wedges[corner].map(wedge => wedge.next)
+  for wedge in @wedges[corner] { spokes.push_unique(wedge.previous) }
+  spokes
+}
+
+// Each cell that has any of these corners.
+pub fn Sheet.cells_at(self, corners: [Corner]) -> Set<CellId> {
+  Set.of(corners.flat_map(corner => @wedges[corner].map(wedge => wedge.cell)))
+}
+
+// The start and end of each wall that has these cells on its left and right.
+pub fn Sheet.walls_between(self, left: CellId, right: CellId) -> List<(Corner, Corner)> {
+  ring = @rings[left]
+  walls = List.filled_by(ring.size, at => (ring[at], after(ring, at)))
+  walls.filter(((start, end)) => @left_of(end, start) == right)
 }
 
 // Each cell that shares a wall with this one, once, counterclockwise.

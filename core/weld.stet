@@ -2,7 +2,7 @@
 
 import ./nearby { Bounds, Index }
 import ./polygon { Point, after }
-import ./sheet { Corner, Ring, Sheet }
+import ./sheet { Corner, Ring, Sheet, without_repeats }
 
 // Each number is a position in the list of seeds.
 pub type BadSeed = not_simple(Size) | overlapping(Size, Size)
@@ -67,8 +67,7 @@ fn trace_ring(edit sheet: Sheet, outline: [Point], take known: List<Corner>, rea
     }
   }
 
-  ring.dedup()
-  if ring.size > 1 and ring[0] == ring[ring.size - 1] { _ = ring.pop() }
+  ring = without_repeats(ring)
   if polygon.area(outline) < 0.0 { ring.reverse() }
   ring
 }

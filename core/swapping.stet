@@ -1,0 +1,69 @@
+// Plans the changes in which cells trade neighbors.
+
+import math
+
+import ./patch { Patch }
+import ./polygon { Point, after, before }
+import ./sheet { Corner, Ring, Sheet, without_repeats }
+
+// Turns a wall a quarter turn and gives it a new length, so that the cells beside it part and the
+// cells at its ends meet. The outside may be one of the four. Returns none if there's no cell at
+// either end to hold the sheet together, or if an end is only a bend.
+pub fn plan(edit sheet: Sheet, start: Corner, end: Corner, length: F64) -> Patch? {
+  (behind, ahead) = (spokes_after(sheet, start, end), spokes_after(sheet, end, start))
+  if behind.size < 2 or ahead.size < 2 { return none }
+
+  // Where several cells are at one end, the middle one gets the wall.
+  (i, j) = (behind.size / 2, ahead.size / 2)
+  if sheet.left_of(start, behind[i - 1]) is none and sheet.left_of(end, ahead[j - 1]) is none {
+    return none
+  }
+
+  (from, to) = (sheet.points[start], sheet.points[end])
+  leftward = (to - from).perpendicular().normalize_or_zero() * (length / 2.0)
+  pull_apart(edit sheet, [start, end], behind[..i] + ahead[j..], from.mix(to, 0.5), leftward)
+}
+
+// The far ends of a corner's other walls, counterclockwise from its wall to `first`.
+fn spokes_after(sheet: Sheet, corner: Corner, first: Corner) -> List<Corner> {
+  base = sheet.points[first] - sheet.points[corner]
+  sheet.spokes(corner).filter(spoke => spoke != first).sorted_by(spoke => {
+    toward = sheet.points[spoke] - sheet.points[corner]
+    base.cross(toward).atan2(base.dot(toward)).floor_mod(math.tau)
+  })
+}
+
+// Replaces the corners of `hub` with a new wall, whose ends are `offset` to either side of
+// `middle`. The walls that led from the hub to `pulled` go to the end at middle + offset, and the
+// rest to the other.
+fn pull_apart(
+  edit sheet: Sheet,
+  hub: [Corner],
+  pulled: [Corner],
+  middle: Point,
+  offset: Point,
+) -> Patch {
+  near = sheet.add_corner(middle + offset)
+  far = sheet.add_corner(middle - offset)
+  var changes = Patch()
+  for cell in sheet.cells_at(hub) {
+    ring = sheet.rings[cell]
+    var rewired = Ring()
+    for at, corner in ring {
+      if not hub.has(corner) {
+        rewired.push(corner)
+        continue
+      }
+
+      for spoke in [before(ring, at), after(ring, at)] {
+        if not hub.has(spoke) {
+          rewired.push(if pulled.has(spoke) { near } else { far })
+        }
+      }
+    }
+
+    changes[cell] = without_repeats(rewired)
+  }
+
+  changes
+}
