@@ -10,6 +10,7 @@ import ./core/sheet { Sheet }
 import ./core/split
 import ./core/patch { Patch }
 import ./core/swapping
+import ./core/vanishing
 import ./core/weld
 import ./family
 
@@ -181,4 +182,12 @@ pub fn Tissue.swap(edit self, one: Int, other: Int) fails Declined {
   changes =
     swapping.plan(edit @sheet, start, end, @sheet.distance(start, end)) else fail :would_tear
   patch.apply(edit @sheet, changes) catch _ { fail :would_fold }
+}
+
+// Makes a cell vanish. Its neighbors close in on its center, or leave a gap if that would fold one
+// of them. It's only declined if the cell isn't living.
+pub fn Tissue.remove(edit self, id: Int) fails Declined {
+  if not @sheet.has(id) { fail :not_living }
+  vanishing.remove_cell(edit @sheet, id)
+  @family.record_vanishing(id)
 }

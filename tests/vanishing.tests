@@ -1,0 +1,71 @@
+import random
+import tissue { Tissue, honeycomb }
+import vectors { vec2 }
+
+import ./audit { audit, grid, numbered, shape, total_area }
+
+test "the neighbors of a removed cell fill its place" {
+  var comb = numbered(honeycomb(1))
+  comb.remove(3)
+  audit(comb)
+  expect comb.cells().map(cell => cell.outline.size) == [5, 5, 5, 5, 5, 5]
+  expect total_area(comb).is_near(7.0, 1e-12)
+  expect comb.family.lives[3].fate == :vanished and comb.data(3) == 3
+  expect comb.remove(each(-1, 3, 7)) fails :not_living
+}
+
+test "a cell leaves a gap rather than flatten a triangle, and the last cell can go too" {
+  triangle = shape([(1.0, 0.0), (2.0, 0.5), (1.0, 1.0)])
+  var sheet = numbered(grid(1, 1) + [copy triangle])
+  sheet.remove(0)
+  expect sheet.cell(1)?.outline == triangle
+  sheet.remove(1)
+  expect sheet.cells().is_empty() and sheet.walls().is_empty()
+}
+
+// Each number picks one of the living cells, or one of its neighbors.
+type Edit = divide(u8) | swap(u8, u8) | remove(u8) | shake(u8)
+
+// Returns the change in the number of cells that's expected.
+fn make(edit sheet: Tissue<Int>, change: Edit) -> Int {
+  ids = sheet.cells().map(cell => cell.id)
+  match change {
+    :divide(pick) => {
+      _ = sheet.divide(ids[Int(pick) % ids.size], (n, _) => (n, n))
+      return 1
+    }
+    :remove(pick) => {
+      sheet.remove(ids[Int(pick) % ids.size])
+      return -1
+    }
+    :swap(pick, side) => {
+      id = ids[Int(pick) % ids.size]
+      others = (sheet.cell(id)?.neighbors else []) + [id]
+      sheet.swap(id, others[Int(side) % others.size])
+    }
+    :shake(seed) => {
+      var rng = random.new(seed)
+      _ = sheet.move_corners(p => p + vec2(rng.normal(), rng.normal()) * 0.2)
+    }
+  }
+
+  0
+}
+
+test "any edits keep the rules, and declined ones change nothing" (
+  is_square: Bool,
+  edits: List<Edit>,
+) {
+  var sheet = numbered(if is_square { grid(3, 3) } else { honeycomb(1) })
+  for change in edits {
+    (walls, lives, count) = (sheet.walls(), copy sheet.family.lives, sheet.cells().size)
+    if count == 0 { return }
+    growth = make(edit sheet, change) catch _ {
+      expect sheet.walls() == walls and sheet.family.lives == lives
+      0
+    }
+
+    expect sheet.cells().size == count + growth
+    audit(sheet)
+  }
+}
