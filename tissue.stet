@@ -8,6 +8,7 @@ import vectors { vec2 }
 import ./core/polygon { after }
 import ./core/sheet { Sheet }
 import ./core/split
+import ./core/forces { TautWall }
 import ./core/patch { Patch }
 import ./core/swapping
 import ./core/vanishing
@@ -43,6 +44,15 @@ pub data Wall { start: Point, end: Point, left: CellId, right: CellId? }
 
 // How a cell was cut. The first daughter got `first_share` of its area, and the second the rest.
 pub data Division { first_share: F64, first_center: Point, second_center: Point }
+
+// What a step does. Start from `Rules.for_cells`.
+pub data Rules {
+  swap_length: Amount,  // A wall that's shorter than this has shrunk away.
+  sweeps: Size = 20,    // Each sweep moves every corner once. More of them get closer to a balance.
+}
+
+// Rules that suit cells of about this area.
+pub fn Rules.for_cells(area: Amount) -> Rules { Rules { swap_length: 0.08 * area.sqrt() } }
 
 // Why a change wasn't made. The tissue is as it was.
 pub type Declined = not_living | would_fold | would_tear | no_single_wall
@@ -190,4 +200,25 @@ pub fn Tissue.remove(edit self, id: Int) fails Declined {
   if not @sheet.has(id) { fail :not_living }
   vanishing.remove_cell(edit @sheet, id)
   @family.record_vanishing(id)
+}
+
+// Moves the corners toward a balance of forces, without changing who borders whom. `tension` gets
+// the data of the cells on either side of a wall, older first, with none for the outside.
+pub fn Tissue.relax(edit self, rules: Rules, tension: fn(T, read T?) -> Amount) {
+  var walls = List<TautWall>()
+  @sheet.each_wall((start, end, left, right) => {
+    walls.push(TautWall { start, end, tension: tension_between(@contents, left, right, tension) })
+  })
+
+  forces.relax(edit @sheet, walls, rules.swap_length, rules.sweeps, id => @targets[id])
+}
+
+fn tension_between<T: Owned>(
+  contents: [T],
+  one: CellId,
+  other: CellId?,
+  tension: fn(T, read T?) -> Amount,
+) -> F64 {
+  id = other else return tension(contents[one], none)
+  tension(contents[min(one, id)], contents[max(one, id)])
 }
