@@ -3,6 +3,8 @@
 
 pub module
 
+part stepping
+
 import math
 import vectors { vec2 }
 import ./core/polygon { after }
@@ -47,12 +49,16 @@ pub data Division { first_share: F64, first_center: Point, second_center: Point 
 
 // What a step does. Start from `Rules.for_cells`.
 pub data Rules {
+  split_area: Amount?,  // A cell that's larger than this divides. With none, no cell does.
+  vanish_area: Amount,  // A cell that's smaller than this vanishes.
   swap_length: Amount,  // A wall that's shorter than this has shrunk away.
   sweeps: Size = 20,    // Each sweep moves every corner once. More of them get closer to a balance.
 }
 
 // Rules that suit cells of about this area.
-pub fn Rules.for_cells(area: Amount) -> Rules { Rules { swap_length: 0.08 * area.sqrt() } }
+pub fn Rules.for_cells(area: Amount) -> Rules {
+  Rules { split_area: 1.4 * area, vanish_area: 0.03 * area, swap_length: 0.08 * area.sqrt() }
+}
 
 // Why a change wasn't made. The tissue is as it was.
 pub type Declined = not_living | would_fold | would_tear | no_single_wall
@@ -198,6 +204,12 @@ pub fn Tissue.swap(edit self, one: Int, other: Int) fails Declined {
 // of them. It's only declined if the cell isn't living.
 pub fn Tissue.remove(edit self, id: Int) fails Declined {
   if not @sheet.has(id) { fail :not_living }
+  @vanish(id)
+}
+
+fn Tissue.vanish(edit self, id: CellId) {
+  require @sheet.has(id)
+
   vanishing.remove_cell(edit @sheet, id)
   @family.record_vanishing(id)
 }

@@ -53,6 +53,8 @@ pub fn Sheet.outline(self, cell: CellId) -> List<Point> { outline_of(@rings[cell
 
 fn outline_of(ring: [Corner], points: [Point]) -> List<Point> { ring.map(corner => points[corner]) }
 
+pub fn Sheet.area(self, cell: CellId) -> F64 { polygon.area(@outline(cell)) }
+
 pub fn Sheet.distance(self, start: Corner, end: Corner) -> F64 {
   (@points[end] - @points[start]).length()
 }
@@ -101,6 +103,13 @@ pub fn Sheet.each_wall(self, visit: fn(Corner, Corner, CellId, CellId?)) {
       visit(start, end, cell, right)
     }
   }
+}
+
+// The start and end of each wall that's shorter than `limit`.
+pub fn Sheet.short_walls(self, limit: F64) -> List<(Corner, Corner)> {
+  var walls = List<(Corner, Corner)>()
+  @each_wall((start, end, _, _) => if @distance(start, end) < limit { walls.push((start, end)) })
+  walls
 }
 
 // Makes a corner that no cell has yet.

@@ -1,10 +1,26 @@
-// Plans the changes in which cells trade neighbors.
+// The changes in which cells trade neighbors.
 
 import math
 
 import ./patch { Patch }
 import ./polygon { Point, after, before }
 import ./sheet { Corner, Ring, Sheet, without_repeats }
+
+// A new wall is this much longer than a short one, so that it doesn't swap straight back.
+const head_start = 1.5
+
+// Swaps each short wall that can be swapped, and returns how many were.
+pub fn swap_short_walls(edit sheet: Sheet, short_length: F64) -> Size {
+  var swaps: Size = 0
+  for (start, end) in sheet.short_walls(short_length) {
+    if sheet.left_of(start, end) is none { continue }  // The swap of an adjoining wall replaced it.
+    changes = plan(edit sheet, start, end, head_start * short_length) else continue
+    patch.apply(edit sheet, changes) catch _ { continue }
+    swaps += 1
+  }
+
+  swaps
+}
 
 // Turns a wall a quarter turn and gives it a new length, so that the cells beside it part and the
 // cells at its ends meet. The outside may be one of the four. Returns none if there's no cell at

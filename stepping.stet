@@ -1,0 +1,34 @@
+// One step of a tissue's life.
+
+part of tissue
+
+// What happened in a step. The family tree has the daughters of the cells that divided.
+pub data Report { divided: List<CellId> = [], vanished: List<CellId> = [], swaps: Size = 0 }
+
+// Relaxes the corners, removes small cells, swaps short walls, and divides large cells. Whatever is
+// declined is tried again in the next step, if it's still called for. The two functions are those
+// that `relax` and `divide` take.
+pub fn Tissue.step(
+  edit self,
+  rules: Rules,
+  tension: fn(T, read T?) -> Amount,
+  inherit: fn(T, Division) -> (T, T),
+) -> Report {
+  var report = Report {}
+  @relax(rules, tension)
+  for id in @sheet.cells() {
+    if @sheet.area(id) >= rules.vanish_area { continue }
+    @vanish(id)
+    report.vanished.push(id)
+  }
+
+  report.swaps = swapping.swap_short_walls(edit @sheet, rules.swap_length)
+  for id in @sheet.cells() {
+    if rules.split_area is some(limit) and @sheet.area(id) > limit {
+      _ = @divide(id, inherit) catch _ { continue }
+      report.divided.push(id)
+    }
+  }
+
+  report
+}

@@ -1,0 +1,80 @@
+import random
+import tissue { Report, Rules, honeycomb }
+
+import ./audit { audit, grid, numbered }
+
+const rules = Rules.for_cells(1.0)
+
+test "a tissue at rest stays as it is" {
+  var comb = numbered(honeycomb(1))
+  for _ in 0..10 {
+    expect comb.step(rules, (_, _) => 0.1, (n, _) => (n, n)) == Report {}
+  }
+}
+
+test "swelling cells divide, and each division adds one cell" {
+  var sheet = numbered(grid(2, 1)), count = 2
+  for _ in 0..30 {
+    sheet.set_targets(cell => cell.target_area * 1.1)
+    report = sheet.step(rules, (_, _) => 0.1, (n, _) => (n, n))
+    count += report.divided.size
+    expect sheet.cells().size == count
+    expect report.divided.all(id => sheet.family.lives[id].fate is :divided(_, _))
+    audit(sheet)
+  }
+
+  expect count > 24
+  expect sheet.cells().all(cell => cell.data == sheet.family.lives[cell.id].founder)
+}
+
+test "with no split area, cells only swell" {
+  var sheet = numbered(grid(1, 1))
+  sheet.set_targets(_ => 9.0)
+  _ = sheet.step(Rules { ..rules, split_area: none }, (_, _) => 0.0, (_, _) => panic("no division"))
+  expect sheet.cells()[0].area.is_near(9.0, 0.01)
+}
+
+test "a tense wall shrinks away, and neighbors are swapped" {
+  var comb = numbered(honeycomb(1)), swaps = 0
+  for _ in 0..10 {
+    swaps += comb.step(
+      rules,
+      (a, b) => if a == 3 and b == 4 { 0.4 } else { 0.1 },
+      (n, _) => (n, n),
+    ).swaps
+  }
+
+  expect swaps == 1
+  expect comb.walls().any(wall => wall.left == 1 and wall.right == 6)
+  expect not comb.walls().any(wall => wall.left == 3 and wall.right == 4)
+}
+
+test "a cell with no target vanishes, and leaves no gap" {
+  var comb = numbered(honeycomb(2)), vanished = List<Size>()
+  comb.set_targets(cell => if cell.id == 9 { 0.0 } else { 1.0 })
+  for _ in 0..10 {
+    vanished.append(comb.step(rules, (_, _) => 0.1, (n, _) => (n, n)).vanished)
+  }
+
+  expect vanished == [9] and comb.walls().count(wall => wall.right is none) == 30
+  audit(comb)
+}
+
+test "the rules hold through uneven growth, death and collisions" {
+  set_time_limit(120s)
+  var rng = random.new(each(0..4))
+  var sheet = numbered(each(grid(4, 4), honeycomb(2)).filter(_ => rng.chance(0.6)))
+  tensions = List.filled_by(7, _ => rng.float().powi(3) * 0.5)
+  for _ in 0..25 {
+    sheet.set_targets(cell => if rng.chance(0.03) {
+      0.0
+    } else {
+      cell.target_area * (1.0 + 0.2 * rng.float())
+    })
+
+    count = sheet.cells().size
+    report = sheet.step(rules, (a, b) => tensions[(a + (b else 3)) % 7], (n, _) => (n, n + 1))
+    expect sheet.cells().size == count + report.divided.size - report.vanished.size
+    audit(sheet)
+  }
+}
