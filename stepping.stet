@@ -23,6 +23,10 @@ pub fn Tissue.step(
   }
 
   report.swaps = swapping.swap_short_walls(edit @sheet, rules.swap_length)
+  report.swaps += swapping.open_crowded_corners(edit @sheet, rules.swap_length, (one, other) => {
+    tension_between(@contents, one, other, tension)
+  })
+
   for id in @sheet.cells() {
     if rules.split_area is some(limit) and @sheet.area(id) > limit {
       _ = @divide(id, inherit) catch _ { continue }

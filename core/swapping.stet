@@ -2,6 +2,7 @@
 
 import math
 
+import ../family { CellId }
 import ./patch { Patch }
 import ./polygon { Point, after, before }
 import ./sheet { Corner, Ring, Sheet, without_repeats }
@@ -38,6 +39,65 @@ pub fn plan(edit sheet: Sheet, start: Corner, end: Corner, length: F64) -> Patch
   (from, to) = (sheet.points[start], sheet.points[end])
   leftward = (to - from).perpendicular().normalize_or_zero() * (length / 2.0)
   pull_apart(edit sheet, [start, end], behind[..i] + ahead[j..], from.mix(to, 0.5), leftward)
+}
+
+// A corner where four or more walls meet is a swap that's half done. This opens a new wall in each
+// one that its tensions would pull open, and returns how many it did.
+pub fn open_crowded_corners(
+  edit sheet: Sheet,
+  short_length: F64,
+  tension: fn(CellId, CellId?) -> F64,
+) -> Size {
+  var opened: Size = 0
+  for corner in 0..sheet.points.size {
+    if sheet.wedges[corner].size < 2 or sheet.spokes(corner).size < 4 { continue }
+    opening = best_opening(sheet, corner, tension) else continue
+    offset = opening.direction * (head_start * short_length / 2.0)
+    changes = pull_apart(edit sheet, [corner], opening.pulled, sheet.points[corner], offset)
+    patch.apply(edit sheet, changes) catch _ { continue }
+    opened += 1
+  }
+
+  opened
+}
+
+// The walls to `pulled` draw their end of the new wall in this direction.
+data Opening { pulled: List<Corner>, direction: Point }
+
+fn best_opening(sheet: Sheet, corner: Corner, tension: fn(CellId, CellId?) -> F64) -> Opening? {
+  first = sheet.wedges[corner][0].next
+  spokes = [first] + spokes_after(sheet, corner, first)
+  cells = spokes.map(spoke => sheet.left_of(corner, spoke))
+  pulls = List.filled_by(spokes.size, at => {
+    (cell, other) = sides(cells[at], before(cells, at)) else panic("a wall has a cell")
+    (sheet.points[spokes[at]] - sheet.points[corner]).normalize_or_zero() * tension(cell, other)
+  })
+
+  var total = Point.zero()
+  for pull in pulls { total += pull }
+
+  // Try each way of parting the walls that leaves at least two on each side.
+  var best: Opening? = none, best_excess = 0.0
+  for i in 1..spokes.size {
+    var pull = pulls[i]
+    for j in i + 1..min(spokes.size, i + spokes.size - 2) {
+      pull += pulls[j]
+      (cell, other) = sides(cells[i - 1], cells[j]) else continue
+      apart = pull - total * 0.5
+      excess = apart.length() - tension(cell, other)
+      if excess > best_excess {
+        best = Opening { pulled: copy spokes[i..j + 1], direction: apart.normalize_or_zero() }
+        best_excess = excess
+      }
+    }
+  }
+
+  best
+}
+
+// The two sides of a wall, with a cell first. It's none if both are the outside.
+fn sides(one: CellId?, other: CellId?) -> (CellId, CellId?)? {
+  if one is some(cell) { (cell, other) } else { (try other, none) }
 }
 
 // The far ends of a corner's other walls, counterclockwise from its wall to `first`.

@@ -60,6 +60,31 @@ test "a cell with no target vanishes, and leaves no gap" {
   audit(comb)
 }
 
+test "four-way corners open into pairs of three-way ones" {
+  var squares = numbered(grid(3, 3))
+  expect squares.step(rules, (_, _) => 0.1, (n, _) => (n, n)).swaps == 4
+  expect squares.walls().count(wall => wall.right is not none) == 16
+  audit(squares)
+}
+
+test "a four-way corner opens the way that costs less, or not at all" {
+  (rising, falling) = (each(0.1, 0.2), each(0.12, 0.2))
+  var squares = numbered(grid(2, 2))
+  _ = squares.step(
+    rules,
+    (a, b) => {
+      if a == 0 and b == 3 { return rising }
+      if a == 1 and b == 2 { falling } else { 0.1 }
+    },
+    (n, _) => (n, n),
+  )
+
+  walls = squares.walls()
+  expect walls.any(wall => wall.left == 0 and wall.right == 3) == (rising == 0.1)
+  expect walls.any(wall => wall.left == 1 and wall.right == 2)
+    == (rising == 0.2 and falling == 0.12)
+}
+
 test "the rules hold through uneven growth, death and collisions" {
   set_time_limit(120s)
   var rng = random.new(each(0..4))
