@@ -15,6 +15,9 @@ pub fn Tissue.step(
   inherit: fn(T, Division) -> (T, T),
 ) -> Report {
   var report = Report {}
+
+  // This comes first, as the short walls of a finely drawn seed would push apart and crumple it.
+  vanishing.drop_close_bends(edit @sheet, rules.swap_length)
   @relax(rules, tension)
   for id in @sheet.cells() {
     if @sheet.area(id) >= rules.vanish_area { continue }
@@ -22,6 +25,7 @@ pub fn Tissue.step(
     report.vanished.push(id)
   }
 
+  vanishing.close_small_gaps(edit @sheet, rules.swap_length)
   report.swaps = swapping.swap_short_walls(edit @sheet, rules.swap_length)
   report.swaps += swapping.open_crowded_corners(edit @sheet, rules.swap_length, (one, other) => {
     tension_between(@contents, one, other, tension)

@@ -64,6 +64,10 @@ pub fn Sheet.left_of(self, start: Corner, end: Corner) -> CellId? {
   @wedges[start].first_where(wedge => wedge.next == end)?.cell
 }
 
+pub fn Sheet.is_rim_wall(self, start: Corner, end: Corner) -> Bool {
+  @left_of(start, end) is not none and @left_of(end, start) is none
+}
+
 // The far end of each wall that meets at a corner, in no particular order.
 pub fn Sheet.spokes(self, corner: Corner) -> List<Corner> {
   var spokes: List<Corner> = @wedges[corner].map(wedge => wedge.next)

@@ -1,5 +1,7 @@
+import math
 import random
 import tissue { Report, Rules, honeycomb }
+import vectors { vec2 }
 
 import ./audit { audit, grid, numbered }
 
@@ -83,6 +85,25 @@ test "a four-way corner opens the way that costs less, or not at all" {
   expect walls.any(wall => wall.left == 0 and wall.right == 3) == (rising == 0.1)
   expect walls.any(wall => wall.left == 1 and wall.right == 2)
     == (rising == 0.2 and falling == 0.12)
+}
+
+test "a gap shrinks and closes" {
+  var outlines = honeycomb(2)
+  _ = outlines.remove(9)
+  var comb = numbered(outlines)
+  for _ in 0..15 { _ = comb.step(rules, (_, _) => 0.1, (n, _) => (n, n)) }
+  expect comb.walls().all(wall => wall.right is not none or wall.start.length() > 1.5)
+  audit(comb)
+}
+
+test "a finely drawn circle is thinned, and stays round" {
+  turn = each(-1.0, 1.0) * math.tau / 150.0
+  circle = List.filled_by(150, i => vec2((F64(i) * turn).cos(), (F64(i) * turn).sin()) * 0.5)
+  var sheet = numbered([circle])
+  _ = sheet.step(rules, (_, _) => 0.1, (n, _) => (n, n))
+  [cell] = sheet.cells() else panic("there's one cell")
+  expect 30 < cell.outline.size < 40
+  expect cell.outline.all(point => point.length().is_near(0.5, 0.03))
 }
 
 test "the rules hold through uneven growth, death and collisions" {
