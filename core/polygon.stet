@@ -77,8 +77,12 @@ fn are_apart(a: F64, b: F64, c: F64, d: F64) -> Bool {
 }
 
 // Whether the segments ab and cd cross, or one has an end partway along the other.
-pub fn segments_cross(a: Point, b: Point, c: Point, d: Point) -> Bool {
+pub inline fn segments_cross(a: Point, b: Point, c: Point, d: Point) -> Bool {
   if are_apart(a.x, b.x, c.x, d.x) | are_apart(a.y, b.y, c.y, d.y) { return false }
+  close_segments_cross(a, b, c, d)
+}
+
+fn close_segments_cross(a: Point, b: Point, c: Point, d: Point) -> Bool {
   (to_a, to_b, to_c, to_d) = (turn(c, d, a), turn(c, d, b), turn(a, b, c), turn(a, b, d))
   if to_a != :straight and to_b != :straight and to_c != :straight and to_d != :straight {
     return to_a != to_b and to_c != to_d
@@ -94,6 +98,25 @@ pub fn segments_cross(a: Point, b: Point, c: Point, d: Point) -> Bool {
 // A cell whose outline doesn't is folded.
 pub fn is_simple(outline: [Point]) -> Bool {
   if outline.size < 3 or not outline.all(is_in_range) { return false }
+
+  // The rounded area is tested because callers divide by it.
+  area(outline) >= F64.smallest_normal() and (is_convex(outline) or is_untangled(outline))
+}
+
+// A shortcut for most cells. Turning left at every corner isn't enough, since a star does that too,
+// so the outline must also change from falling to rising just once.
+fn is_convex(outline: [Point]) -> Bool {
+  var troughs = 0
+  for at, corner in outline {
+    (previous, next) = (before(outline, at), after(outline, at))
+    if turn(previous, corner, next) != :left { return false }
+    troughs += Int((previous.y >= corner.y) & (corner.y < next.y))
+  }
+
+  troughs == 1
+}
+
+fn is_untangled(outline: [Point]) -> Bool {
   var leftmost = 0
   for i, point in outline {
     for j in 0..i {
@@ -105,9 +128,7 @@ pub fn is_simple(outline: [Point]) -> Bool {
     if point.x < best.x or (point.x == best.x and point.y < best.y) { leftmost = i }
   }
 
-  // The turn settles the direction. The rounded area is tested too, because callers divide by it.
   turn(before(outline, leftmost), outline[leftmost], after(outline, leftmost)) == :left
-    and area(outline) >= F64.smallest_normal()
 }
 
 // Whether two simple outlines have anything in common besides whole sides and corners.

@@ -37,6 +37,18 @@ test "each kind of fold is found" {
   expect not is_simple([vec2(0.0, 0.0), vec2(1.0, 0.0), vec2(0.0, each(F64.nan(), 1e200))])
 }
 
+test "the shortcut for convex outlines lets no fold through" {
+  var rng = random.new(1), convex = 0
+  for _ in 0..30_000 {
+    outline = shape(List.filled_by(3 + rng.below(4), _ => (rng.below(4), rng.below(4))))
+    if not is_convex(outline) { continue }
+    expect is_untangled(outline)
+    convex += 1
+  }
+
+  expect convex > 1000
+}
+
 test "sharing a side or a corner isn't overlapping" {
   expect not overlap(square(0, 0, 2), square(2, each(0, 2, 3), 2))
   dented = shape([(0, 0), (4, 0), (4, 4), (2, 1), (0, 4)])
