@@ -15,6 +15,7 @@ pub fn Tissue.step(
   inherit: fn(T, Division) -> (T, T),
 ) -> Report {
   var report = Report {}
+  @sheet.recycle_corners()
 
   // This comes first, as the short walls of a finely drawn seed would push apart and crumple it.
   vanishing.drop_close_bends(edit @sheet, rules.swap_length)

@@ -30,6 +30,7 @@ pub type Sheet {
   pub readonly wedges: List<List<Wedge>>,  // by corner
   pub readonly rings: List<Ring>,          // by cell, and empty for one that isn't in the sheet
   index: Index,
+  spare_corners: List<Corner> = [],
 }
 
 pub fn Sheet.new() -> Sheet {
@@ -118,9 +119,24 @@ pub fn Sheet.short_walls(self, limit: F64) -> List<(Corner, Corner)> {
 
 // Makes a corner that no cell has yet.
 pub fn Sheet.add_corner(edit self, point: Point) -> Corner {
+  if @spare_corners.pop() is some(corner) {
+    if not @wedges[corner].is_empty() { panic("a corner was used after it had been recycled") }
+    @points[corner] = point
+    return corner
+  }
+
   @points.push(point)
   @wedges.push([])
   @points.size - 1
+}
+
+// Lets `add_corner` reuse the corners that no cell has, so that endless swaps don't use ever more
+// memory and time.
+pub fn Sheet.recycle_corners(edit self) {
+  @spare_corners.clear()
+  for corner, wedges in @wedges {
+    if wedges.is_empty() { @spare_corners.push(corner) }
+  }
 }
 
 // Adds a cell, if it fits.

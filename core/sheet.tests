@@ -27,3 +27,11 @@ test "two corners can't be in the same place" {
   expect sheet.place(2, ring) fails :overlaps(1)
   sheet.place(2, [5, ring[1], ring[2]])
 }
+
+test "only corners that no cell has are recycled" {
+  var sheet = two_squares()
+  sheet.lift(0)
+  sheet.recycle_corners()
+  expect List.filled_by(3, _ => sheet.add_corner(Point.zero())) == [3, 0, 6]
+  expect sheet.outline(1) == two_squares().outline(1)
+}
