@@ -3,7 +3,12 @@
 part of tissue
 
 // What happened in a step. The family tree has the daughters of the cells that divided.
-pub data Report { divided: List<CellId> = [], vanished: List<CellId> = [], swaps: Size = 0 }
+pub data Report {
+  divided: List<CellId> = [],
+  vanished: List<CellId> = [],
+  swaps: Size = 0,
+  declined_moves: Size = 0,  // Many of these mean that the tissue is jammed, or grows too fast.
+}
 
 // Relaxes the corners, removes small cells, swaps short walls, and divides large cells. Whatever is
 // declined is tried again in the next step, if it's still called for. The two functions are those
@@ -19,7 +24,7 @@ pub fn Tissue.step(
 
   // This comes first, as the short walls of a finely drawn seed would push apart and crumple it.
   vanishing.drop_close_bends(edit @sheet, rules.swap_length)
-  @relax(rules, tension)
+  report.declined_moves = @relax(rules, tension)
   for id in @sheet.cells() {
     if @sheet.area(id) >= rules.vanish_area { continue }
     @vanish(id)

@@ -215,8 +215,9 @@ fn Tissue.vanish(edit self, id: CellId) {
 }
 
 // Moves the corners toward a balance of forces, without changing who borders whom. `tension` gets
-// the data of the cells on either side of a wall, older first, with none for the outside.
-pub fn Tissue.relax(edit self, rules: Rules, tension: fn(T, read T?) -> Amount) {
+// the data of the cells on either side of a wall, older first, with none for the outside. Returns
+// the number of moves that were declined.
+pub fn Tissue.relax(edit self, rules: Rules, tension: fn(T, read T?) -> Amount) -> Size {
   var walls = List<TautWall>()
   @sheet.each_wall((start, end, left, right) => {
     walls.push(TautWall { start, end, tension: tension_between(@contents, left, right, tension) })

@@ -13,15 +13,16 @@ pub data TautWall { start: Corner, end: Corner, tension: F64 }
 data Load { force: Point, stiffness: F64 }
 
 // Takes `sweeps` steps of Nesterov's accelerated descent. Without its momentum, pressure would take
-// far longer to cross a large sheet.
+// far longer to cross a large sheet. Returns the number of moves that were declined.
 pub fn relax(
   edit sheet: Sheet,
   walls: [TautWall],
   short_length: F64,
   sweeps: Size,
   target_of: fn(Size) -> F64,
-) {
+) -> Size {
   cells = sheet.cells()
+  var declined: Size = 0
   var velocities = List.filled(sheet.points.size, Point.zero())
   for sweep in 0..sweeps {
     var loads = List.filled(sheet.points.size, Load { force: Point.zero(), stiffness: 0.0 })
@@ -40,11 +41,13 @@ pub fn relax(
       goals[corner] += velocities[corner] * momentum + step
     }
 
-    if sheet.move_corners(goals) == 0 { continue }
+    declined += sheet.move_corners(goals)
     for corner, goal in goals {
       if sheet.points[corner] != goal { velocities[corner] = Point.zero() }
     }
   }
+
+  declined
 }
 
 fn add_pressure(edit loads: [Load], ring: [Corner], outline: [Point], target: F64) {

@@ -4,7 +4,7 @@ import tissue { Rules, Tissue, honeycomb }
 import ./audit { audit, grid, numbered, rectangle }
 
 fn settle(edit sheet: Tissue<Int>, tension: F64, area: F64 = 1.0) {
-  for _ in 0..40 { sheet.relax(Rules.for_cells(area), (_, _) => tension) }
+  for _ in 0..40 { _ = sheet.relax(Rules.for_cells(area), (_, _) => tension) }
 }
 
 test "with slack walls, cells reach their targets" {
@@ -27,7 +27,7 @@ test "a lone cell becomes regular and obeys Laplace's law, in any units" {
 
 test "a tenser wall ends up shorter" {
   var comb = numbered(honeycomb(1))
-  comb.relax(Rules.for_cells(1.0), (a, b) => if a == 3 and b == 4 { 0.15 } else { 0.1 })
+  _ = comb.relax(Rules.for_cells(1.0), (a, b) => if a == 3 and b == 4 { 0.15 } else { 0.1 })
   walls = comb.walls().sorted_by(wall => (wall.end - wall.start).length())
   expect walls[0].left == 3 and walls[0].right == 4
 }
@@ -54,6 +54,15 @@ test "extreme targets and tensions fold nothing" {
   var sheet = numbered(grid(3, 2))
   (target, tension) = (each(0.0, 1e4, F64.max_value()), each(0.0, 1e4, F64.max_value()))
   sheet.set_targets(cell => if cell.data == 1 { target } else { 1.0 })
-  for _ in 0..5 { sheet.relax(Rules.for_cells(1.0), (_, _) => tension) }
+  for _ in 0..5 { _ = sheet.relax(Rules.for_cells(1.0), (_, _) => tension) }
   audit(sheet)
+}
+
+test "islands that swell into each other stop at the contact, and still reach their targets" {
+  var islands = numbered([rectangle(0.0, 0.0, 1.0, 1.0), rectangle(1.1, 0.3, 1.0, 1.0)])
+  islands.set_targets(_ => 3.0)
+  expect islands.relax(Rules.for_cells(1.0), (_, _) => 0.0) > 0
+  settle(edit islands, 0.0)
+  audit(islands)
+  expect islands.cells().all(cell => cell.area.is_near(3.0, 1e-6) and cell.neighbors.is_empty())
 }
