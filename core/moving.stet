@@ -17,12 +17,13 @@ pub fn Sheet.move_corners(edit self, goals: [Point]) -> Size {
   var changed = @undo_folds(edit moved, @cells())
   var suspects = changed.filter(cell => @is_on_rim(cell))
   while not changed.is_empty() {
+    invariant moved.size == @points.size and every ring in @rings { is_unfolded(ring, moved) }
+
     for cell in changed {
       @index.put(cell, Bounds.around(outline_of(@rings[cell], moved)))
     }
 
-    var held = List<CellId>()
-    @hold_back(@overlapping_corners(suspects, moved), edit moved, edit held)
+    held = @hold_back(@overlapping_corners(suspects, moved), edit moved)
     changed = @undo_folds(edit moved, held)
     suspects = Set.of(changed).keys()
   }
@@ -44,13 +45,20 @@ pub fn Sheet.is_on_rim(self, cell: CellId) -> Bool {
 // Holds corners back until no cell is folded, given that only `cells` may be. Returns those cells,
 // and any others whose corners it held.
 fn Sheet.undo_folds(self, edit moved: List<Point>, take cells: List<CellId>) -> List<CellId> {
+  proved require moved.size == @points.size and @only_folds_in(cells, moved)
+  claim moved.size == @points.size and every ring in @rings { is_unfolded(ring, moved) }
+
   var done = 0
   while done < cells.size {
+    invariant moved.size == @points.size
+      and 0 <= done <= cells.size
+      and @only_folds_in(cells[done..], moved)
+
     ring = @rings[cells[done]]
     if is_simple(outline_of(ring, moved)) {
       done += 1
     } else {
-      @hold_back(@culprits(ring, ring, moved), edit moved, edit cells)
+      cells.append(@hold_back(@culprits(ring, ring, moved), edit moved))
     }
   }
 
@@ -93,10 +101,28 @@ fn Sheet.moving(self, corners: [Corner], moved: [Point]) -> List<Corner> {
   corners.filter(corner => moved[corner] != @points[corner])
 }
 
-// Puts corners back where they were, and adds their cells to `affected`.
-fn Sheet.hold_back(self, corners: [Corner], edit moved: List<Point>, edit affected: List<CellId>) {
-  for corner in corners {
-    moved[corner] = @points[corner]
-    for wedge in @wedges[corner] { affected.push(wedge.cell) }
+// Puts corners back where they were, and returns their cells.
+fn Sheet.hold_back(self, corners: [Corner], edit moved: List<Point>) -> List<CellId> {
+  proved require moved.size == @points.size
+  claim moved.size == @points.size
+  claim every cell, ring in @rings {
+    if is_unfolded(ring, old moved) and not result.has(cell) { is_unfolded(ring, moved) }
+  } by {
+    only_its_own_corners_matter(ring, old moved, moved)
   }
+
+  for corner in corners {
+    invariant moved.size == @points.size
+    invariant every other in 0..moved.size {
+      corners.has(other) or identical(moved[other], (old moved)[other])
+    }
+
+    moved[corner] = @points[corner]
+  }
+
+  @cells_at(corners)
+}
+
+spec fn Sheet.only_folds_in(self, cells: [CellId], moved: [Point]) -> Bool {
+  every cell, ring in @rings { is_unfolded(ring, moved) or cells.has(cell) }
 }

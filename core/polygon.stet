@@ -97,6 +97,9 @@ fn close_segments_cross(a: Point, b: Point, c: Point, d: Point) -> Bool {
 // Whether an outline goes counterclockwise around some area, without crossing or touching itself.
 // A cell whose outline doesn't is folded.
 pub fn is_simple(outline: [Point]) -> Bool {
+  claim never panics
+  claim terminates
+
   if outline.size < 3 or not outline.all(is_in_range) { return false }
 
   // The rounded area is tested because callers divide by it.

@@ -32,6 +32,37 @@ pub type Sheet {
   index: Index,
   spare_corners: List<Corner> = [],
 }
+  claim @wedges.size == @points.size
+  claim every cell, ring in @rings { is_listed(cell, ring, @wedges) }
+  // No cell is folded.
+  claim every ring in @rings { is_unfolded(ring, @points) }
+
+// Whether each of a cell's corners has its wedge.
+spec fn is_listed(cell: CellId, ring: [Corner], wedges: [List<Wedge>]) -> Bool {
+  every at, corner in ring {
+    corner < wedges.size and wedges[corner].has(wedge_at(cell, ring, at))
+  }
+}
+
+pub spec fn is_unfolded(ring: [Corner], points: [Point]) -> Bool {
+  ring.is_empty()
+    or ((every corner in ring { corner < points.size })
+      and is_simple(ring.map(corner => points[corner])))
+}
+
+proof fn only_its_own_corners_matter(ring: [Corner], earlier: [Point], later: [Point]) {
+  require later.size >= earlier.size
+  claim if is_unfolded(ring, earlier)
+      and (every corner in ring { identical(earlier[corner], later[corner]) }) {
+    is_unfolded(ring, later)
+  } by {
+    prove identical(ring.map(corner => earlier[corner]), ring.map(corner => later[corner]))
+  }
+}
+
+fn wedge_at(cell: CellId, ring: [Corner], at: Int) -> Wedge {
+  Wedge { cell, previous: before(ring, at), next: after(ring, at) }
+}
 
 pub fn Sheet.new() -> Sheet {
   Sheet { points: [], wedges: [], rings: [], index: Index.new() }
@@ -42,6 +73,11 @@ pub fn Sheet.has(self, cell: Int) -> Bool {
 }
 
 pub fn Sheet.cells(self) -> List<CellId> {
+  claim every cell in result { @has(cell) }
+  claim every cell in 0..@rings.size {
+    if @has(cell) { result.has(cell) }
+  }
+
   var cells = List<CellId>()
   for cell, ring in @rings {
     if not ring.is_empty() { cells.push(cell) }
@@ -77,8 +113,17 @@ pub fn Sheet.spokes(self, corner: Corner) -> List<Corner> {
 }
 
 // Each cell that has any of these corners.
-pub fn Sheet.cells_at(self, corners: [Corner]) -> Set<CellId> {
-  Set.of(corners.flat_map(corner => @wedges[corner].map(wedge => wedge.cell)))
+pub fn Sheet.cells_at(self, corners: [Corner]) -> List<CellId> {
+  claim every corner in corners {
+    every wedge in @wedges[corner] { result.has(wedge.cell) }
+  }
+
+  var cells = Set<CellId>()
+  for corner in corners {
+    for wedge in @wedges[corner] { cells.add(wedge.cell) }
+  }
+
+  cells.keys()
 }
 
 // The start and end of each wall that has these cells on its left and right.
@@ -122,11 +167,19 @@ pub fn Sheet.add_corner(edit self, point: Point) -> Corner {
   if @spare_corners.pop() is some(corner) {
     if not @wedges[corner].is_empty() { panic("a corner was used after it had been recycled") }
     @points[corner] = point
+    prove every ring in @rings { is_unfolded(ring, @points) } by {
+      only_its_own_corners_matter(ring, old @points, @points)
+    }
+
     return corner
   }
 
   @points.push(point)
   @wedges.push([])
+  prove every ring in @rings { is_unfolded(ring, @points) } by {
+    only_its_own_corners_matter(ring, old @points, @points)
+  }
+
   @points.size - 1
 }
 
@@ -155,7 +208,13 @@ pub fn Sheet.place(edit self, cell: CellId, ring: [Corner]) fails Misfit {
   }
 
   for at, corner in ring {
-    @wedges[corner].push(Wedge { cell, previous: before(ring, at), next: after(ring, at) })
+    invariant @wedges.size == old @wedges.size
+    invariant every i in 0..at { @wedges[ring[i]].has(wedge_at(cell, ring, i)) }
+    invariant every i, wedges in old @wedges {
+      every wedge in wedges { @wedges[i].has(wedge) }
+    }
+
+    @wedges[corner].push(wedge_at(cell, ring, at))
   }
 
   if cell >= @rings.size { @rings.grow_to(cell + 1, []) }
