@@ -7,11 +7,11 @@ part stepping
 
 import math
 import vectors { vec2 }
-import ./core/polygon { after }
+import ./core/polygon
 import ./core/sheet { Sheet }
 import ./core/split
 import ./core/forces { TautWall }
-import ./core/patch { Patch }
+import ./core/patch
 import ./core/swapping
 import ./core/vanishing
 import ./core/weld
@@ -133,12 +133,12 @@ fn Tissue.view(self, id: CellId) -> Cell<T> {
 
 // Every wall, once. The older of its cells is on the left.
 pub fn Tissue.walls(self) -> List<Wall> {
-  var walls = List<Wall>()
-  @sheet.each_wall((start, end, left, right) => {
-    walls.push(Wall { start: @sheet.points[start], end: @sheet.points[end], left, right })
+  @sheet.walls().map(wall => Wall {
+    start: @sheet.points[wall.start],
+    end: @sheet.points[wall.end],
+    left: wall.left,
+    right: wall.right,
   })
-
-  walls
 }
 
 // A cell's data, which you can edit in place. It's kept after the cell has divided or vanished.
@@ -218,9 +218,10 @@ fn Tissue.vanish(edit self, id: CellId) {
 // the data of the cells on either side of a wall, older first, with none for the outside. Returns
 // the number of moves that were declined.
 pub fn Tissue.relax(edit self, rules: Rules, tension: fn(T, read T?) -> Amount) -> Size {
-  var walls = List<TautWall>()
-  @sheet.each_wall((start, end, left, right) => {
-    walls.push(TautWall { start, end, tension: tension_between(@contents, left, right, tension) })
+  walls = @sheet.walls().map(wall => TautWall {
+    start: wall.start,
+    end: wall.end,
+    tension: tension_between(@contents, wall.left, wall.right, tension),
   })
 
   forces.relax(edit @sheet, walls, rules.swap_length, rules.sweeps, id => @targets[id])

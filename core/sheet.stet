@@ -23,6 +23,8 @@ pub fn without_repeats(take ring: Ring) -> Ring {
 // One cell's share of a corner, between its walls from `previous` and to `next`.
 pub data Wedge { cell: CellId, previous: Corner, next: Corner }
 
+pub data Wall { start: Corner, end: Corner, left: CellId, right: CellId? }
+
 pub type Misfit = folded | overlaps(CellId)
 
 pub type Sheet {
@@ -34,8 +36,34 @@ pub type Sheet {
 }
   claim @wedges.size == @points.size
   claim every cell, ring in @rings { is_listed(cell, ring, @wedges) }
+  // No wedge is left over from a cell that has changed or gone.
+  claim every corner, wedges in @wedges {
+    every wedge in wedges {
+      wedge.cell < @rings.size and has_wall(@rings[wedge.cell], corner, wedge.next)
+    }
+  }
+  // Each side of a wall has at most one cell, and no cell comes to a corner twice.
+  claim every wedges in @wedges {
+    every a in wedges {
+      every b in wedges {
+        if a.next == b.next { a.cell == b.cell }
+      }
+    }
+  }
+  claim every ring in @rings { has_no_repeats(ring) }
   // No cell is folded.
   claim every ring in @rings { is_unfolded(ring, @points) }
+
+// Whether a ring goes directly from one corner to the other.
+pub spec fn has_wall(ring: [Corner], start: Int, end: Int) -> Bool {
+  any at in 0..ring.size { ring[at] == start and after(ring, at) == end }
+}
+
+fn has_no_repeats(ring: [Corner]) -> Bool {
+  every i in 0..ring.size {
+    every j in 0..i { ring[i] != ring[j] }
+  }
+}
 
 // Whether each of a cell's corners has its wedge.
 spec fn is_listed(cell: CellId, ring: [Corner], wedges: [List<Wedge>]) -> Bool {
@@ -98,6 +126,12 @@ pub fn Sheet.distance(self, start: Corner, end: Corner) -> F64 {
 
 // The cell that's on your left as you follow a wall. It's none if that's the outside.
 pub fn Sheet.left_of(self, start: Corner, end: Corner) -> CellId? {
+  claim if result is some(cell) { @has(cell) }
+  claim every cell, ring in @rings { (result == cell) == has_wall(ring, start, end) }
+
+  // The same cell is never on the right too.
+  claim if result is some(cell) { not has_wall(@rings[cell], end, start) }
+
   @wedges[start].first_where(wedge => wedge.next == end)?.cell
 }
 
@@ -143,23 +177,43 @@ pub fn Sheet.neighbors(self, cell: CellId) -> List<CellId> {
   neighbors
 }
 
-// Calls `visit(start, end, left, right)` once for each wall. The older cell is on the left.
-pub fn Sheet.each_wall(self, visit: fn(Corner, Corner, CellId, CellId?)) {
-  for cell, ring in @rings {
+// Each wall once, with the older cell on the left.
+pub fn Sheet.walls(self) -> List<Wall> {
+  claim every wall in result { @has_just_its_cells(wall) }
+
+  var walls = List<Wall>()
+  for left, ring in @rings {
+    invariant every wall in walls { @has_just_its_cells(wall) }
+
     for at, start in ring {
+      invariant every wall in walls { @has_just_its_cells(wall) }
+
       end = after(ring, at)
       right = @left_of(end, start)
-      if right is some(other) and other < cell { continue }
-      visit(start, end, cell, right)
+      if right is some(other) and other < left { continue }
+      prove @left_of(start, end) == left
+      walls.push(Wall { start, end, left, right })
     }
   }
+
+  walls
+}
+
+// The cells that a wall names are different, each has the wall, and no other cell does.
+pub spec fn Sheet.has_just_its_cells(self, wall: Wall) -> Bool {
+  @has(wall.left)
+    and (if wall.right is some(right) { @has(right) and wall.left < right })
+    and every cell, ring in @rings {
+      has_wall(ring, wall.start, wall.end) == (wall.left == cell)
+        and has_wall(ring, wall.end, wall.start) == (wall.right == cell)
+    }
 }
 
 // The start and end of each wall that's shorter than `limit`.
 pub fn Sheet.short_walls(self, limit: F64) -> List<(Corner, Corner)> {
-  var walls = List<(Corner, Corner)>()
-  @each_wall((start, end, _, _) => if @distance(start, end) < limit { walls.push((start, end)) })
-  walls
+  @walls()
+    .filter(wall => @distance(wall.start, wall.end) < limit)
+    .map(wall => (wall.start, wall.end))
 }
 
 // Makes a corner that no cell has yet.
@@ -197,10 +251,8 @@ pub fn Sheet.place(edit self, cell: CellId, ring: [Corner]) fails Misfit {
   require not @has(cell)
 
   outline = outline_of(ring, @points)
-  if not is_simple(outline) { fail :folded }
-  for at, corner in ring {
-    if @left_of(corner, after(ring, at)) is some(other) { fail :overlaps(other) }
-  }
+  if not has_no_repeats(ring) or not is_simple(outline) { fail :folded }
+  if @owner_of_a_wall(ring) is some(other) { fail :overlaps(other) }
 
   bounds = Bounds.around(outline)
   for other in @index.near(bounds) {
@@ -209,6 +261,12 @@ pub fn Sheet.place(edit self, cell: CellId, ring: [Corner]) fails Misfit {
 
   for at, corner in ring {
     invariant @wedges.size == old @wedges.size
+    invariant every i, wedges in @wedges {
+      every wedge in wedges {
+        (old @wedges)[i].has(wedge) or (wedge.cell == cell and has_wall(ring, i, wedge.next))
+      }
+    }
+
     invariant every i in 0..at { @wedges[ring[i]].has(wedge_at(cell, ring, i)) }
     invariant every i, wedges in old @wedges {
       every wedge in wedges { @wedges[i].has(wedge) }
@@ -222,11 +280,46 @@ pub fn Sheet.place(edit self, cell: CellId, ring: [Corner]) fails Misfit {
   @index.put(cell, bounds)
 }
 
+// A cell that's already on the inner side of one of a ring's walls.
+fn Sheet.owner_of_a_wall(self, ring: [Corner]) -> CellId? {
+  claim if result is none {
+    every corner, wedges in @wedges {
+      every wedge in wedges { not has_wall(ring, corner, wedge.next) }
+    }
+  }
+
+  for at, corner in ring {
+    invariant every i in 0..at {
+      ring[i] < @wedges.size and every wedge in @wedges[ring[i]] { wedge.next != after(ring, i) }
+    }
+
+    if @left_of(corner, after(ring, at)) is some(cell) { return cell }
+  }
+
+  none
+}
+
 // Takes a cell out, which leaves a gap.
 pub fn Sheet.lift(edit self, cell: CellId) {
   require @has(cell)
 
-  for corner in @rings[cell] { @wedges[corner].retain(wedge => wedge.cell != cell) }
+  for at, corner in @rings[cell] {
+    invariant @wedges.size == old @wedges.size
+    invariant every i, wedges in old @wedges {
+      every wedge in wedges { wedge.cell == cell or @wedges[i].has(wedge) }
+    }
+
+    invariant every i, wedges in @wedges {
+      every wedge in wedges { (old @wedges)[i].has(wedge) }
+    }
+
+    invariant every i in 0..at {
+      every wedge in @wedges[@rings[cell][i]] { wedge.cell != cell }
+    }
+
+    @wedges[corner].retain(wedge => wedge.cell != cell)
+  }
+
   @rings[cell] = []
   @index.remove(cell)
 }

@@ -3,12 +3,9 @@ import ./helpers { two_squares }
 test "a shared wall has a cell on each side, and is visited once" {
   sheet = two_squares()
   expect sheet.left_of(1, 4) == 0 and sheet.left_of(4, 1) == 1 and sheet.left_of(1, 0) is none
-  var shared = List<(Corner, Corner, CellId, CellId)>(), on_rim = 0
-  sheet.each_wall((start, end, left, right) => {
-    if right is some(other) { shared.push((start, end, left, other)) } else { on_rim += 1 }
-  })
-
-  expect shared == [(1, 4, 0, 1)] and on_rim == 6
+  expect sheet.walls().filter(wall => wall.right is not none)
+    == [Wall { start: 1, end: 4, left: 0, right: 1 }]
+  expect sheet.walls().count(wall => wall.right is none) == 6
 }
 
 test "a cell that doesn't fit is refused until there's room" {
