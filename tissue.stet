@@ -80,10 +80,18 @@ pub type Tissue<T: Owned> {
   targets: List<Amount>,  // by cell
   contents: List<T>,      // by cell
 }
+  // The cells in the mosaic are exactly those that the family tree calls living.
+  claim every id: CellId { @sheet.has(id) == @family.is_living(id) }
+  claim @targets.size == @family.lives.size and @contents.size == @family.lives.size
 
 // Seed n becomes cell n. Corners within `snap` of each other, or of another seed's side, are
 // joined. By default that's a millionth of the smallest seed's length.
 pub fn Tissue.new(take seeds: List<Seed<T>>, snap: Amount? = none) -> Tissue<T> fails BadSeed {
+  claim if succeeds { result.family.founder_count == old seeds.size }
+  claim if succeeds {
+    every id: CellId { result.family.is_living(id) == (id < old seeds.size) }
+  }
+
   sheet = weld.weld(seeds.map(seed => seed.outline), snap)
   targets: List<Amount> = seeds.map(seed => seed.target_area)
   var contents = List<T>()
@@ -110,15 +118,37 @@ pub fn honeycomb(rings: Size, cell_area: Amount = 1.0) -> List<List<Point>> {
   outlines
 }
 
+spec fn Tissue.is_unchanged_from(self, earlier: Tissue<T>) -> Bool {
+  @sheet.looks_like(earlier.sheet)
+    and identical(@family, earlier.family)
+    and identical(@targets, earlier.targets)
+    and identical(@contents, earlier.contents)
+}
+
 // Returns none unless the cell is living.
 pub fn Tissue.cell(self, id: Int) -> Cell<T>? {
+  claim (result is not none) == @family.is_living(id)
+  claim if result is some(cell) { cell.id == id and polygon.is_simple(cell.outline) }
+
   if @sheet.has(id) { @view(id) } else { none }
 }
 
 // The mosaic: every living cell, oldest first.
-pub fn Tissue.cells(self) -> List<Cell<T>> { @sheet.cells().map(id => @view(id)) }
+pub fn Tissue.cells(self) -> List<Cell<T>> {
+  claim every cell in result {
+    @family.is_living(cell.id) and polygon.is_simple(cell.outline)
+  }
+
+  claim every id: CellId {
+    if @family.is_living(id) { result.any(cell => cell.id == id) }
+  }
+
+  @sheet.cells().map(id => @view(id))
+}
 
 fn Tissue.view(self, id: CellId) -> Cell<T> {
+  claim result.id == id and if @sheet.has(id) { polygon.is_simple(result.outline) }
+
   outline = @sheet.outline(id)
   Cell {
     id,
@@ -166,10 +196,25 @@ pub fn Tissue.move_corners(edit self, goal_of: fn(Point) -> Point) -> Size {
 // made.
 pub fn Tissue.divide(edit self, id: Int, inherit: fn(T, Division) -> (T, T)) -> (CellId, CellId)
     fails Declined {
+  claim if fails { @is_unchanged_from(old self) }
+  claim if succeeds {
+    result.0 == old @family.lives.size
+      and result.1 == result.0 + 1
+      and @family.lives[id].fate == :divided(result.0, result.1)
+  }
+
+  // The two new cells replace this one, and no other comes or goes.
+  claim if succeeds {
+    every other: CellId {
+      @sheet.has(other)
+        == (other == result.0 or other == result.1 or (other != id and (old @sheet).has(other)))
+    }
+  }
+
   if not @sheet.has(id) { fail :not_living }
   (first, second) = @family.next_daughters()
   changes = split.plan(edit @sheet, id, first, second) else fail :would_fold
-  patch.apply(edit @sheet, changes) catch _ { fail :would_fold }
+  patch.apply(edit @sheet, changes, removed: id) catch _ { fail :would_fold }
 
   division = Division.between(@sheet.outline(first), @sheet.outline(second))
   (first_data, second_data) = inherit(@contents[id], division)
@@ -192,6 +237,9 @@ fn Division.between(first: [Point], second: [Point]) -> Division {
 // Gives the wall between two cells a quarter turn, so that they part and the cells at its ends
 // meet.
 pub fn Tissue.swap(edit self, one: Int, other: Int) fails Declined {
+  claim if fails { @is_unchanged_from(old self) }
+  claim @sheet.has_same_cells(old @sheet)
+
   if not @sheet.has(one) or not @sheet.has(other) { fail :not_living }
   walls = @sheet.walls_between(one, other)
   [(start, end)] = walls else fail :no_single_wall
@@ -203,6 +251,11 @@ pub fn Tissue.swap(edit self, one: Int, other: Int) fails Declined {
 // Makes a cell vanish. Its neighbors close in on its center, or leave a gap if that would fold one
 // of them. It's only declined if the cell isn't living.
 pub fn Tissue.remove(edit self, id: Int) fails Declined {
+  claim fails == not (old @family).is_living(id)
+  claim every other: CellId {
+    @sheet.has(other) == (other != id and (old @sheet).has(other))
+  }
+
   if not @sheet.has(id) { fail :not_living }
   @vanish(id)
 }

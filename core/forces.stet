@@ -21,6 +21,8 @@ pub fn relax(
   sweeps: Size,
   target_of: fn(Size) -> F64,
 ) -> Size {
+  claim sheet.rings == old sheet.rings
+
   cells = sheet.cells()
   var declined: Size = 0
   var velocities = List.filled(sheet.points.size, Point.zero())

@@ -100,6 +100,23 @@ pub fn Sheet.has(self, cell: Int) -> Bool {
   0 <= cell < @rings.size and not @rings[cell].is_empty()
 }
 
+pub spec fn Sheet.ring(self, cell: CellId) -> [Corner] {
+  if cell < @rings.size { @rings[cell] } else { [] }
+}
+
+pub spec fn Sheet.has_same_cells(self, other: Sheet) -> Bool {
+  every cell: CellId { @has(cell) == other.has(cell) }
+}
+
+// Whether every cell has the same corners as it did, in the same places.
+pub spec fn Sheet.looks_like(self, earlier: Sheet) -> Bool {
+  (every cell: CellId { @ring(cell) == earlier.ring(cell) })
+    and @points.size >= earlier.points.size
+    and every ring in earlier.rings {
+      every corner in ring { identical(@points[corner], earlier.points[corner]) }
+    }
+}
+
 pub fn Sheet.cells(self) -> List<CellId> {
   claim every cell in result { @has(cell) }
   claim every cell in 0..@rings.size {
@@ -148,6 +165,7 @@ pub fn Sheet.spokes(self, corner: Corner) -> List<Corner> {
 
 // Each cell that has any of these corners.
 pub fn Sheet.cells_at(self, corners: [Corner]) -> List<CellId> {
+  claim every cell in result { @has(cell) }
   claim every corner in corners {
     every wedge in @wedges[corner] { result.has(wedge.cell) }
   }
@@ -218,6 +236,8 @@ pub fn Sheet.short_walls(self, limit: F64) -> List<(Corner, Corner)> {
 
 // Makes a corner that no cell has yet.
 pub fn Sheet.add_corner(edit self, point: Point) -> Corner {
+  claim @looks_like(old self) and @rings == old @rings
+
   if @spare_corners.pop() is some(corner) {
     if not @wedges[corner].is_empty() { panic("a corner was used after it had been recycled") }
     @points[corner] = point
@@ -249,6 +269,8 @@ pub fn Sheet.recycle_corners(edit self) {
 // Adds a cell, if it fits.
 pub fn Sheet.place(edit self, cell: CellId, ring: [Corner]) fails Misfit {
   require not @has(cell)
+  claim if succeeds { @has(cell) and @ring(cell) == ring }
+  claim every other: CellId { other == cell or @ring(other) == (old self).ring(other) }
 
   outline = outline_of(ring, @points)
   if not has_no_repeats(ring) or not is_simple(outline) { fail :folded }
@@ -302,6 +324,8 @@ fn Sheet.owner_of_a_wall(self, ring: [Corner]) -> CellId? {
 // Takes a cell out, which leaves a gap.
 pub fn Sheet.lift(edit self, cell: CellId) {
   require @has(cell)
+  claim not @has(cell)
+  claim every other: CellId { other == cell or @ring(other) == (old self).ring(other) }
 
   for at, corner in @rings[cell] {
     invariant @wedges.size == old @wedges.size

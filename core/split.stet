@@ -18,14 +18,21 @@ data Spot { wall: Size, point: Point }
 
 data Cut { start: Spot, end: Spot } where start.wall < end.wall
 
-// Replaces a cell with two daughters. Returns none if every cut would leave one of them folded.
+// The rings of a cell's two daughters, and of its neighbors at the ends of the cut. Returns none if
+// every cut would leave one of them folded.
 pub fn plan(edit sheet: Sheet, cell: CellId, first: CellId, second: CellId) -> Patch? {
+  claim sheet.looks_like(old sheet)
+  claim if result is some(rings) {
+    rings.has(first) and rings.has(second) and every other, _ in rings {
+      other == first or other == second or (other != cell and sheet.has(other))
+    }
+  }
+
   cut = try best_cut(sheet.outline(cell))
   var changes = Patch()
   start = add_junction(edit sheet, edit changes, cell, cut.start)
   end = add_junction(edit sheet, edit changes, cell, cut.end)
   (first_ring, second_ring) = cut.halves(sheet.rings[cell], start, end)
-  changes[cell] = []
   changes[first] = first_ring
   changes[second] = second_ring
   changes
@@ -33,6 +40,11 @@ pub fn plan(edit sheet: Sheet, cell: CellId, first: CellId, second: CellId) -> P
 
 // Makes a corner partway along a cell's wall, and gives it to the neighbor on the other side.
 fn add_junction(edit sheet: Sheet, edit changes: Patch, cell: CellId, spot: Spot) -> Corner {
+  claim sheet.looks_like(old sheet)
+  claim every other, _ in changes {
+    (old changes).has(other) or (other != cell and sheet.has(other))
+  }
+
   (start, end) = (sheet.rings[cell][spot.wall], after(sheet.rings[cell], spot.wall))
   junction = sheet.add_corner(spot.point)
   if sheet.left_of(end, start) is some(neighbor) {

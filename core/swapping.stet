@@ -12,8 +12,12 @@ const head_start = 1.5
 
 // Swaps each short wall that can be swapped, and returns how many were.
 pub fn swap_short_walls(edit sheet: Sheet, short_length: F64) -> Size {
+  claim sheet.has_same_cells(old sheet)
+
   var swaps: Size = 0
   for (start, end) in sheet.short_walls(short_length) {
+    invariant sheet.has_same_cells(old sheet)
+
     if sheet.left_of(start, end) is none { continue }  // The swap of an adjoining wall replaced it.
     changes = plan(edit sheet, start, end, head_start * short_length) else continue
     patch.apply(edit sheet, changes) catch _ { continue }
@@ -27,6 +31,9 @@ pub fn swap_short_walls(edit sheet: Sheet, short_length: F64) -> Size {
 // cells at its ends meet. The outside may be one of the four. Returns none if there's no cell at
 // either end to hold the sheet together, or if an end is only a bend.
 pub fn plan(edit sheet: Sheet, start: Corner, end: Corner, length: F64) -> Patch? {
+  claim sheet.looks_like(old sheet)
+  claim if result is some(changes) { patch.only_reshapes(changes, sheet) }
+
   (behind, ahead) = (spokes_after(sheet, start, end), spokes_after(sheet, end, start))
   if behind.size < 2 or ahead.size < 2 { return none }
 
@@ -48,8 +55,12 @@ pub fn open_crowded_corners(
   short_length: F64,
   tension: fn(CellId, CellId?) -> F64,
 ) -> Size {
+  claim sheet.has_same_cells(old sheet)
+
   var opened: Size = 0
   for corner in 0..sheet.points.size {
+    invariant sheet.has_same_cells(old sheet)
+
     if sheet.wedges[corner].size < 2 or sheet.spokes(corner).size < 4 { continue }
     opening = best_opening(sheet, corner, tension) else continue
     offset = opening.direction * (head_start * short_length / 2.0)
@@ -119,10 +130,14 @@ fn pull_apart(
   middle: Point,
   offset: Point,
 ) -> Patch {
+  claim sheet.looks_like(old sheet) and patch.only_reshapes(result, sheet)
+
   near = sheet.add_corner(middle + offset)
   far = sheet.add_corner(middle - offset)
   var changes = Patch()
   for cell in sheet.cells_at(hub) {
+    invariant patch.only_reshapes(changes, sheet)
+
     ring = sheet.rings[cell]
     var rewired = Ring()
     for at, corner in ring {

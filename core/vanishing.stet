@@ -8,15 +8,23 @@ import ./sheet { Corner, Sheet, without_repeats }
 // Shrinks a cell to its center, so that its neighbors close in. If that would fold one of them, the
 // cell leaves a gap instead.
 pub fn remove_cell(edit sheet: Sheet, cell: CellId) {
+  claim every other: CellId {
+    sheet.has(other) == (other != cell and (old sheet).has(other))
+  }
+
   center = polygon.center(sheet.outline(cell))
   var changes = plan_merge(edit sheet, sheet.rings[cell], center)
-  changes[cell] = []
-  patch.apply(edit sheet, changes) catch _ { sheet.lift(cell) }
+  _ = changes.swap_remove(cell)
+  patch.apply(edit sheet, changes, removed: cell) catch _ { sheet.lift(cell) }
 }
 
 // Closes each gap that has shrunk to a triangle of short walls, which can't swap any further.
 pub fn close_small_gaps(edit sheet: Sheet, short_length: F64) {
+  claim sheet.has_same_cells(old sheet)
+
   for (start, end) in sheet.short_walls(short_length) {
+    invariant sheet.has_same_cells(old sheet)
+
     if not sheet.is_rim_wall(start, end) { continue }
     spokes = sheet.spokes(end)
     apex = spokes.first_where(
@@ -32,11 +40,17 @@ pub fn close_small_gaps(edit sheet: Sheet, short_length: F64) {
 // A bend is a corner with only two walls. A short wall that ends at one has no neighbors to swap,
 // so the bend is straightened out.
 pub fn drop_close_bends(edit sheet: Sheet, short_length: F64) {
+  claim sheet.has_same_cells(old sheet)
+
   ends = sheet.short_walls(short_length).map(((start, _)) => start)
   for cell in sheet.cells_at(ends) {
+    invariant sheet.has_same_cells(old sheet)
+
     // Going in order, and measuring back to the last corner that stayed, thins a finely drawn curve
     // evenly.
     for corner in copy sheet.rings[cell] {
+      invariant sheet.has_same_cells(old sheet)
+
       if not is_bend(sheet, corner) { continue }
       wedge = sheet.wedges[corner].first_where(each => each.cell == cell)
         else panic("a cell has a wedge at each of its corners")
@@ -52,6 +66,8 @@ pub fn drop_close_bends(edit sheet: Sheet, short_length: F64) {
 fn is_bend(sheet: Sheet, corner: Corner) -> Bool { sheet.spokes(corner).size == 2 }
 
 fn plan_drop(sheet: Sheet, bend: Corner) -> Patch {
+  claim patch.only_reshapes(result, sheet)
+
   Map.of(
     sheet.wedges[bend],
     wedge => (wedge.cell, sheet.rings[wedge.cell].filter(corner => corner != bend)),
@@ -60,9 +76,13 @@ fn plan_drop(sheet: Sheet, bend: Corner) -> Patch {
 
 // Replaces several corners with one.
 fn plan_merge(edit sheet: Sheet, corners: [Corner], point: Point) -> Patch {
+  claim sheet.looks_like(old sheet) and patch.only_reshapes(result, sheet)
+
   merged = sheet.add_corner(point)
   var changes = Patch()
   for cell in sheet.cells_at(corners) {
+    invariant patch.only_reshapes(changes, sheet)
+
     changes[cell] = without_repeats(sheet.rings[cell].map(corner => if corners.has(corner) {
       merged
     } else {

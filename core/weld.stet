@@ -3,6 +3,7 @@
 import ./nearby { Bounds, Index }
 import ./polygon { Point, after }
 import ./sheet { Corner, Ring, Sheet, without_repeats }
+import ../family { CellId }
 
 // Each number is a position in the list of seeds.
 pub type BadSeed = not_simple(Size) | overlapping(Size, Size)
@@ -21,6 +22,10 @@ const default_snap = 1e-6
 
 // Makes a sheet whose cell n has outline n. Points no farther apart than `snap` count as the same.
 pub fn weld(outlines: [List<Point>], snap: F64?) -> Sheet fails BadSeed {
+  claim if succeeds {
+    every cell: CellId { result.has(cell) == (cell < outlines.size) }
+  }
+
   var index = Index.new(), smallest = F64.infinity()
   for seed, outline in outlines {
     if not outline.all(polygon.is_in_range) or polygon.area(outline) == 0.0 {
@@ -37,11 +42,15 @@ pub fn weld(outlines: [List<Point>], snap: F64?) -> Sheet fails BadSeed {
 
   var sheet = Sheet.new(), rings = List<Ring>()
   for seed, outline in outlines {
+    invariant rings.size == seed and sheet.rings.is_empty()
+
     known = near[seed].filter(other => other < seed).flat_map(other => copy rings[other])
     rings.push(trace_ring(edit sheet, outline, known, reach))
   }
 
   for seed, ring in rings {
+    invariant every cell: CellId { sheet.has(cell) == (cell < seed) }
+
     others = Set.of(near[seed].flat_map(other => copy rings[other])).difference(Set.of(ring)).keys()
     sheet.place(seed, with_junctions(ring, others, sheet.points, reach)) catch misfit {
       match misfit {
