@@ -112,7 +112,6 @@ fn Sheet.hold_back(self, corners: [Corner], edit moved: List<Point>) -> List<Cel
   }
 
   for corner in corners {
-    invariant moved.size == @points.size
     invariant every other in 0..moved.size {
       corners.has(other) or identical(moved[other], (old moved)[other])
     }

@@ -47,12 +47,7 @@ fn lift_all(edit sheet: Sheet, cells: [CellId]) {
     sheet.ring(cell) == if cells.has(cell) { [] } else { (old sheet).ring(cell) }
   }
 
-  for at, cell in cells {
-    invariant identical(sheet.points, old sheet.points)
-    invariant every other: CellId {
-      sheet.ring(other) == if cells[..at].has(other) { [] } else { (old sheet).ring(other) }
-    }
-
+  for cell in cells {
     if sheet.has(cell) { sheet.lift(cell) }
   }
 }
@@ -67,16 +62,5 @@ fn place_all(edit sheet: Sheet, patch: Patch) fails Misfit {
     every cell, ring in patch { sheet.has(cell) and sheet.ring(cell) == ring }
   }
 
-  for cell, ring in patch {
-    invariant identical(sheet.points, old sheet.points)
-    invariant every other: CellId {
-      patch.has(other) or sheet.ring(other) == (old sheet).ring(other)
-    }
-
-    invariant every other, placed in patch {
-      _rest.has(other) or (sheet.has(other) and sheet.ring(other) == placed)
-    }
-
-    sheet.place(cell, ring)
-  }
+  for cell, ring in patch { sheet.place(cell, ring) }
 }

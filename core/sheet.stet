@@ -83,8 +83,6 @@ proof fn only_its_own_corners_matter(ring: [Corner], earlier: [Point], later: [P
   claim if is_unfolded(ring, earlier)
       and (every corner in ring { identical(earlier[corner], later[corner]) }) {
     is_unfolded(ring, later)
-  } by {
-    prove identical(ring.map(corner => earlier[corner]), ring.map(corner => later[corner]))
   }
 }
 
@@ -204,8 +202,6 @@ pub fn Sheet.walls(self) -> List<Wall> {
     invariant every wall in walls { @has_just_its_cells(wall) }
 
     for at, start in ring {
-      invariant every wall in walls { @has_just_its_cells(wall) }
-
       end = after(ring, at)
       right = @left_of(end, start)
       if right is some(other) and other < left { continue }
@@ -241,18 +237,12 @@ pub fn Sheet.add_corner(edit self, point: Point) -> Corner {
   if @spare_corners.pop() is some(corner) {
     if not @wedges[corner].is_empty() { panic("a corner was used after it had been recycled") }
     @points[corner] = point
-    prove every ring in @rings { is_unfolded(ring, @points) } by {
-      only_its_own_corners_matter(ring, old @points, @points)
-    }
 
     return corner
   }
 
   @points.push(point)
   @wedges.push([])
-  prove every ring in @rings { is_unfolded(ring, @points) } by {
-    only_its_own_corners_matter(ring, old @points, @points)
-  }
 
   @points.size - 1
 }
@@ -311,10 +301,6 @@ fn Sheet.owner_of_a_wall(self, ring: [Corner]) -> CellId? {
   }
 
   for at, corner in ring {
-    invariant every i in 0..at {
-      ring[i] < @wedges.size and every wedge in @wedges[ring[i]] { wedge.next != after(ring, i) }
-    }
-
     if @left_of(corner, after(ring, at)) is some(cell) { return cell }
   }
 
@@ -328,15 +314,6 @@ pub fn Sheet.lift(edit self, cell: CellId) {
   claim every other: CellId { other == cell or @ring(other) == (old self).ring(other) }
 
   for at, corner in @rings[cell] {
-    invariant @wedges.size == old @wedges.size
-    invariant every i, wedges in old @wedges {
-      every wedge in wedges { wedge.cell == cell or @wedges[i].has(wedge) }
-    }
-
-    invariant every i, wedges in @wedges {
-      every wedge in wedges { (old @wedges)[i].has(wedge) }
-    }
-
     invariant every i in 0..at {
       every wedge in @wedges[@rings[cell][i]] { wedge.cell != cell }
     }

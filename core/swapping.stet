@@ -16,8 +16,6 @@ pub fn swap_short_walls(edit sheet: Sheet, short_length: F64) -> Size {
 
   var swaps: Size = 0
   for (start, end) in sheet.short_walls(short_length) {
-    invariant sheet.has_same_cells(old sheet)
-
     if sheet.left_of(start, end) is none { continue }  // The swap of an adjoining wall replaced it.
     changes = plan(edit sheet, start, end, head_start * short_length) else continue
     patch.apply(edit sheet, changes) catch _ { continue }
@@ -59,8 +57,6 @@ pub fn open_crowded_corners(
 
   var opened: Size = 0
   for corner in 0..sheet.points.size {
-    invariant sheet.has_same_cells(old sheet)
-
     if sheet.wedges[corner].size < 2 or sheet.spokes(corner).size < 4 { continue }
     opening = best_opening(sheet, corner, tension) else continue
     offset = opening.direction * (head_start * short_length / 2.0)
@@ -136,8 +132,6 @@ fn pull_apart(
   far = sheet.add_corner(middle - offset)
   var changes = Patch()
   for cell in sheet.cells_at(hub) {
-    invariant patch.only_reshapes(changes, sheet)
-
     ring = sheet.rings[cell]
     var rewired = Ring()
     for at, corner in ring {

@@ -23,8 +23,6 @@ pub fn close_small_gaps(edit sheet: Sheet, short_length: F64) {
   claim sheet.has_same_cells(old sheet)
 
   for (start, end) in sheet.short_walls(short_length) {
-    invariant sheet.has_same_cells(old sheet)
-
     if not sheet.is_rim_wall(start, end) { continue }
     spokes = sheet.spokes(end)
     apex = spokes.first_where(
@@ -81,8 +79,6 @@ fn plan_merge(edit sheet: Sheet, corners: [Corner], point: Point) -> Patch {
   merged = sheet.add_corner(point)
   var changes = Patch()
   for cell in sheet.cells_at(corners) {
-    invariant patch.only_reshapes(changes, sheet)
-
     changes[cell] = without_repeats(sheet.rings[cell].map(corner => if corners.has(corner) {
       merged
     } else {

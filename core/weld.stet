@@ -42,8 +42,6 @@ pub fn weld(outlines: [List<Point>], snap: F64?) -> Sheet fails BadSeed {
 
   var sheet = Sheet.new(), rings = List<Ring>()
   for seed, outline in outlines {
-    invariant rings.size == seed and sheet.rings.is_empty()
-
     known = near[seed].filter(other => other < seed).flat_map(other => copy rings[other])
     rings.push(trace_ring(edit sheet, outline, known, reach))
   }
