@@ -1,3 +1,4 @@
+import random
 import ./helpers { two_squares }
 
 test "a shared wall has a cell on each side, and is visited once" {
@@ -31,4 +32,26 @@ test "only corners that no cell has are recycled" {
   sheet.recycle_corners()
   expect List.filled_by(3, _ => sheet.add_corner(Point.zero())) == [3, 0, 6]
   expect sheet.outline(1) == two_squares().outline(1)
+}
+
+// On a coarse lattice, corners often land exactly on walls and on each other.
+test "checking only the rim keeps every pair of cells apart" {
+  var rng = random.new(each(0..4)), sheet = Sheet.new()
+  for i in 0..36 {
+    _ = sheet.add_corner(Point { x: F64(i % 6 * 2), y: F64(i / 6 * 2) })
+  }
+
+  for i in 0..29 {
+    if i % 6 < 5 and rng.chance(0.8) { sheet.place(i, [i, i + 1, i + 7, i + 6]) }
+  }
+
+  for _ in 0..60 {
+    goals = sheet.points.map(p => p + Point { x: F64(rng.below(5) - 2), y: F64(rng.below(3) - 1) })
+    _ = sheet.move_corners(goals)
+    for cell in sheet.cells() {
+      expect sheet.cells().all(
+        other => other <= cell or not clash(sheet.rings[cell], sheet.rings[other], sheet.points)
+      )
+    }
+  }
 }
