@@ -11,3 +11,17 @@
 4. A swap or split that's declined leaves the tissue as it was, and a corner whose move is declined stays where it was.
 5. Every living cell traces back to exactly one starting cell.
 6. The cells in the mosaic are exactly those that the family tree calls living.
+
+## Other rules
+- Cuts are tried every five degrees through a cell's center. The best is short and even, and folds neither daughter. It stays a tenth of a wall's length from any corner, so it may miss the center slightly.
+- A cell divides at most once in a step, by its actual area and not its target.
+- Daughters share their mother's target area in proportion to their own areas.
+- A swap never tears the sheet, so a wall with the outside at both ends stays. A triangle can't give up a wall.
+- A wall that's swapped in a step starts at 1.5 times `swap_length`. One that's swapped by hand keeps its length.
+- Below `swap_length` a wall's tension fades, and below half of it the wall pushes back.
+- A step opens a corner of four or more walls into a new wall, if the tensions would lengthen that wall. That counts as a swap, and `tension` may be asked about cells that don't yet share a wall.
+- A step drops a corner of only two walls if one of them is shorter than `swap_length`, so it thins a finely drawn seed.
+- Gaps between cells shrink under the rim's tension, and close once they're triangles of short walls.
+- Vanishing is never declined. If closing in would fold a neighbor, the cell leaves a gap, which may cut the sheet in two.
+- Nothing pins the rim, so the sheet may drift.
+- Coordinates must be within 1e150 of 0, so that areas can't overflow.
