@@ -262,6 +262,8 @@ pub fn Sheet.place(edit self, cell: CellId, ring: [Corner]) fails Misfit {
   claim if succeeds { @has(cell) and @ring(cell) == ring }
   claim every other: CellId { other == cell or @ring(other) == (old self).ring(other) }
 
+  // The geometry would also catch a repeated corner or a wall that's taken, but the claims about
+  // walls shouldn't rest on floats.
   outline = outline_of(ring, @points)
   if not has_no_repeats(ring) or not is_simple(outline) { fail :folded }
   if @owner_of_a_wall(ring) is some(other) { fail :overlaps(other) }
