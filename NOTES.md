@@ -1,8 +1,7 @@
 # Notes
 
 ## Open questions
-- The spec only forbids a cell to fold over itself. May two parts of the rim grow through each other? We assume not: they stop where they meet, and don't fuse.
-- What is a cell's "short width"? We take the shortest straight cut through its center.
+None.
 
 ## Rules that must always hold
 1. Every interior wall belongs to exactly two cells, and every wall on the rim to one.
@@ -13,6 +12,8 @@
 6. The cells in the mosaic are exactly those that the family tree calls living.
 
 ## Other rules
+- Parts of the rim that meet stop there, and don't fuse.
+- A cell's short width is the shortest straight cut through its center.
 - Cuts are tried every five degrees through a cell's center. The best is short and even, and folds neither daughter. It stays a tenth of a wall's length from any corner, so it may miss the center slightly.
 - A cell divides at most once in a step, by its actual area and not its target.
 - Daughters share their mother's target area in proportion to their own areas.
