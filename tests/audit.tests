@@ -2,7 +2,7 @@
 // own geometry.
 
 import math
-import tissue { Point, Seed, Tissue, Wall }
+import tissue { Amount, Point, Seed, Tissue, Wall }
 
 pub fn shape(corners: [(F64, F64)]) -> List<Point> { corners.map(((x, y)) => Point { x, y }) }
 
@@ -16,12 +16,20 @@ pub fn grid(columns: Size, rows: Size) -> List<List<Point>> {
 }
 
 // Each cell's data is its seed's number.
-pub fn numbered(outlines: [List<Point>]) -> Tissue<Int> {
-  Tissue.new(List.filled_by(outlines.size, i => Seed<Int> {
+pub fn numbered(outlines: [List<Point>], snap: Amount? = none) -> Tissue<Int> {
+  seeds = List.filled_by(outlines.size, i => Seed<Int> {
     outline: outlines[i],
     target_area: 1.0,
     data: i,
-  }))
+  })
+
+  Tissue.new(seeds, snap)
+}
+
+// What the user is told, if these outlines are refused.
+pub fn refusal(outlines: [List<Point>], snap: Amount? = none) -> Text? {
+  _ = numbered(outlines, snap) catch e { return "{e}" }
+  none
 }
 
 pub fn total_area(sheet: Tissue<Int>) -> F64 { math.sum_of(sheet.cells(), cell => cell.area) }
