@@ -26,6 +26,8 @@ pub fn weld(outlines: [List<Point>], snap: F64?) -> Sheet fails BadSeed {
     every cell: CellId { result.has(cell) == (cell < outlines.size) }
   }
 
+  claim if fails :not_simple(seed) { seed < outlines.size and not is_sound(outlines[seed]) }
+
   var index = Index.new(), smallest = F64.infinity()
   for seed, outline in outlines {
     if not outline.all(polygon.is_in_range) or polygon.area(outline) == 0.0 {
@@ -59,6 +61,23 @@ pub fn weld(outlines: [List<Point>], snap: F64?) -> Sheet fails BadSeed {
   }
 
   sheet
+}
+
+// Whether an outline, just as it was given, goes around some area without meeting itself.
+fn is_sound(outline: [Point]) -> Bool {
+  has_area(outline) and polygon.is_simple(counterclockwise(copy outline))
+}
+
+fn has_area(outline: [Point]) -> Bool {
+  outline.all(polygon.is_in_range) and polygon.area(outline).abs() >= F64.smallest_normal()
+}
+
+// Also drops each point that's the same as the one before it.
+fn counterclockwise(take outline: List<Point>) -> List<Point> {
+  outline.dedup()
+  if outline.first() == outline.last() { _ = outline.pop() }
+  if polygon.area(outline) < 0.0 { outline.reverse() }
+  outline
 }
 
 // Turns an outline into a counterclockwise ring, using the `known` corners where it can.
