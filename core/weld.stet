@@ -6,13 +6,14 @@ import ./sheet { Corner, Ring, Sheet, without_repeats }
 import ../family { CellId }
 
 // Each number is a position in the list of seeds.
-pub type BadSeed = not_simple(Size) | overlapping(Size, Size)
+pub type BadSeed = not_simple(Size) | overlapping(Size, Size) | snap_too_large(Size)
 
 pub BadSeed is Shown {
   fn text(self) -> Text {
     match self {
       :not_simple(seed) => "seed {seed} crosses or touches itself, has no area, or has a coordinate that isn't within 1e150 of 0"
       :overlapping(first, second) => "seeds {first} and {second} overlap"
+      :snap_too_large(seed) => "the snap is too large for seed {seed}"
     }
   }
 }
@@ -30,9 +31,7 @@ pub fn weld(outlines: [List<Point>], snap: F64?) -> Sheet fails BadSeed {
 
   var index = Index.new(), smallest = F64.infinity()
   for seed, outline in outlines {
-    if not outline.all(polygon.is_in_range) or polygon.area(outline) == 0.0 {
-      fail :not_simple(seed)
-    }
+    if not has_area(outline) { fail :not_simple(seed) }
 
     bounds = Bounds.around(outline)
     index.put(seed, bounds)
@@ -54,6 +53,7 @@ pub fn weld(outlines: [List<Point>], snap: F64?) -> Sheet fails BadSeed {
     others = Set.of(near[seed].flat_map(other => copy rings[other])).difference(Set.of(ring)).keys()
     sheet.place(seed, with_junctions(ring, others, sheet.points, reach)) catch misfit {
       match misfit {
+        :folded if is_sound(outlines[seed]) => fail :snap_too_large(seed)
         :folded => fail :not_simple(seed)
         :overlaps(other) => fail :overlapping(other, seed)
       }
