@@ -1,5 +1,12 @@
-import tissue { Tissue }
-import ./audit { audit, numbered, shape, total_area }
+import math { tau }
+import random { Rng }
+import tissue { Point, Tissue }
+import vectors { vec2 }
+import ./audit { audit, numbered, rectangle, shape, total_area }
+import ./mosaics { Mosaic, distance_to, finely_drawn, trace, width }
+
+const snap = 0.02
+const min_width = 5.0 * snap
 
 fn rim_size(sheet: Tissue<Int>) -> Size { sheet.walls().count(wall => wall.right is none) }
 
@@ -39,4 +46,163 @@ test "the cells around a short wall agree about it, in any order" {
       if seed % 2 != other_seed % 2 { expect are_neighbors(sheet, cell, other) }
     }
   }
+}
+
+test "a gap that's wider than the snap stays a gap" {
+  squares = [rectangle(0.0, 0.0, 100.0, 100.0), rectangle(each(103.5, 110.0), 0.0, 100.0, 100.0)]
+  var rng = random.new(1)
+  sheet = numbered(each(squares, squares.map(square => finely_drawn(edit rng, square, 3.0))), 3.0)
+  expect sheet.cells().all(cell => cell.neighbors.is_empty())
+}
+
+test "a small hole stays a hole" {
+  notched = shape([(0.0, 0.0), (45.0, 0.0), (50.0, 7.0), (55.0, 0.0), (100.0, 0.0), (50.0, 90.0)])
+  expect rim_size(numbered([notched, rectangle(0.0, -50.0, 100.0, 50.0)], 3.0)) == 8
+}
+
+test "sides that are exactly a snap apart are joined" {
+  expect rim_size(numbered([rectangle(0.0, 0.0, 0.99, 1.0), rectangle(1.01, 0.0, 1.0, 1.0)], 0.02))
+    == 6
+}
+
+test "corners near another seed's side are joined to it" {
+  sheet = numbered(
+    [
+      rectangle(0.0, 0.0, 100.0, 50.0),
+      rectangle(0.0, 51.0, 50.0, 50.0),
+      rectangle(50.0, 51.0, 50.0, 50.0),
+    ],
+    3.0,
+  )
+  audit(sheet)
+  expect sheet.cells().all(cell => cell.neighbors.size == 2)
+}
+
+test "a finely drawn curve keeps its shape" {
+  circle = List.filled_by(300, i => {
+    angle = tau * F64(i) / 300.0
+    vec2(angle.cos(), angle.sin()) * 50.0
+  })
+
+  expect (total_area(numbered([circle], 3.0)) - 7854.0).abs() < 78.54
+}
+
+// Checks a tissue against the mosaic that was traced. Its rim must be within `slack` of the true
+// one, and only a wall that's shorter than that may be lost.
+fn compare(sheet: Tissue<Int>, truth: Mosaic, slack: F64, bend: F64 = 0.0) {
+  audit(sheet)
+  true_walls = mosaics.walls_of(truth)
+  true_rim = true_walls.filter(wall => wall.right is none)
+  for wall in sheet.walls().filter(wall => wall.right is none) {
+    for point in [wall.start, wall.start.mix(wall.end, 0.5)] {
+      expect true_rim.any(rim => distance_to(bent(point, -bend), rim.start, rim.end) <= slack)
+    }
+  }
+
+  var borders = Map<(Size, Size), F64>()
+  for wall in true_walls {
+    right = wall.right else continue
+    borders.get_or_insert((wall.left, right), 0.0) += (wall.end - wall.start).length()
+  }
+
+  for (one, other), length in borders {
+    if not are_neighbors(sheet, one, other) { expect length <= slack }
+  }
+}
+
+fn bent(point: Point, bend: F64) -> Point { point + vec2(0.0, bend * (5.0 * point.x).sin()) }
+
+// By Euler's formula, which notices a hole however small it is.
+fn has_no_holes(sheet: Tissue<Int>) -> Bool {
+  corners = sheet.cells().flat_map(cell => cell.outline.map(at => (at.x.bits(), at.y.bits())))
+  Set.of(corners).size - sheet.walls().size + sheet.cells().size == 1
+}
+
+test "a traced mosaic of 300 cells has no cracks" {
+  var rng = random.new(each(0..10))
+  truth = mosaics.scattered(edit rng, 300)
+  if truth.any(outline => width(outline) <= min_width) { return }
+  traced = truth.map(outline => outline.map(at => at.map(x => x + 0.01 * (rng.float() - 0.5))))
+  sheet = numbered(traced, snap)
+  compare(sheet, truth, 2.0 * snap)
+  expect has_no_holes(sheet)
+}
+
+type Pattern = scattered | near_grid | rosette | bricks | shards
+
+fn draw_mosaic(edit rng: Rng, pattern: Pattern) -> Mosaic {
+  loop {
+    var mosaic = match pattern {
+      :scattered => mosaics.scattered(edit rng, 16)
+      :near_grid => mosaics.near_grid(edit rng)
+      :rosette => mosaics.rosette(edit rng)
+      :bricks => mosaics.bricks(edit rng)
+      :shards => mosaics.shards(edit rng, min_width)
+    }
+
+    rng.shuffle(edit mosaic)
+    if mosaic.all(outline => width(outline) > min_width) { return mosaic }
+  }
+}
+
+test "any tracing of a mosaic is joined as the mosaic is" (draw: u32) {
+  var rng = random.new(draw)
+  truth = draw_mosaic(edit rng, each(Pattern.all))
+  error = each(0.0, snap / 2.0)
+  sheet = numbered(truth.map(outline => trace(edit rng, outline, error)), snap)
+  compare(sheet, truth, 4.0 * snap)
+  expect has_no_holes(sheet)
+}
+
+fn try_with_gaps(draw: u32, pattern: Pattern) {
+  var rng = random.new(draw)
+  truth = draw_mosaic(edit rng, pattern).filter(_ => rng.chance(0.7))
+  sheet = numbered(truth.map(outline => trace(edit rng, outline, snap / 2.0)), snap)
+  compare(sheet, truth, 4.0 * snap)
+}
+
+test "a tracing of a mosaic with gaps has no others" (draw: u32, pattern: Pattern) {
+  try_with_gaps(draw, pattern)
+}
+
+test "a sliver that touches the rim at both ends is closed" { try_with_gaps(4194309, :bricks) }
+
+test "curved walls are joined, though each side has its own corners" (draw: u32, pattern: Pattern) {
+  if pattern == :rosette { return }  // Corners along its sharp tips would put it beyond the limit.
+  var rng = random.new(draw)
+  truth = draw_mosaic(edit rng, pattern)
+
+  // Drawing a curve with straight sides uses up the rest of the half snap.
+  traced = truth.map(outline => {
+    curved = finely_drawn(edit rng, outline, 2.0 * snap).map(point => bent(point, 0.1))
+    trace(edit rng, curved, 0.47 * snap)
+  })
+
+  sheet = numbered(traced, snap)
+  compare(sheet, truth, 4.0 * snap, bend: 0.1)
+  expect has_no_holes(sheet)
+}
+
+fn try_too_fine(draw: u32) {
+  var rng = random.new(draw)
+  truth = mosaics.scattered(edit rng, 16).map(outline => outline.map(point => point * (3.0 * snap)))
+  sheet = numbered(truth.map(outline => trace(edit rng, outline, snap / 2.0)), snap) catch bad {
+    expect bad is :snap_too_large(seed) and width(truth[seed]) < min_width
+    return
+  }
+
+  compare(sheet, truth, 4.0 * snap)
+  expect has_no_holes(sheet)
+}
+
+test "a mosaic that's too fine is joined soundly, or the snap is blamed" (draw: u32) {
+  try_too_fine(draw)
+}
+
+test "a slender seed doesn't silently lose a neighbor" {
+  try_too_fine(each(2095350518, 3750882604))
+}
+
+test "thin seeds that fit aren't said to overlap" {
+  try_too_fine(each(1799097, 15497032, 202442868))
 }
