@@ -25,7 +25,7 @@ pub fn Bounds.touches(self, other: Bounds) -> Bool {
     and other.low.y <= @high.y
 }
 
-fn Bounds.has(self, point: Point) -> Bool {
+pub fn Bounds.has(self, point: Point) -> Bool {
   @low.x <= point.x <= @high.x and @low.y <= point.y <= @high.y
 }
 

@@ -50,6 +50,26 @@ pub fn center(outline: [Point]) -> Point {
   outline[0] + offset
 }
 
+// For a long strip this is its width, and for a disk it's the radius.
+pub fn mean_width(outline: [Point]) -> F64 {
+  var perimeter = 0.0
+  for at, corner in outline { perimeter += (after(outline, at) - corner).length() }
+  2.0 * area(outline).abs() / perimeter
+}
+
+pub fn nearest_on_segment(point: Point, a: Point, b: Point) -> Point {
+  (side, offset) = (b - a, point - a)
+  if offset.dot(side) <= 0.0 { return a }
+  if offset.dot(side) >= side.length_squared() { return b }
+
+  // Going across from the point, and not along from a, leaves one that's on the segment unrounded.
+  point - side.perpendicular() * (side.cross(offset) / side.length_squared())
+}
+
+pub fn distance_to_segment(point: Point, a: Point, b: Point) -> F64 {
+  (nearest_on_segment(point, a, b) - point).length()
+}
+
 type Turn = left | straight | right
 
 // Which way a path turns as it goes from a through b to c.
@@ -168,7 +188,7 @@ fn leads_inside(outline: [Point], at: Int, goal: Point) -> Bool {
 }
 
 // Whether a point that isn't on a simple outline is inside it.
-fn encloses(outline: [Point], point: Point) -> Bool {
+pub fn encloses(outline: [Point], point: Point) -> Bool {
   var is_inside = false
   for i, a in outline {
     b = after(outline, i)

@@ -1,8 +1,12 @@
 // Joins separate polygons into one sheet.
 
+import ./draft { Draft, SeedId }
+import ./gathering { gather }
+import ./mending { crosses_itself_deeply, mend, search_range }
 import ./nearby { Bounds, Index }
 import ./polygon { Point, after }
-import ./sheet { Corner, Ring, Sheet, without_repeats }
+import ./sheet { Corner, Ring, Sheet }
+import ./trimming { loses_too_much }
 import ../family { CellId }
 
 // Each number is a position in the list of seeds.
@@ -21,7 +25,7 @@ pub BadSeed is Shown {
 // As a share of the smallest outline's size. It's enough to hide the rounding in sines and cosines.
 const default_snap = 1e-6
 
-// Makes a sheet whose cell n has outline n. Points no farther apart than `snap` count as the same.
+// Makes a sheet whose cell n has outline n. Outlines are joined where they come within `snap`.
 pub fn weld(outlines: [List<Point>], snap: F64?) -> Sheet fails BadSeed {
   claim if succeeds {
     every cell: CellId { result.has(cell) == (cell < outlines.size) }
@@ -34,33 +38,128 @@ pub fn weld(outlines: [List<Point>], snap: F64?) -> Sheet fails BadSeed {
     if not has_area(outline) { fail :not_simple(seed) }
 
     bounds = Bounds.around(outline)
+    if snap is some(given) and bounds.longer_side() <= given { fail :snap_too_large(seed) }
     index.put(seed, bounds)
     smallest = min(smallest, bounds.longer_side())
   }
 
-  reach = snap else (smallest * default_snap)
-  near = outlines.map(outline => index.near(Bounds.around(outline).widened(2.0 * reach)))
+  // The excess is for points that are exactly a snap apart, but for rounding.
+  reach = (snap else (smallest * default_snap)) * (1.0 + 1e-9)
+  near = outlines.map(outline => index.near(Bounds.around(outline).widened(search_range * reach)))
 
-  var sheet = Sheet.new(), rings = List<Ring>()
+  var draft = Draft.new(outlines, reach / 2.0)
   for seed, outline in outlines {
-    known = near[seed].filter(other => other < seed).flat_map(other => copy rings[other])
-    rings.push(trace_ring(edit sheet, outline, known, reach))
+    // A scribble would be refused after mending too, but that could take minutes.
+    if crosses_itself_deeply(draft, seed, reach) { fail refusal(seed, outline, is_twisted: true) }
   }
 
-  for seed, ring in rings {
+  refuse_deep_overlaps(outlines, near, 2.0 * reach)
+  gather(edit draft, near, reach)
+  mend(edit draft, near, reach)
+
+  var bodies = List<Ring>()
+  for seed, outline in outlines { bodies.push(body_of(draft, seed, outline)) }
+
+  var sheet = Sheet.new(), numbers = List<Corner?>()
+  for corner, point in draft.points {
+    numbers.push(if draft.seeds_at[corner].is_empty() { none } else { sheet.add_corner(point) })
+  }
+
+  for seed, body in bodies {
     invariant every cell: CellId { sheet.has(cell) == (cell < seed) }
 
-    others = Set.of(near[seed].flat_map(other => copy rings[other])).difference(Set.of(ring)).keys()
-    sheet.place(seed, with_junctions(ring, others, sheet.points, reach)) catch misfit {
+    ring = body.map(corner => numbers[corner] else panic("a ring's corners are in use"))
+    sheet.place(seed, ring) catch misfit {
       match misfit {
-        :folded if is_sound(outlines[seed]) => fail :snap_too_large(seed)
-        :folded => fail :not_simple(seed)
-        :overlaps(other) => fail :overlapping(other, seed)
+        :folded => fail refusal(seed, outlines[seed], is_twisted: true)
+        :overlaps(other) => fail overlap_refusal(draft, outlines, other, seed, reach)
       }
     }
   }
 
+  // This comes last, since mending can also thin a seed whose real fault is an overlap.
+  for seed, outline in outlines {
+    if loses_too_much(draft, bodies, seed, reach) { fail refusal(seed, outline, is_twisted: false) }
+  }
+
   sheet
+}
+
+// Mending could hide a deep overlap a little at a time, or spread it to innocent seeds.
+fn refuse_deep_overlaps(outlines: [List<Point>], near: [List<SeedId>], depth: F64) fails BadSeed {
+  for seed, others in near {
+    for other in others {
+      (one, two) = (outlines[seed], outlines[other])
+      if other < seed and (pokes_into(one, two, depth) or pokes_into(two, one, depth)) {
+        fail :overlapping(other, seed)
+      }
+    }
+  }
+}
+
+// Whether a corner of one outline, or the middle of a side, is more than `depth` inside another.
+fn pokes_into(guest: [Point], host: [Point], depth: F64) -> Bool {
+  inside = Bounds.around(host).widened(-depth)
+  for at, corner in guest {
+    for point in [corner, corner.mix(after(guest, at), 0.5)] {
+      if inside.has(point) and is_deep_in(point, host, depth) { return true }
+    }
+  }
+
+  false
+}
+
+fn is_deep_in(point: Point, outline: [Point], depth: F64) -> Bool {
+  polygon.encloses(outline, point) and sides_within(outline, point, depth) == 0
+}
+
+// A seed's ring, without any thin parts that have closed up.
+fn body_of(draft: Draft, seed: SeedId, outline: [Point]) -> Ring fails BadSeed {
+  (body, offcuts) = draft.body_and_offcuts(seed)
+  if polygon.area(draft.outline(body)) <= 0.0 { fail :snap_too_large(seed) }
+  if offcuts.first_where(ring => ring.size > 2) is some(ring) {
+    // Pinching a neck leaves a lobe outside the body, and pinching a notch leaves a hole inside it.
+    offcut = draft.outline(ring)
+    is_hole = polygon.area(offcut) < 0.0
+    is_inside = polygon.overlap(draft.outline(body), counterclockwise(offcut))
+    fail refusal(seed, outline, is_twisted: is_hole != is_inside)
+  }
+
+  body
+}
+
+// Says why a seed couldn't be made into a cell. Tracing can make the sides of a thin part cross, so
+// the outline is only blamed for a crossing that left the seed twisted, or for an exact touch.
+fn refusal(seed: SeedId, outline: [Point], is_twisted: Bool) -> BadSeed {
+  if not is_sound(outline) and (is_twisted or touches_itself(outline)) {
+    :not_simple(seed)
+  } else {
+    :snap_too_large(seed)
+  }
+}
+
+// Says why two cells overlap. If their outlines don't, then mending dragged their corners or one
+// was too thin to trace, and the snap is too large for the thinnest seed there.
+fn overlap_refusal(
+  draft: Draft,
+  outlines: [List<Point>],
+  first: SeedId,
+  second: SeedId,
+  snap: F64,
+) -> BadSeed {
+  (one, two) = (outlines[first], outlines[second])
+  is_real = pokes_into(one, two, snap)
+    or pokes_into(two, one, snap)
+    or is_deep_in(polygon.center(one), two, snap)
+  corners = draft.rings[first] + draft.rings[second]
+  dragged = corners.filter(corner => draft.drift(corner) > snap / 2.0)
+  involved = dragged.flat_map(corner => copy draft.seeds_at[corner])
+    + [first, second].filter(seed => polygon.mean_width(outlines[seed]) < snap)
+  if not is_real and involved.min_by(seed => polygon.mean_width(outlines[seed])) is some(seed) {
+    return :snap_too_large(seed)
+  }
+
+  :overlapping(first, second)
 }
 
 // Whether an outline, just as it was given, goes around some area without meeting itself.
@@ -80,39 +179,16 @@ fn counterclockwise(take outline: List<Point>) -> List<Point> {
   outline
 }
 
-// Turns an outline into a counterclockwise ring, using the `known` corners where it can.
-fn trace_ring(edit sheet: Sheet, outline: [Point], take known: List<Corner>, reach: F64) -> Ring {
-  var ring = Ring()
-  for point in outline {
-    if known.find_where(corner => (sheet.points[corner] - point).length() <= reach) is some(at) {
-      ring.push(known[at])
-    } else {
-      corner = sheet.add_corner(point)
-      known.push(corner)
-      ring.push(corner)
-    }
-  }
-
-  ring = without_repeats(ring)
-  if polygon.area(outline) < 0.0 { ring.reverse() }
-  ring
+fn touches_itself(outline: [Point]) -> Bool {
+  corners = counterclockwise(copy outline)
+  corners.any(point => sides_within(corners, point, 0.0) > 2)
 }
 
-// Adds to a ring the corners of other cells that lie along its sides, as they do in a brick wall.
-fn with_junctions(ring: [Corner], others: [Corner], points: [Point], reach: F64) -> Ring {
-  var joined = Ring()
-  for at, corner in ring {
-    (start, end) = (points[corner], points[after(ring, at)])
-    along = others.filter(other => is_beside(points[other], start, end, reach))
-    joined.push(corner)
-    joined.extend(along.sorted_by(other => (points[other] - start).dot(end - start)))
+fn sides_within(outline: [Point], point: Point, distance: F64) -> Int {
+  var count = 0
+  for at, start in outline {
+    if polygon.distance_to_segment(point, start, after(outline, at)) <= distance { count += 1 }
   }
 
-  joined
-}
-
-fn is_beside(point: Point, start: Point, end: Point, reach: F64) -> Bool {
-  (side, offset) = (end - start, point - start)
-  0.0 < offset.dot(side) < side.length_squared()
-    and side.cross(offset).abs() <= reach * side.length()
+  count
 }

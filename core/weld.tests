@@ -53,3 +53,20 @@ test "no outlines make it panic" (outlines: List<List<(F64, F64)>>) {
   sheet = weld(outlines.map(outline => shape(outline)), none) catch _ { return }
   expect sheet.cells().size == outlines.size
 }
+
+test "no snap makes it panic or go on forever" (outlines: List<List<(u8, u8)>>, snap: u8) {
+  shapes = outlines.map(outline => shape(outline.map(((x, y)) => (F64(x % 16), F64(y % 16)))))
+  sheet = weld(shapes, F64(snap % 6)) catch _ { return }
+  expect sheet.cells().size == outlines.size
+}
+
+test "a wall of no length doesn't cross itself" {
+  outlines: List<List<(Int, Int)>> = [
+    [(4, 0), (2, 5), (1, 0)],
+    [(0, 3), (0, 5), (0, 0), (3, 1)],
+    [(4, 0), (0, 5), (0, 0), (0, 5), (0, 1), (0, 0), (0, 6), (0, 1), (0, 4)]
+      + [(1, 0), (0, 4), (3, 0), (0, 3), (0, 0), (1, 0), (0, 4), (0, 0), (0, 5)],
+  ]
+  shapes = outlines.map(outline => shape(outline.map(((x, y)) => (F64(x), F64(y)))))
+  expect weld(shapes, 4.0) fails :snap_too_large(_)
+}
