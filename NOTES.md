@@ -10,6 +10,8 @@ None.
 4. A swap or split that's declined leaves the tissue as it was, and a corner whose move is declined stays where it was.
 5. Every living cell traces back to exactly one starting cell.
 6. The cells in the mosaic are exactly those that the family tree calls living.
+7. Within README.md's limit, a tracing of a mosaic that fits is accepted, in any order of seeds, and has no crack that the mosaic didn't have.
+8. Seed n is cell n, and a sound outline is never said to cross itself.
 
 ## Other rules
 - Parts of the rim that meet stop there, and don't fuse.
@@ -25,4 +27,8 @@ None.
 - Gaps between cells shrink under the rim's tension, and close once they're triangles of short walls.
 - Vanishing is never declined. If closing in would fold a neighbor, the cell leaves a gap, which may cut the sheet in two.
 - Nothing pins the rim, so the sheet may drift.
+- Corners that are joined take the place of the earliest seed's.
+- A tip or whisker that's thinner than the snap may be trimmed. The seed is refused instead if that would cut off over six snaps that nothing borders, or part it from a neighbor along over four.
+- An outline that crosses itself by no more than about the snap is untangled, and not refused.
+- A hole between traced seeds may be closed if it's under about two snaps across, or three for a triangle.
 - Coordinates must be within 1e150 of 0, so that areas can't overflow.

@@ -84,8 +84,9 @@ pub type Tissue<T: Owned> {
   claim every id: CellId { @sheet.has(id) == @family.is_living(id) }
   claim @targets.size == @family.lives.size and @contents.size == @family.lives.size
 
-// Seed n becomes cell n. Corners within `snap` of each other, or of another seed's side, are
-// joined. By default that's a millionth of the smallest seed's length.
+// Seed n becomes cell n. Seeds are joined where they come within `snap` of each other, so each
+// corner may be off by half of that. By default it's a millionth of the smallest seed's length. A
+// seed that's under five snaps wide may be refused, as README.md explains.
 pub fn Tissue.new(take seeds: List<Seed<T>>, snap: Amount? = none) -> Tissue<T> fails BadSeed {
   claim if succeeds { result.family.founder_count == old seeds.size }
   claim if succeeds {
