@@ -7,8 +7,8 @@ import ./polygon { Point, after, mean_width }
 import ./sheet { Corner, Ring }
 
 // In snaps. Sides that were traced a snap apart may truly be two apart, which those of a 30° tip
-// are at this distance from its point. README.md's limit on tips comes from this.
-const max_lost_border = 4.0
+// are at four snaps from its point. The rest allows for error. README.md's limit comes from this.
+const max_lost_border = 4.5
 
 // More may be trimmed where nothing borders the seed, as no neighbor is lost there.
 const max_lost_whisker = 6.0
@@ -39,8 +39,12 @@ fn loses_a_neighbor(draft: Draft, bodies: [Ring], seed: SeedId, limit: F64) -> B
   (_, offcuts) = draft.body_and_offcuts(seed)
   var borders = Map<SeedId, List<Corner>>()
   for wall in offcuts {
-    for at, start in wall {
-      other = owner(draft, bodies, start, after(wall, at)) else continue
+    (a, b) = (wall[0], wall[1])
+    owners = [(a, b), (b, a)].filter_map(((start, end)) => owner(draft, bodies, start, end))
+
+    // The neighbors here may have been joined to each other by another route.
+    if owners.is_empty() and draft.distance(a, b) > limit { return true }
+    for other in owners {
       if other != seed { borders.get_or_insert(other, []).extend(wall) }
     }
   }

@@ -108,16 +108,18 @@ pub fn bricks(edit rng: Rng) -> Mosaic {
   mosaic
 }
 
-// A square that's broken by straight cuts, into pieces wider than `min_width` with no tip under
-// 30°.
-pub fn shards(edit rng: Rng, min_width: F64) -> Mosaic {
+// A square that's broken by straight cuts, into pieces wider than `min_width` that have no tip
+// under `min_tip` degrees.
+pub fn shards(edit rng: Rng, min_width: F64, min_tip: F64 = 30.0) -> Mosaic {
   var mosaic: Mosaic = [rectangle(0.0, 0.0, 3.0, 3.0)]
   for _ in 0..40 {
     at = rng.below(mosaic.size)
     (start, end) = rng.choice(sides(mosaic[at])) else panic("a shard has sides")
     (through, facing) = (start.mix(end, rng.float().powi(2)), direction(tau * rng.float()))
     pieces = [behind(mosaic[at], through, facing), behind(mosaic[at], through, -facing)]
-    if pieces.all(piece => width(piece) > min_width and sharpest(piece, min_width) >= tau / 12.0) {
+    if pieces.all(
+      piece => width(piece) > min_width and sharpest(piece, min_width) >= min_tip.to_radians()
+    ) {
       mosaic.remove(at)
       mosaic.extend(pieces)
     }

@@ -8,6 +8,9 @@ import ./mosaics { Mosaic, distance_to, finely_drawn, trace, width }
 const snap = 0.02
 const min_width = 5.0 * snap
 
+// For tips beyond README.md's limit: the most that trimming may take, and a snap for tracing error.
+const sharp_tip_slack = 5.5 * snap
+
 fn rim_size(sheet: Tissue<Int>) -> Size { sheet.walls().count(wall => wall.right is none) }
 
 fn are_neighbors(sheet: Tissue<Int>, one: Int, other: Size) -> Bool {
@@ -147,10 +150,11 @@ fn draw_mosaic(edit rng: Rng, pattern: Pattern) -> Mosaic {
 
 test "any tracing of a mosaic is joined as the mosaic is" (draw: u32) {
   var rng = random.new(draw)
-  truth = draw_mosaic(edit rng, each(Pattern.all))
+  pattern = each(Pattern.all)
+  truth = draw_mosaic(edit rng, pattern)
   error = each(0.0, snap / 2.0)
   sheet = numbered(truth.map(outline => trace(edit rng, outline, error)), snap)
-  compare(sheet, truth, 4.0 * snap)
+  compare(sheet, truth, if pattern == :rosette { sharp_tip_slack } else { 4.0 * snap })
   expect has_no_holes(sheet)
 }
 
@@ -205,4 +209,23 @@ test "a slender seed doesn't silently lose a neighbor" {
 
 test "thin seeds that fit aren't said to overlap" {
   try_too_fine(each(1799097, 15497032, 202442868))
+}
+
+fn try_sharp_tips(draw: u32) {
+  var rng = random.new(draw), truth = mosaics.shards(edit rng, min_width, min_tip: 0.0)
+  rng.shuffle(edit truth)
+  sheet = numbered(truth.map(outline => trace(edit rng, outline, snap / 2.0)), snap) catch bad {
+    expect bad is :snap_too_large(_)
+    return
+  }
+
+  compare(sheet, truth, sharp_tip_slack)
+}
+
+test "a tip that's too sharp is joined soundly, or the snap is blamed" (draw: u32) {
+  try_sharp_tips(draw)
+}
+
+test "a tip isn't silently trimmed once its neighbors have joined across it" {
+  try_sharp_tips(3027695203)
 }
