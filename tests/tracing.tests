@@ -8,8 +8,8 @@ import ./mosaics { Mosaic, distance_to, finely_drawn, trace, width }
 const snap = 0.02
 const min_width = 5.0 * snap
 
-// For tips beyond README.md's limit: the most that trimming may take, and a snap for tracing error.
-const sharp_tip_slack = 5.5 * snap
+// For tips beyond README.md's limit. Joining may take two snaps of a border, and trimming 4.5 more.
+const sharp_tip_slack = 6.5 * snap
 
 fn rim_size(sheet: Tissue<Int>) -> Size { sheet.walls().count(wall => wall.right is none) }
 
@@ -227,5 +227,5 @@ test "a tip that's too sharp is joined soundly, or the snap is blamed" (draw: u3
 }
 
 test "a tip isn't silently trimmed once its neighbors have joined across it" {
-  try_sharp_tips(3027695203)
+  try_sharp_tips(each(3027695203, 4224937235, 409447454))
 }
