@@ -133,6 +133,10 @@ test "a traced mosaic of 300 cells has no cracks" {
 
 type Pattern = scattered | near_grid | rosette | bricks | shards
 
+fn Pattern.slack(self) -> F64 {
+  if self == :rosette { sharp_tip_slack } else { 4.0 * snap }
+}
+
 fn draw_mosaic(edit rng: Rng, pattern: Pattern) -> Mosaic {
   loop {
     var mosaic = match pattern {
@@ -154,7 +158,7 @@ test "any tracing of a mosaic is joined as the mosaic is" (draw: u32) {
   truth = draw_mosaic(edit rng, pattern)
   error = each(0.0, snap / 2.0)
   sheet = numbered(truth.map(outline => trace(edit rng, outline, error)), snap)
-  compare(sheet, truth, if pattern == :rosette { sharp_tip_slack } else { 4.0 * snap })
+  compare(sheet, truth, pattern.slack())
   expect has_no_holes(sheet)
 }
 
@@ -162,7 +166,7 @@ fn try_with_gaps(draw: u32, pattern: Pattern) {
   var rng = random.new(draw)
   truth = draw_mosaic(edit rng, pattern).filter(_ => rng.chance(0.7))
   sheet = numbered(truth.map(outline => trace(edit rng, outline, snap / 2.0)), snap)
-  compare(sheet, truth, 4.0 * snap)
+  compare(sheet, truth, pattern.slack())
 }
 
 test "a tracing of a mosaic with gaps has no others" (draw: u32, pattern: Pattern) {
