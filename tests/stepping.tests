@@ -3,9 +3,12 @@ import random
 import tissue { Report, Rules, honeycomb }
 import vectors { vec2 }
 
-import ./audit { audit, grid, numbered }
+import ./audit { audit, grid, numbered, rectangle, shape }
 
 const rules = Rules.for_cells(1.0)
+
+// With no sweeps nothing moves, so a step sees the areas and lengths that a test gave it.
+const still = Rules { ..rules, sweeps: 0 }
 
 test "a tissue at rest stays as it is" {
   var comb = numbered(honeycomb(1))
@@ -34,6 +37,55 @@ test "with no split area, cells only swell" {
   sheet.set_targets(_ => 9.0)
   _ = sheet.step(Rules { ..rules, split_area: none }, (_, _) => 0.0, (_, _) => panic("no division"))
   expect sheet.cells()[0].area.is_near(9.0, 0.01)
+}
+
+test "cells divide and vanish by their actual areas, whatever their targets" {
+  widths = [1.5, 1.4, 1.0, 0.03, 0.029]
+  var sheet = numbered(List.filled_by(5, i => rectangle(0.0, 2.0 * F64(i), widths[i], 1.0)))
+  target = each(0.0, 1.0, 9.0)
+  sheet.set_targets(_ => target)
+  expect sheet.step(Rules { ..still, swap_length: 0.0 }, (_, _) => 0.1, (n, _) => (n, n))
+    == Report { divided: [0], vanished: [4] }
+}
+
+test "a huge cell divides just once in a step" {
+  var sheet = numbered([rectangle(0.0, 0.0, 8.0, 8.0)])
+  expect sheet.step(still, (_, _) => 0.1, (n, _) => (n, n)).divided == [0]
+  expect sheet.step(still, (_, _) => 0.1, (n, _) => (n, n)).divided == [1, 2]
+}
+
+test "a split that's declined isn't reported, and doesn't stop the others" {
+  // Out here floats are whole numbers, so the small triangle can't be cut.
+  far = F64(1 << 52)
+  triangle = shape([(far, far), (far + 1.0, far), (far, far + 1.0)])
+  var sheet = numbered([triangle, rectangle(far + 8.0, far, 8.0, 4.0)])
+  report = sheet.step(Rules { ..still, split_area: 0.1 }, (_, _) => 0.1, (n, _) => (n, n))
+  expect report == Report { divided: [1] }
+  expect sheet.cells().map(cell => cell.id) == [0, 2, 3]
+}
+
+test "a step reports the moves that relaxing declined" {
+  var islands = numbered([rectangle(0.0, 0.0, 1.0, 1.0), rectangle(1.1, 0.3, 1.0, 1.0)])
+  islands.set_targets(_ => 3.0)
+  var twin = copy islands
+  declined = twin.relax(rules, (_, _) => 0.0)
+  expect declined > 0
+  expect islands.step(rules, (_, _) => 0.0, (n, _) => (n, n)).declined_moves == declined
+}
+
+test "tension gets the older cell first, even for a wall that doesn't exist yet" {
+  var squares = numbered(grid(2, 2)), asked = Set<(Int, Int?)>()
+  _ = squares.step(
+    still,
+    (a, b) => {
+      asked.add((a, b.map(n => n)))
+      0.1
+    },
+    (n, _) => (n, n),
+  )
+
+  expect asked.filter(((_, b)) => b is not none).size == 6
+  expect asked.all(((a, b)) => a < (b else 4))
 }
 
 test "a tense wall shrinks away, and neighbors are swapped" {

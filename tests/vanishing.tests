@@ -14,6 +14,13 @@ test "the neighbors of a removed cell fill its place" {
   expect comb.remove(each(-1, 3, 7)) fails :not_living
 }
 
+test "the other cells keep their targets and their data when one is removed" {
+  var comb = numbered(honeycomb(1))
+  comb.set_targets(cell => 2.0 + F64(cell.id))
+  comb.remove(each(0, 3))
+  expect comb.cells().all(cell => cell.target_area == 2.0 + F64(cell.id) and cell.data == cell.id)
+}
+
 test "a cell leaves a gap rather than flatten a triangle, and the last cell can go too" {
   triangle = shape([(1.0, 0.0), (2.0, 0.5), (1.0, 1.0)])
   var sheet = numbered(grid(1, 1) + [copy triangle])
