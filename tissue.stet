@@ -8,7 +8,7 @@ part stepping
 import math
 import vectors { vec2 }
 import ./core/polygon
-import ./core/sheet { Sheet }
+import ./core/sheet { Sheet, is_oldest_first }
 import ./core/split
 import ./core/forces { TautWall }
 import ./core/patch
@@ -130,6 +130,7 @@ spec fn Tissue.is_unchanged_from(self, earlier: Tissue<T>) -> Bool {
 pub fn Tissue.cell(self, id: Int) -> Cell<T>? {
   claim (result is not none) == @family.is_living(id)
   claim if result is some(cell) { cell.id == id and polygon.is_simple(cell.outline) }
+  claim if result is some(cell) { @is_shown_by(cell) }
 
   if @sheet.has(id) { @view(id) } else { none }
 }
@@ -144,11 +145,23 @@ pub fn Tissue.cells(self) -> List<Cell<T>> {
     if @family.is_living(id) { result.any(cell => cell.id == id) }
   }
 
+  claim is_oldest_first(result.map(cell => cell.id))
+  claim every cell in result { @is_shown_by(cell) }
+
   @sheet.cells().map(id => @view(id))
+}
+
+// Whether what a user is told of a cell is what the tissue holds for it.
+spec fn Tissue.is_shown_by(self, cell: Cell<T>) -> Bool {
+  @sheet.has(cell.id)
+    and identical(cell.outline, @sheet.rings[cell.id].map(corner => @sheet.points[corner]))
+    and identical(cell.target_area, @targets[cell.id])
+    and identical(cell.data, @contents[cell.id])
 }
 
 fn Tissue.view(self, id: CellId) -> Cell<T> {
   claim result.id == id and if @sheet.has(id) { polygon.is_simple(result.outline) }
+  claim if @sheet.has(id) { @is_shown_by(result) }
 
   outline = @sheet.outline(id)
   Cell {

@@ -115,11 +115,20 @@ pub spec fn Sheet.looks_like(self, earlier: Sheet) -> Bool {
     }
 }
 
+// Whether the ids rise, so that none is there twice.
+pub spec fn is_oldest_first(cells: [CellId]) -> Bool {
+  every later in 0..cells.size {
+    every earlier in 0..later { cells[earlier] < cells[later] }
+  }
+}
+
 pub fn Sheet.cells(self) -> List<CellId> {
   claim every cell in result { @has(cell) }
   claim every cell in 0..@rings.size {
     if @has(cell) { result.has(cell) }
   }
+
+  claim is_oldest_first(result)
 
   var cells = List<CellId>()
   for cell, ring in @rings {
