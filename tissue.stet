@@ -93,6 +93,12 @@ pub fn Tissue.new(take seeds: List<Seed<T>>, snap: Amount? = none) -> Tissue<T> 
     every id: CellId { result.family.is_living(id) == (id < old seeds.size) }
   }
 
+  claim if succeeds {
+    every id, seed in old seeds {
+      identical(result.targets[id], seed.target_area) and identical(result.contents[id], seed.data)
+    }
+  }
+
   sheet = weld.weld(seeds.map(seed => seed.outline), snap)
   targets: List<Amount> = seeds.map(seed => seed.target_area)
   var contents = List<T>()
@@ -120,10 +126,22 @@ pub fn honeycomb(rings: Size, cell_area: Amount = 1.0) -> List<List<Point>> {
 }
 
 spec fn Tissue.is_unchanged_from(self, earlier: Tissue<T>) -> Bool {
-  @sheet.looks_like(earlier.sheet)
-    and identical(@family, earlier.family)
+  @sheet.looks_like(earlier.sheet) and @is_only_reshaped_from(earlier)
+}
+
+// Whether the family tree, and each cell's target and data, are as they were.
+spec fn Tissue.is_only_reshaped_from(self, earlier: Tissue<T>) -> Bool {
+  identical(@family, earlier.family)
     and identical(@targets, earlier.targets)
     and identical(@contents, earlier.contents)
+}
+
+// Whether each cell that had been born still has the same target and data, living or not.
+spec fn Tissue.keeps_values_of(self, earlier: Tissue<T>) -> Bool {
+  @targets.size >= earlier.targets.size
+    and @contents.size >= earlier.contents.size
+    and (every id, target in earlier.targets { identical(@targets[id], target) })
+    and every id, content in earlier.contents { identical(@contents[id], content) }
 }
 
 // Returns none unless the cell is living.
@@ -190,6 +208,8 @@ pub fn Tissue.data(self, id: Int) -> edit T? { @contents.get(id) }
 
 // Gives each living cell the target area that `target_of` returns for it.
 pub fn Tissue.set_targets(edit self, target_of: fn(Cell<T>) -> Amount) {
+  claim identical(self, Tissue { ..old self, targets: @targets })
+
   for id in @sheet.cells() { @targets[id] = target_of(@view(id)) }
 }
 
@@ -197,6 +217,8 @@ pub fn Tissue.set_targets(edit self, target_of: fn(Cell<T>) -> Amount) {
 // tissue. A move that would fold a cell, or push it over another, is declined, and that corner
 // stays where it was. Returns the number that were declined.
 pub fn Tissue.move_corners(edit self, goal_of: fn(Point) -> Point) -> Size {
+  claim @is_only_reshaped_from(old self) and @sheet.rings == old @sheet.rings
+
   var goals = copy @sheet.points
   for corner, wedges in @sheet.wedges {
     if not wedges.is_empty() { goals[corner] = goal_of(goals[corner]) }
@@ -225,6 +247,8 @@ pub fn Tissue.divide(edit self, id: Int, inherit: fn(T, Division) -> (T, T)) -> 
     }
   }
 
+  claim @keeps_values_of(old self)
+
   if not @sheet.has(id) { fail :not_living }
   (first, second) = @family.next_daughters()
   changes = split.plan(edit @sheet, id, first, second) else fail :would_fold
@@ -252,7 +276,7 @@ fn Division.between(first: [Point], second: [Point]) -> Division {
 // meet.
 pub fn Tissue.swap(edit self, one: Int, other: Int) fails Declined {
   claim if fails { @is_unchanged_from(old self) }
-  claim @sheet.has_same_cells(old @sheet)
+  claim @sheet.has_same_cells(old @sheet) and @is_only_reshaped_from(old self)
 
   if not @sheet.has(one) or not @sheet.has(other) { fail :not_living }
   walls = @sheet.walls_between(one, other)
@@ -270,6 +294,9 @@ pub fn Tissue.remove(edit self, id: Int) fails Declined {
     @sheet.has(other) == (other != id and (old @sheet).has(other))
   }
 
+  claim if fails { @is_unchanged_from(old self) } else { @family.lives[id].fate == :vanished }
+  claim @keeps_values_of(old self)
+
   if not @sheet.has(id) { fail :not_living }
   @vanish(id)
 }
@@ -285,6 +312,8 @@ fn Tissue.vanish(edit self, id: CellId) {
 // the data of the cells on either side of a wall, older first, with none for the outside. Returns
 // the number of moves that were declined.
 pub fn Tissue.relax(edit self, rules: Rules, tension: fn(T, read T?) -> Amount) -> Size {
+  claim @is_only_reshaped_from(old self) and @sheet.rings == old @sheet.rings
+
   walls = @sheet.walls().map(wall => TautWall {
     start: wall.start,
     end: wall.end,
