@@ -247,6 +247,17 @@ pub fn Tissue.divide(edit self, id: Int, inherit: fn(T, Division) -> (T, T)) -> 
     }
   }
 
+  // `inherit` is asked once, about this cell, and each daughter gets the data that's meant for her.
+  claim ask_inherit.calls.size == Int(succeeds)
+  claim if succeeds {
+    every ask_inherit<T>(mother, division, _) returned daughters {
+      identical(mother, @contents[id])
+        and identical(daughters, (@contents[result.0], @contents[result.1]))
+        and identical(division.first_center, polygon.center(@sheet.outline(result.0)))
+        and identical(division.second_center, polygon.center(@sheet.outline(result.1)))
+    }
+  }
+
   claim @keeps_values_of(old self)
 
   if not @sheet.has(id) { fail :not_living }
@@ -255,13 +266,22 @@ pub fn Tissue.divide(edit self, id: Int, inherit: fn(T, Division) -> (T, T)) -> 
   patch.apply(edit @sheet, changes, removed: id) catch _ { fail :would_fold }
 
   division = Division.between(@sheet.outline(first), @sheet.outline(second))
-  (first_data, second_data) = inherit(@contents[id], division)
+  (first_data, second_data) = ask_inherit(@contents[id], division, inherit)
   @contents.push(first_data)
   @contents.push(second_data)
   @targets.push(@targets[id] * division.first_share)
   @targets.push(@targets[id] * (1.0 - division.first_share))
   @family.record_division(id)
   (first, second)
+}
+
+// A claim can't name a closure's calls, so they all go through here.
+fn ask_inherit<T: Owned>(
+  mother: T,
+  division: Division,
+  inherit: fn(T, Division) -> (T, T),
+) -> (T, T) {
+  inherit(mother, division)
 }
 
 fn Division.between(first: [Point], second: [Point]) -> Division {
