@@ -53,6 +53,12 @@ pub fn FamilyTree.is_living(self, id: Int) -> Bool {
   0 <= id < @lives.size and @lives[id].fate == :living
 }
 
+// Whether every cell of an earlier tree but this one still has the same record.
+internal spec fn FamilyTree.only_differs_at(self, cell: Int, earlier: FamilyTree) -> Bool {
+  @lives.size >= earlier.lives.size
+    and every id, life in earlier.lives { id == cell or @lives[id] == life }
+}
+
 // The cell, its parent, its parent's parent and so on, back to its starting cell.
 pub fn FamilyTree.lineage(self, id: CellId) -> List<CellId> {
   require id < @lives.size

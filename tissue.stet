@@ -247,6 +247,9 @@ pub fn Tissue.divide(edit self, id: Int, inherit: fn(T, Division) -> (T, T)) -> 
     }
   }
 
+  claim @family.only_differs_at(id, old @family)
+  claim if succeeds { @family.lives.size == old @family.lives.size + 2 }
+
   // `inherit` is asked once, about this cell, and each daughter gets the data that's meant for her.
   claim ask_inherit.calls.size == Int(succeeds)
   claim if succeeds {
@@ -323,6 +326,8 @@ pub fn Tissue.remove(edit self, id: Int) fails Declined {
 
 fn Tissue.vanish(edit self, id: CellId) {
   require @sheet.has(id)
+  claim @family.only_differs_at(id, old @family) and @family.lives.size == old @family.lives.size
+  claim @family.lives[id].fate == :vanished and @keeps_values_of(old self)
 
   vanishing.remove_cell(edit @sheet, id)
   @family.record_vanishing(id)
