@@ -40,6 +40,16 @@ pub fn Tissue.step(
   claim is_oldest_first(result.divided) and is_oldest_first(result.vanished)
   claim @keeps_values_of(old self)
 
+  // A cell only divides or vanishes if its area, at that moment, is past the limit.
+  claim before Tissue<T>.divide(now, id, _) {
+    rules.split_area is some(limit) and now.sheet.has(id) and now.sheet.area(id) > limit
+  }
+
+  claim before Tissue<T>.vanish(now, id) { now.sheet.area(id) < rules.vanish_area }
+
+  claim Tissue<T>.relax.calls.size == 1
+  claim every Tissue<T>.relax(_, _, _) returned declined { result.declined_moves == declined }
+
   var report = Report {}
   @sheet.recycle_corners()
 
