@@ -10,12 +10,17 @@ pub data Report {
   declined_moves: Size = 0,  // Many of these mean that the tissue is jammed, or grows too fast.
 }
 
-// Whether a report tells of exactly the cells that came and went between two family trees.
-spec fn Report.is_account_of(self, earlier: FamilyTree, later: FamilyTree) -> Bool {
+// Whether two lists tell of exactly the cells that came and went between two family trees.
+spec fn is_account_of(
+  divided: [CellId],
+  vanished: [CellId],
+  earlier: FamilyTree,
+  later: FamilyTree,
+) -> Bool {
   born = earlier.lives.size
-  later.lives.size == born + 2 * @divided.size
-    and (every id in @vanished { earlier.is_living(id) and later.lives[id].fate == :vanished })
-    and (every at, id in @divided {
+  later.lives.size == born + 2 * divided.size
+    and (every id in vanished { earlier.is_living(id) and later.lives[id].fate == :vanished })
+    and (every at, id in divided {
       earlier.is_living(id)
         and later.lives[id].fate is :divided(first, second)
         and first == born + 2 * at
@@ -23,7 +28,7 @@ spec fn Report.is_account_of(self, earlier: FamilyTree, later: FamilyTree) -> Bo
     })
     and (every id in born..later.lives.size { later.is_living(id) })
     and every id in 0..born {
-      @divided.has(id) or @vanished.has(id) or later.lives[id] == earlier.lives[id]
+      divided.has(id) or vanished.has(id) or later.lives[id] == earlier.lives[id]
     }
 }
 
@@ -36,7 +41,7 @@ pub fn Tissue.step(
   tension: fn(T, read T?) -> Amount,
   inherit: fn(T, Division) -> (T, T),
 ) -> Report {
-  claim result.is_account_of(old @family, @family)
+  claim is_account_of(result.divided, result.vanished, old @family, @family)
   claim is_oldest_first(result.divided) and is_oldest_first(result.vanished)
   claim @keeps_values_of(old self)
 
@@ -47,48 +52,99 @@ pub fn Tissue.step(
 
   claim before Tissue<T>.vanish(now, id) { now.sheet.area(id) < rules.vanish_area }
 
+  // `inherit` is asked once for each division, and the daughters still have what it gave them.
+  claim ask_inherit<T>.calls.size == result.divided.size
+  claim every id in result.divided {
+    any ask_inherit<T>(mother, _, _) returned daughters { @has_passed_on(id, mother, daughters) }
+  }
+
   claim Tissue<T>.relax.calls.size == 1
   claim every Tissue<T>.relax(_, _, _) returned declined { result.declined_moves == declined }
 
-  var report = Report {}
   @sheet.recycle_corners()
 
   // This comes first, as the short walls of a finely drawn seed would push apart and crumple it.
   vanishing.drop_close_bends(edit @sheet, rules.swap_length)
-  report.declined_moves = @relax(rules, tension)
+  declined_moves = @relax(rules, tension)
+  vanished = @remove_small_cells(rules.vanish_area)
+  vanishing.close_small_gaps(edit @sheet, rules.swap_length)
+  swaps = @trade_neighbors(rules.swap_length, tension)
+  divided = @divide_large_cells(rules.split_area, inherit)
+  Report { divided, vanished, swaps, declined_moves }
+}
+
+fn Tissue.remove_small_cells(edit self, limit: Amount) -> List<CellId> {
+  claim is_account_of([], result, old @family, @family)
+  claim is_oldest_first(result) and @keeps_values_of(old self)
+
+  var vanished = List<CellId>()
   cells = @sheet.cells()
   for at, id in cells {
-    invariant report.divided.is_empty() and report.is_account_of(old @family, @family)
-    invariant is_oldest_first(report.vanished) and @keeps_values_of(old self)
-    invariant every gone in report.vanished {
+    invariant is_account_of([], vanished, old @family, @family)
+    invariant is_oldest_first(vanished) and @keeps_values_of(old self)
+    invariant every gone in vanished {
       every i in at..cells.size { gone < cells[i] }
     }
 
-    if @sheet.area(id) >= rules.vanish_area { continue }
+    if @sheet.area(id) >= limit { continue }
     @vanish(id)
-    report.vanished.push(id)
+    vanished.push(id)
   }
 
-  vanishing.close_small_gaps(edit @sheet, rules.swap_length)
-  report.swaps = swapping.swap_short_walls(edit @sheet, rules.swap_length)
-  report.swaps += swapping.open_crowded_corners(edit @sheet, rules.swap_length, (one, other) => {
+  vanished
+}
+
+// Returns the number of swaps.
+fn Tissue.trade_neighbors(
+  edit self,
+  short_length: Amount,
+  tension: fn(T, read T?) -> Amount,
+) -> Size {
+  claim @is_only_reshaped_from(old self)
+
+  swaps = swapping.swap_short_walls(edit @sheet, short_length)
+  swaps + swapping.open_crowded_corners(edit @sheet, short_length, (one, other) => {
     tension_between(@contents, one, other, tension)
   })
+}
 
-  survivors = @sheet.cells()
-  for at, id in survivors {
-    invariant report.is_account_of(old @family, @family)
-    invariant is_oldest_first(report.vanished) and @keeps_values_of(old self)
-    invariant is_oldest_first(report.divided)
-    invariant every gone in report.divided {
-      every i in at..survivors.size { gone < survivors[i] }
+// Returns the cells that divided, which leaves out any whose split was declined.
+fn Tissue.divide_large_cells(
+  edit self,
+  split_area: Amount?,
+  inherit: fn(T, Division) -> (T, T),
+) -> List<CellId> {
+  claim is_account_of(result, [], old @family, @family)
+  claim is_oldest_first(result) and @keeps_values_of(old self)
+
+  // `inherit` is asked once for each division, and the daughters still have what it gave them.
+  claim ask_inherit<T>.calls.size == result.size
+  claim every id in result {
+    any ask_inherit<T>(mother, _, _) returned daughters { @has_passed_on(id, mother, daughters) }
+  }
+
+  var divided = List<CellId>()
+  limit = split_area else return divided
+  cells = @sheet.cells()
+  for at, id in cells {
+    invariant is_account_of(divided, [], old @family, @family)
+    invariant is_oldest_first(divided) and @keeps_values_of(old self)
+    invariant every gone in divided {
+      every i in at..cells.size { gone < cells[i] }
     }
 
-    if rules.split_area is some(limit) and @sheet.area(id) > limit {
+    invariant ask_inherit<T>.calls.size == divided.size
+    invariant every gone in divided {
+      any ask_inherit<T>(mother, _, _) returned daughters {
+        @has_passed_on(gone, mother, daughters)
+      }
+    }
+
+    if @sheet.area(id) > limit {
       _ = @divide(id, inherit) catch _ { continue }
-      report.divided.push(id)
+      divided.push(id)
     }
   }
 
-  report
+  divided
 }

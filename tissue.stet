@@ -254,8 +254,7 @@ pub fn Tissue.divide(edit self, id: Int, inherit: fn(T, Division) -> (T, T)) -> 
   claim ask_inherit.calls.size == Int(succeeds)
   claim if succeeds {
     every ask_inherit<T>(mother, division, _) returned daughters {
-      identical(mother, @contents[id])
-        and identical(daughters, (@contents[result.0], @contents[result.1]))
+      @has_passed_on(id, mother, daughters)
         and identical(division.first_center, polygon.center(@sheet.outline(result.0)))
         and identical(division.second_center, polygon.center(@sheet.outline(result.1)))
     }
@@ -276,6 +275,14 @@ pub fn Tissue.divide(edit self, id: Int, inherit: fn(T, Division) -> (T, T)) -> 
   @targets.push(@targets[id] * (1.0 - division.first_share))
   @family.record_division(id)
   (first, second)
+}
+
+// Whether a cell has divided, and it and its daughters have this data.
+spec fn Tissue.has_passed_on(self, id: Int, mother: T, daughters: (T, T)) -> Bool {
+  0 <= id < @family.lives.size
+    and @family.lives[id].fate is :divided(first, second)
+    and identical(mother, @contents[id])
+    and identical(daughters, (@contents[first], @contents[second]))
 }
 
 // A claim can't name a closure's calls, so they all go through here.
