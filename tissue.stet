@@ -8,7 +8,7 @@ part stepping
 import math
 import vectors { vec2 }
 import ./core/polygon
-import ./core/sheet { Sheet, is_oldest_first }
+import ./core/sheet { Sheet, has_no_wall_twice, is_oldest_first }
 import ./core/split
 import ./core/forces { TautWall }
 import ./core/patch
@@ -195,6 +195,20 @@ fn Tissue.view(self, id: CellId) -> Cell<T> {
 
 // Every wall, once. The older of its cells is on the left.
 pub fn Tissue.walls(self) -> List<Wall> {
+  // These are the sheet's walls, and nothing else, with places for their corners' numbers.
+  spec numbered = @sheet.walls()
+
+  claim result.size == numbered.size
+  claim every at, wall in numbered {
+    result[at].left == wall.left
+      and result[at].right == wall.right
+      and identical(result[at].start, @sheet.points[wall.start])
+      and identical(result[at].end, @sheet.points[wall.end])
+  }
+
+  claim every wall in numbered { @sheet.has_just_its_cells(wall) }
+  claim @sheet.has_no_wall_missing(numbered) and has_no_wall_twice(numbered)
+
   @sheet.walls().map(wall => Wall {
     start: @sheet.points[wall.start],
     end: @sheet.points[wall.end],

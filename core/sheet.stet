@@ -205,12 +205,29 @@ pub fn Sheet.neighbors(self, cell: CellId) -> List<CellId> {
 // Each wall once, with the older cell on the left.
 pub fn Sheet.walls(self) -> List<Wall> {
   claim every wall in result { @has_just_its_cells(wall) }
+  claim @has_no_wall_missing(result) and has_no_wall_twice(result)
 
   var walls = List<Wall>()
   for left, ring in @rings {
-    invariant every wall in walls { @has_just_its_cells(wall) }
+    invariant every wall in walls { @has_just_its_cells(wall) and wall.left < left }
+    invariant has_no_wall_twice(walls)
+    invariant every cell in 0..left {
+      every at in 0..@rings[cell].size { @lists_side(walls, cell, at) }
+    }
 
     for at, start in ring {
+      invariant every wall in walls {
+        @has_just_its_cells(wall)
+          and (wall.left < left or (wall.left == left and any i in 0..at { ring[i] == wall.start }))
+      }
+
+      invariant has_no_wall_twice(walls)
+      invariant every cell in 0..left {
+        every i in 0..@rings[cell].size { @lists_side(walls, cell, i) }
+      }
+
+      invariant every i in 0..at { @lists_side(walls, left, i) }
+
       end = after(ring, at)
       right = @left_of(end, start)
       if right is some(other) and other < left { continue }
@@ -230,6 +247,29 @@ pub spec fn Sheet.has_just_its_cells(self, wall: Wall) -> Bool {
       has_wall(ring, wall.start, wall.end) == (wall.left == cell)
         and has_wall(ring, wall.end, wall.start) == (wall.right == cell)
     }
+}
+
+pub spec fn Sheet.has_no_wall_missing(self, walls: [Wall]) -> Bool {
+  every cell, ring in @rings {
+    every at in 0..ring.size { @lists_side(walls, cell, at) }
+  }
+}
+
+// Whether the wall that starts at a cell's corner number `at` is listed, in either direction.
+spec fn Sheet.lists_side(self, walls: [Wall], cell: Int, at: Int) -> Bool {
+  0 <= cell < @rings.size
+    and 0 <= at < @rings[cell].size
+    and any wall in walls { joins(wall, @rings[cell][at], after(@rings[cell], at)) }
+}
+
+pub spec fn has_no_wall_twice(walls: [Wall]) -> Bool {
+  every later, wall in walls {
+    every earlier in 0..later { not joins(walls[earlier], wall.start, wall.end) }
+  }
+}
+
+spec fn joins(wall: Wall, one: Int, other: Int) -> Bool {
+  (wall.start == one and wall.end == other) or (wall.start == other and wall.end == one)
 }
 
 // The start and end of each wall that's shorter than `limit`.
