@@ -8,7 +8,7 @@ part stepping
 import math
 import vectors { vec2 }
 import ./core/polygon
-import ./core/sheet { Sheet, has_no_wall_twice, is_oldest_first }
+import ./core/sheet { Sheet, has_no_repeats, has_no_wall_twice, is_oldest_first }
 import ./core/split
 import ./core/forces { TautWall }
 import ./core/patch
@@ -173,6 +173,8 @@ pub fn Tissue.cells(self) -> List<Cell<T>> {
 spec fn Tissue.is_shown_by(self, cell: Cell<T>) -> Bool {
   @sheet.has(cell.id)
     and identical(cell.outline, @sheet.rings[cell.id].map(corner => @sheet.points[corner]))
+    and (every other: CellId { cell.neighbors.has(other) == @sheet.borders(cell.id, other) })
+    and has_no_repeats(cell.neighbors)
     and identical(cell.target_area, @targets[cell.id])
     and identical(cell.data, @contents[cell.id])
 }
@@ -195,19 +197,32 @@ fn Tissue.view(self, id: CellId) -> Cell<T> {
 
 // Every wall, once. The older of its cells is on the left.
 pub fn Tissue.walls(self) -> List<Wall> {
-  // These are the sheet's walls, and nothing else, with places for their corners' numbers.
-  spec numbered = @sheet.walls()
+  claim @lists_every_wall(result, @sheet.walls())
 
-  claim result.size == numbered.size
-  claim every at, wall in numbered {
-    result[at].left == wall.left
-      and result[at].right == wall.right
-      and identical(result[at].start, @sheet.points[wall.start])
-      and identical(result[at].end, @sheet.points[wall.end])
+  // The same holds of places: each wall is a side of its cells, and each side of a cell is a wall.
+  claim every wall in result {
+    @sheet.has_side(wall.left, wall.start, wall.end)
+      and if wall.right is some(right) {
+        wall.left < right and @sheet.has_side(right, wall.end, wall.start)
+      }
   }
 
-  claim every wall in numbered { @sheet.has_just_its_cells(wall) }
-  claim @sheet.has_no_wall_missing(numbered) and has_no_wall_twice(numbered)
+  claim every cell, ring in @sheet.rings {
+    every at, corner in ring {
+      any wall in result {
+        wall.is_side(cell, @sheet.points[corner], @sheet.points[polygon.after(ring, at)])
+      }
+    }
+  }
+
+  // Two cells are neighbors just if a wall names them both.
+  claim every cell: CellId {
+    every other: CellId {
+      @sheet.borders(cell, other) == any wall in result { wall.is_between(cell, other) }
+    }
+  } by {
+    sheet.walls_name_the_neighbors(@sheet, @sheet.walls(), cell, other)
+  }
 
   @sheet.walls().map(wall => Wall {
     start: @sheet.points[wall.start],
@@ -215,6 +230,31 @@ pub fn Tissue.walls(self) -> List<Wall> {
     left: wall.left,
     right: wall.right,
   })
+}
+
+// Whether `numbered` has each wall once, with just its cells, and `placed` is the same list with
+// places for its corners' numbers.
+spec fn Tissue.lists_every_wall(self, placed: [Wall], numbered: [sheet.Wall]) -> Bool {
+  @sheet.has_no_wall_missing(numbered)
+    and has_no_wall_twice(numbered)
+    and placed.size == numbered.size
+    and every at, wall in numbered {
+      @sheet.has_just_its_cells(wall)
+        and placed[at].left == wall.left
+        and placed[at].right == wall.right
+        and max(wall.start, wall.end) < @sheet.points.size
+        and identical(placed[at].start, @sheet.points[wall.start])
+        and identical(placed[at].end, @sheet.points[wall.end])
+    }
+}
+
+spec fn Wall.is_side(self, cell: CellId, start: Point, end: Point) -> Bool {
+  (@left == cell and identical(@start, start) and identical(@end, end))
+    or (@right == cell and identical(@start, end) and identical(@end, start))
+}
+
+spec fn Wall.is_between(self, one: CellId, other: CellId) -> Bool {
+  (@left == one and @right == other) or (@left == other and @right == one)
 }
 
 // A cell's data, which you can edit in place. It's kept after the cell has divided or vanished.

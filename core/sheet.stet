@@ -59,7 +59,7 @@ pub spec fn has_wall(ring: [Corner], start: Int, end: Int) -> Bool {
   any at in 0..ring.size { ring[at] == start and after(ring, at) == end }
 }
 
-fn has_no_repeats(ring: [Corner]) -> Bool {
+pub fn has_no_repeats(ring: [Corner]) -> Bool {
   every i in 0..ring.size {
     every j in 0..i { ring[i] != ring[j] }
   }
@@ -194,12 +194,39 @@ pub fn Sheet.walls_between(self, left: CellId, right: CellId) -> List<(Corner, C
 
 // Each cell that shares a wall with this one, once, counterclockwise.
 pub fn Sheet.neighbors(self, cell: CellId) -> List<CellId> {
+  claim every other: CellId { result.has(other) == @borders(cell, other) }
+
+  claim has_no_repeats(result)
+
   var neighbors = List<CellId>()
   for at, corner in @rings[cell] {
+    invariant every other: CellId {
+      neighbors.has(other) == any i in 0..at { @faces(cell, i, other) }
+    }
+
+    invariant has_no_repeats(neighbors)
+
     if @left_of(after(@rings[cell], at), corner) is some(other) { neighbors.push_unique(other) }
   }
 
   neighbors
+}
+
+// Whether a cell's outline goes directly from one place to the other.
+pub spec fn Sheet.has_side(self, cell: CellId, start: Point, end: Point) -> Bool {
+  @has(cell) and any at, corner in @rings[cell] {
+    identical(@points[corner], start) and identical(@points[after(@rings[cell], at)], end)
+  }
+}
+
+pub spec fn Sheet.borders(self, cell: CellId, other: CellId) -> Bool {
+  any at in 0..@ring(cell).size { @faces(cell, at, other) }
+}
+
+// Whether the other cell is across the wall that starts at a cell's corner number `at`.
+spec fn Sheet.faces(self, cell: CellId, at: Int, other: CellId) -> Bool {
+  ring = @ring(cell)
+  0 <= at < ring.size and has_wall(@ring(other), after(ring, at), ring[at])
 }
 
 // Each wall once, with the older cell on the left.
@@ -270,6 +297,38 @@ pub spec fn has_no_wall_twice(walls: [Wall]) -> Bool {
 
 spec fn joins(wall: Wall, one: Int, other: Int) -> Bool {
   (wall.start == one and wall.end == other) or (wall.start == other and wall.end == one)
+}
+
+pub proof fn walls_name_the_neighbors(sheet: Sheet, walls: [Wall], cell: CellId, other: CellId) {
+  require sheet.has_no_wall_missing(walls)
+  require every wall in walls { sheet.has_just_its_cells(wall) }
+  claim sheet.borders(cell, other) == any wall in walls { names(wall, cell, other) }
+
+  ring = sheet.ring(cell)
+  prove every at in 0..ring.size {
+    if sheet.faces(cell, at, other) {
+      any wall in walls { names(wall, cell, other) }
+    }
+  } by {
+    prove sheet.lists_side(walls, cell, at)
+    prove has_wall(ring, ring[at], after(ring, at))
+  }
+
+  prove every wall in walls {
+    if names(wall, cell, other) { sheet.borders(cell, other) }
+  } by {
+    prove if wall.left == cell {
+      has_wall(ring, wall.start, wall.end) and has_wall(sheet.ring(other), wall.end, wall.start)
+    }
+
+    prove if wall.left != cell {
+      has_wall(ring, wall.end, wall.start) and has_wall(sheet.ring(other), wall.start, wall.end)
+    }
+  }
+}
+
+pub spec fn names(wall: Wall, one: CellId, other: CellId) -> Bool {
+  (wall.left == one and wall.right == other) or (wall.left == other and wall.right == one)
 }
 
 // The start and end of each wall that's shorter than `limit`.
