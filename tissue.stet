@@ -273,13 +273,30 @@ pub fn Tissue.set_targets(edit self, target_of: fn(Cell<T>) -> Amount) {
 pub fn Tissue.move_corners(edit self, goal_of: fn(Point) -> Point) -> Size {
   claim @is_only_reshaped_from(old self) and @sheet.rings == old @sheet.rings
 
+  claim every corner, start in old @sheet.points {
+    identical(@sheet.points[corner], start) or any ask_goal(asked, _) returned goal {
+      identical(asked, start) and identical(@sheet.points[corner], goal)
+    }
+  }
+
   var goals = copy @sheet.points
   for corner, wedges in @sheet.wedges {
-    if not wedges.is_empty() { goals[corner] = goal_of(goals[corner]) }
+    invariant goals.size == @sheet.points.size
+    invariant every other, start in @sheet.points {
+      identical(goals[other], start)
+        or (other < corner and any ask_goal(asked, _) returned goal {
+          identical(asked, start) and identical(goals[other], goal)
+        })
+    }
+
+    if not wedges.is_empty() { goals[corner] = ask_goal(goals[corner], goal_of) }
   }
 
   @sheet.move_corners(goals)
 }
+
+// A claim can't name a closure's calls, so they all go through here.
+fn ask_goal(corner: Point, goal_of: fn(Point) -> Point) -> Point { goal_of(corner) }
 
 // Cuts a cell across its short width, and returns its two daughters. They share its target area in
 // proportion to their own areas. `inherit` returns their data, and is only called if the cut is

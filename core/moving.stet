@@ -5,6 +5,8 @@ part of sheet
 // `goals` has a point for each corner. Returns the number of corners whose moves were declined.
 pub fn Sheet.move_corners(edit self, goals: [Point]) -> Size {
   require goals.size == @points.size
+  claim is_goal_or_start(@points, goals, old @points)
+  claim result == range_list(0, goals.size).count(corner => @points[corner] != goals[corner])
 
   var moved = List.filled_by(goals.size, at => if polygon.is_in_range(goals[at]) {
     goals[at]
@@ -18,6 +20,7 @@ pub fn Sheet.move_corners(edit self, goals: [Point]) -> Size {
   var suspects = changed.filter(cell => @is_on_rim(cell))
   while not changed.is_empty() {
     invariant moved.size == @points.size and every ring in @rings { is_unfolded(ring, moved) }
+    invariant is_goal_or_start(moved, goals, @points)
 
     for cell in changed {
       @index.put(cell, Bounds.around(outline_of(@rings[cell], moved)))
@@ -34,6 +37,13 @@ pub fn Sheet.move_corners(edit self, goals: [Point]) -> Size {
   declined
 }
 
+// Whether each corner has either gone all the way to its goal, or is exactly where it started.
+spec fn is_goal_or_start(points: [Point], goals: [Point], starts: [Point]) -> Bool {
+  points.size == goals.size == starts.size and every corner, point in points {
+    identical(point, goals[corner]) or identical(point, starts[corner])
+  }
+}
+
 pub fn Sheet.is_on_rim(self, cell: CellId) -> Bool {
   for at, corner in @rings[cell] {
     if @left_of(after(@rings[cell], at), corner) is none { return true }
@@ -47,9 +57,11 @@ pub fn Sheet.is_on_rim(self, cell: CellId) -> Bool {
 fn Sheet.undo_folds(self, edit moved: List<Point>, take cells: List<CellId>) -> List<CellId> {
   proved require moved.size == @points.size and @only_folds_in(cells, moved)
   claim moved.size == @points.size and every ring in @rings { is_unfolded(ring, moved) }
+  claim is_goal_or_start(moved, old moved, @points)
 
   var done = 0
   while done < cells.size {
+    invariant is_goal_or_start(moved, old moved, @points)
     invariant moved.size == @points.size
       and 0 <= done <= cells.size
       and @only_folds_in(cells[done..], moved)
@@ -104,7 +116,7 @@ fn Sheet.moving(self, corners: [Corner], moved: [Point]) -> List<Corner> {
 // Puts corners back where they were, and returns their cells.
 fn Sheet.hold_back(self, corners: [Corner], edit moved: List<Point>) -> List<CellId> {
   proved require moved.size == @points.size
-  claim moved.size == @points.size
+  claim moved.size == @points.size and is_goal_or_start(moved, old moved, @points)
   claim every cell, ring in @rings {
     if is_unfolded(ring, old moved) and not result.has(cell) { is_unfolded(ring, moved) }
   } by {
