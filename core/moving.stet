@@ -6,7 +6,8 @@ part of sheet
 pub fn Sheet.move_corners(edit self, goals: [Point]) -> Size {
   require goals.size == @points.size
   claim is_goal_or_start(@points, goals, old @points)
-  claim result == range_list(0, goals.size).count(corner => @points[corner] != goals[corner])
+  claim result == range_list(0, goals.size)
+    .count(corner => @points[corner] != goals[corner] and not @wedges[corner].is_empty())
 
   var moved = List.filled_by(goals.size, at => if polygon.is_in_range(goals[at]) {
     goals[at]
@@ -31,8 +32,12 @@ pub fn Sheet.move_corners(edit self, goals: [Point]) -> Size {
     suspects = Set.of(changed).keys()
   }
 
+  // A corner that no cell has may be left over from a failed plan, and not even be a number.
   var declined: Size = 0
-  for corner, goal in goals { declined += Int(goal != moved[corner]) }
+  for corner, goal in goals {
+    declined += Int(goal != moved[corner] and not @wedges[corner].is_empty())
+  }
+
   @points = moved
   declined
 }

@@ -1,5 +1,5 @@
 import random
-import tissue { honeycomb }
+import tissue { Rules, honeycomb }
 import vectors { vec2 }
 
 import ./audit { audit, grid, numbered, rectangle, shape }
@@ -33,6 +33,21 @@ test "a corner stops short of another cell, while the rest of its cell moves" {
 test "an island can't jump into the middle of the sheet" {
   var sheet = numbered(grid(3, 3) + [rectangle(11.25, 1.25, 0.5, 0.5)])
   expect sheet.move_corners(p => if p.x > 10.0 { p - vec2(10.0, 0.0) } else { p }) == 4
+}
+
+test "the corners that a declined swap leaves over are neither moved nor counted" {
+  // So long a new wall would have its ends at infinity, or nowhere.
+  rules = Rules { ..Rules.for_cells(1.0), swap_length: each(100.0, F64.max_value()), sweeps: 0 }
+  var squares = numbered(grid(2, 2)), asked = 0
+  expect squares.step(rules, (_, _) => 0.1, (n, _) => (n, n)).swaps == 0
+  declined = squares.move_corners(p => {
+    asked += 1
+    p
+  })
+
+  expect declined == 0
+  expect asked
+    == Set.of(squares.walls().flat_map(wall => [wall.start, wall.end].map(p => "{p}"))).size
 }
 
 test "no amount of shaking folds or overlaps cells" {
