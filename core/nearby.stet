@@ -1,15 +1,30 @@
 // Finds the outlines near a place, however much they differ in size.
 
 import vectors { vec2 }
-import ./polygon { Point }
+import ./polygon { Point, is_in_range }
 
 // An upright rectangle, including its edges.
 pub data Bounds { low: Point, high: Point }
 
 pub fn Bounds.around(points: [Point]) -> Bounds {
+  claim if points.all(is_in_range) {
+    result.is_proper() and every point in points { result.has(point) }
+  }
+
   var low = points[0], high = points[0]
-  for point in points { (low, high) = (low.min(point), high.max(point)) }
+  for at, point in points {
+    invariant if points.all(is_in_range) {
+      Bounds { low, high }.is_proper() and every i in 0..at { Bounds { low, high }.has(points[i]) }
+    }
+
+    (low, high) = (low.min(point), high.max(point))
+  }
+
   Bounds { low, high }
+}
+
+pub spec fn Bounds.is_proper(self) -> Bool {
+  is_in_range(@low) and is_in_range(@high) and @low.x <= @high.x and @low.y <= @high.y
 }
 
 pub fn Bounds.longer_side(self) -> F64 { (@high - @low).max_abs_component() }
@@ -32,14 +47,39 @@ pub fn Bounds.has(self, point: Point) -> Bool {
 // Each id is filed with some room to spare, so that a small move costs nothing. There's a grid for
 // each power of two, and an id goes in the finest one whose squares are larger than its room.
 pub type Index { rooms: List<Bounds?>, grids: Map<Int, Grid> }
+  claim every id, kept in @rooms {
+    if kept is some(room) {
+      @grids.get(level_of(room)) is some(grid) and grid.lists(id, room)
+    }
+  }
 
 // An id is listed in the one square that has the low corner of its room.
-type Grid { side: F64, squares: Map<(Int, Int), List<Size>> }
+type Grid { side: Side, squares: Map<(Int, Int), List<Size>> }
+
+type Side = F64 where it > 0.0 and it.is_finite()
+
+spec fn Grid.lists(self, id: Size, room: Bounds) -> Bool {
+  fits(room, @side) and @squares.get(square_at(room.low, @side)) is some(ids) and ids.has(id)
+}
+
+pub spec fn Index.room(self, id: Size) -> Bounds? {
+  if id < @rooms.size { @rooms[id] } else { none }
+}
+
+// Whether an id is filed so that any search that touches these bounds will find it.
+pub spec fn Index.covers(self, id: Size, bounds: Bounds) -> Bool {
+  @room(id) is some(room) and room.has(bounds.low) and room.has(bounds.high)
+}
 
 pub fn Index.new() -> Index { Index { rooms: [], grids: Map() } }
 
 // Adds an id, or says where it is now.
 pub fn Index.put(edit self, id: Size, bounds: Bounds) {
+  claim if bounds.is_proper() { @covers(id, bounds) }
+  claim every other: Size {
+    other == id or identical(@room(other), (old self).room(other))
+  }
+
   if id >= @rooms.size { @rooms.grow_to(id + 1, none) }
   size = bounds.longer_side()
   if @rooms[id] is some(kept) {
@@ -50,15 +90,21 @@ pub fn Index.put(edit self, id: Size, bounds: Bounds) {
   room = bounds.widened(size / 8.0)
   level = level_of(room)
   edit grid = @grids.get_or_insert(level, Grid { side: F64(1).ldexp(level), squares: Map() })
-  square = grid.square_at(room.low)
+  if not fits(room, grid.side) { panic("a room is smaller than the squares of its grid") }
+  square = square_at(room.low, grid.side)
   grid.squares.get_or_insert(square, []).push(id)
   @rooms[id] = room
 }
 
 pub fn Index.remove(edit self, id: Size) {
+  claim @room(id) is none and @rooms.size == old @rooms.size
+  claim every other: Size {
+    other == id or identical(@room(other), (old self).room(other))
+  }
+
   room = @rooms[id].take() else panic("only an id that was put is removed")
   edit grid = @grids.get(level_of(room)) else panic("every room has a grid")
-  square = grid.square_at(room.low)
+  square = square_at(room.low, grid.side)
   edit ids = grid.squares.get(square) else panic("every room has a square")
   ids.retain(other => other != id)
   if ids.is_empty() { _ = grid.squares.swap_remove(square) }
@@ -66,33 +112,110 @@ pub fn Index.remove(edit self, id: Size) {
 
 // Every id whose bounds touch these, and perhaps some that nearly do.
 pub fn Index.near(self, bounds: Bounds) -> List<Size> {
+  claim every id, kept in @rooms {
+    if kept is some(room) and room.touches(bounds) { result.has(id) }
+  }
+
   var found = List<Size>()
-  for _, grid in @grids { grid.collect(bounds, edit found) }
+  for _, grid in @grids {
+    invariant every id, kept in @rooms {
+      if kept is some(room) and room.touches(bounds) and not _rest.has(level_of(room)) {
+        found.has(id)
+      }
+    }
+
+    grid.collect(bounds, edit found)
+  }
+
   found.retain(id => @rooms[id] is some(room) and room.touches(bounds))
   found
 }
 
 fn level_of(room: Bounds) -> Int { room.longer_side().frexp().1 }
 
-fn Grid.square_at(self, point: Point) -> (Int, Int) {
-  // No room is this many of its own widths from the origin, as a float has only 53 bits.
-  edge = 1 << 60
-  (
-    (point.x / @side).floor().to_int_clamped(-edge, edge),
-    (point.y / @side).floor().to_int_clamped(-edge, edge),
-  )
+fn square_at(point: Point, side: Side) -> (Int, Int) {
+  (line_at(point.x, side), line_at(point.y, side))
+}
+
+// No room is this many of its own widths from the origin, as a float has only 53 bits.
+const edge = 1 << 60
+
+// The column or row that a coordinate is in.
+fn line_at(coordinate: F64, side: Side) -> Int {
+  (coordinate / side).floor().to_int_clamped(-edge, edge)
+}
+
+proof fn lines_are_in_order(low: F64, high: F64, side: Side) {
+  claim if low <= high { line_at(low, side) <= line_at(high, side) }
+
+  prove if low <= high { low / side <= high / side }
+  prove if low <= high { (low / side).floor() <= (high / side).floor() }
+
+  clamping_keeps_order((low / side).floor(), (high / side).floor())
+}
+
+proof fn clamping_keeps_order(low: F64, high: F64) {
+  claim if low <= high {
+    low.to_int_clamped(-edge, edge) <= high.to_int_clamped(-edge, edge)
+  }
+}
+
+// Whether a room reaches no further than the squares that come just after its own.
+fn fits(room: Bounds, side: Side) -> Bool {
+  (low, high) = (square_at(room.low, side), square_at(room.high, side))
+  high.0 <= low.0 + 1 and high.1 <= low.1 + 1
 }
 
 fn Grid.collect(self, bounds: Bounds, edit found: List<Size>) {
-  (low, high) = (@square_at(bounds.low), @square_at(bounds.high))
-  (left, bottom) = (low.0 - 1, low.1 - 1)  // A room reaches into the squares after its own.
-  if F64(high.0 - left) * F64(high.1 - bottom) > F64(@squares.size) {
+  claim every id in old found { found.has(id) }
+  claim every id: Size {
+    every room: Bounds {
+      if @lists(id, room) and room.touches(bounds) { found.has(id) }
+    }
+  } by {
+    lines_are_in_order(room.low.x, bounds.high.x, @side)
+    lines_are_in_order(room.low.y, bounds.high.y, @side)
+    lines_are_in_order(bounds.low.x, room.high.x, @side)
+    lines_are_in_order(bounds.low.y, room.high.y, @side)
+  }
+
+  (low, high) = (square_at(bounds.low, @side), square_at(bounds.high, @side))
+
+  // A room reaches into the next squares.
+  @collect_between((low.0 - 1, low.1 - 1), high, edit found)
+}
+
+// Adds the ids in a block of squares, and perhaps others.
+fn Grid.collect_between(self, low: (Int, Int), high: (Int, Int), edit found: List<Size>) {
+  claim every id in old found { found.has(id) }
+  claim every square, ids in @squares {
+    if low.0 <= square.0 <= high.0 and low.1 <= square.1 <= high.1 {
+      every id in ids { found.has(id) }
+    }
+  }
+
+  if F64(high.0 - low.0) * F64(high.1 - low.1) > F64(@squares.size) {
     for _, ids in @squares { found.extend(ids) }
     return
   }
 
-  for x in left..=high.0 {
-    for y in bottom..=high.1 {
+  for x in low.0..high.0 + 1 {
+    invariant every id in old found { found.has(id) }
+    invariant every square, ids in @squares {
+      if low.0 <= square.0 < x and low.1 <= square.1 <= high.1 {
+        every id in ids { found.has(id) }
+      }
+    }
+
+    for y in low.1..high.1 + 1 {
+      invariant every id in old found { found.has(id) }
+      invariant every square, ids in @squares {
+        if (low.0 <= square.0 < x and low.1 <= square.1 <= high.1)
+            or (square.0 == x and low.1 <= square.1 < y) {
+          every id in ids { found.has(id) }
+        }
+      }
+
       if @squares.get((x, y)) is some(ids) { found.extend(ids) }
     }
   }
