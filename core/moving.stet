@@ -15,6 +15,8 @@ pub fn Sheet.move_corners(edit self, goals: [Point]) -> Size {
     @points[at]
   })
 
+  var index = @index.take() else panic("no other move is under way")
+
   // While no cell is folded, the number of cells over a spot only changes at the rim. So if any
   // cells overlap, a cell on the rim does.
   var changed = @undo_folds(edit moved, @cells())
@@ -22,12 +24,10 @@ pub fn Sheet.move_corners(edit self, goals: [Point]) -> Size {
   while not changed.is_empty() {
     invariant moved.size == @points.size and every ring in @rings { is_unfolded(ring, moved) }
     invariant is_goal_or_start(moved, goals, @points)
+    invariant every cell, ring in @rings { changed.has(cell) or is_filed(index, cell, ring, moved) }
 
-    for cell in changed {
-      @index.put(cell, Bounds.around(outline_of(@rings[cell], moved)))
-    }
-
-    held = @hold_back(@overlapping_corners(suspects, moved), edit moved)
+    @refile(edit index, changed, moved)
+    held = @hold_back(@overlapping_corners(index, suspects, moved), edit moved)
     changed = @undo_folds(edit moved, held)
     suspects = Set.of(changed).keys()
   }
@@ -39,6 +39,7 @@ pub fn Sheet.move_corners(edit self, goals: [Point]) -> Size {
   }
 
   @points = moved
+  @index = index
   declined
 }
 
@@ -63,9 +64,13 @@ fn Sheet.undo_folds(self, edit moved: List<Point>, take cells: List<CellId>) -> 
   proved require moved.size == @points.size and @only_folds_in(cells, moved)
   claim moved.size == @points.size and every ring in @rings { is_unfolded(ring, moved) }
   claim is_goal_or_start(moved, old moved, @points)
+  claim every cell in old cells { result.has(cell) }
+  claim every cell, ring in @rings { result.has(cell) or has_stayed(ring, old moved, moved) }
 
   var done = 0
   while done < cells.size {
+    invariant every cell in old cells { cells.has(cell) }
+    invariant every cell, ring in @rings { cells.has(cell) or has_stayed(ring, old moved, moved) }
     invariant is_goal_or_start(moved, old moved, @points)
     invariant moved.size == @points.size
       and 0 <= done <= cells.size
@@ -82,11 +87,33 @@ fn Sheet.undo_folds(self, edit moved: List<Point>, take cells: List<CellId>) -> 
   cells
 }
 
-fn Sheet.overlapping_corners(self, suspects: [CellId], moved: [Point]) -> List<Corner> {
+fn Sheet.refile(self, edit index: Index, cells: [CellId], moved: [Point]) {
+  proved require every ring in @rings { is_unfolded(ring, moved) }
+  proved require every cell, ring in @rings {
+    cells.has(cell) or is_filed(index, cell, ring, moved)
+  }
+
+  claim every cell, ring in @rings { is_filed(index, cell, ring, moved) }
+
+  for at, cell in cells {
+    invariant every other, ring in @rings {
+      cells[at..].has(other) or is_filed(index, other, ring, moved)
+    }
+
+    index.put(cell, Bounds.around(outline_of(@rings[cell], moved)))
+  }
+}
+
+fn Sheet.overlapping_corners(
+  self,
+  index: Index,
+  suspects: [CellId],
+  moved: [Point],
+) -> List<Corner> {
   var corners = Set<Corner>()
   for cell in suspects {
     ring = @rings[cell]
-    for other in @index.near(Bounds.around(outline_of(ring, moved))) {
+    for other in index.near(Bounds.around(outline_of(ring, moved))) {
       if other != cell and clash(ring, @rings[other], moved) {
         corners.extend(@culprits(ring, @rings[other], moved))
       }
@@ -122,6 +149,7 @@ fn Sheet.moving(self, corners: [Corner], moved: [Point]) -> List<Corner> {
 fn Sheet.hold_back(self, corners: [Corner], edit moved: List<Point>) -> List<CellId> {
   proved require moved.size == @points.size
   claim moved.size == @points.size and is_goal_or_start(moved, old moved, @points)
+  claim every cell, ring in @rings { result.has(cell) or has_stayed(ring, old moved, moved) }
   claim every cell, ring in @rings {
     if is_unfolded(ring, old moved) and not result.has(cell) { is_unfolded(ring, moved) }
   } by {

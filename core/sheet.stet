@@ -1,7 +1,7 @@
 // Cells that share corners. Only this module can change a Sheet, and it refuses any cell that's
 // folded or doesn't fit, so the code that proposes changes can't damage one.
 
-part moving
+part moving, overlaps
 
 import ../family { CellId }
 import ./nearby { Bounds, Index }
@@ -30,8 +30,8 @@ pub type Misfit = folded | overlaps(CellId)
 pub type Sheet {
   pub readonly points: List<Point>,
   pub readonly wedges: List<List<Wedge>>,  // by corner
-  pub readonly rings: List<Ring>,          // by cell, and empty for one that isn't in the sheet
-  index: Index,
+  pub readonly rings: List<Ring>,  // by cell, and empty for one that isn't in the sheet
+  index: Index?,  // none only while `move_corners` has it out, as it then runs ahead of `points`
   spare_corners: List<Corner> = [],
 }
   claim @wedges.size == @points.size
@@ -53,6 +53,9 @@ pub type Sheet {
   claim every ring in @rings { has_no_repeats(ring) }
   // No cell is folded.
   claim every ring in @rings { is_unfolded(ring, @points) }
+  claim if @index is some(index) {
+    every cell, ring in @rings { is_filed(index, cell, ring, @points) }
+  }
 
 // Whether a ring goes directly from one corner to the other.
 pub spec fn has_wall(ring: [Corner], start: Int, end: Int) -> Bool {
@@ -369,6 +372,9 @@ pub fn Sheet.place(edit self, cell: CellId, ring: [Corner]) fails Misfit {
   require not @has(cell)
   claim if succeeds { @has(cell) and @ring(cell) == ring }
   claim every other: CellId { other == cell or @ring(other) == (old self).ring(other) }
+  claim if succeeds {
+    every other in old @rings { are_apart(ring, other, @points) }
+  }
 
   // The geometry would also catch a repeated corner or a wall that's taken, but the claims about
   // walls shouldn't rest on floats.
@@ -376,8 +382,14 @@ pub fn Sheet.place(edit self, cell: CellId, ring: [Corner]) fails Misfit {
   if not has_no_repeats(ring) or not is_simple(outline) { fail :folded }
   if @owner_of_a_wall(ring) is some(other) { fail :overlaps(other) }
 
+  edit index = @index else panic("no move is under way")
   bounds = Bounds.around(outline)
-  for other in @index.near(bounds) {
+  near = index.near(bounds)
+  for at, other in near {
+    invariant every checked in near[..at] {
+      checked < @rings.size and are_apart(ring, @rings[checked], @points)
+    }
+
     if clash(ring, @rings[other], @points) { fail :overlaps(other) }
   }
 
@@ -399,7 +411,7 @@ pub fn Sheet.place(edit self, cell: CellId, ring: [Corner]) fails Misfit {
 
   if cell >= @rings.size { @rings.grow_to(cell + 1, []) }
   @rings[cell] = copy ring
-  @index.put(cell, bounds)
+  index.put(cell, bounds)
 }
 
 // A cell that's already on the inner side of one of a ring's walls.
@@ -432,12 +444,6 @@ pub fn Sheet.lift(edit self, cell: CellId) {
   }
 
   @rings[cell] = []
-  @index.remove(cell)
-}
-
-// Whether two cells overlap, or touch anywhere but at corners and walls that they share.
-fn clash(first: [Corner], second: [Corner], points: [Point]) -> Bool {
-  (one, other) = (outline_of(first, points), outline_of(second, points))
-  if not Bounds.around(one).touches(Bounds.around(other)) { return false }
-  polygon.overlap(one, other) or first.any(a => second.any(b => a != b and points[a] == points[b]))
+  edit index = @index else panic("no move is under way")
+  index.remove(cell)
 }
