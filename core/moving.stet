@@ -8,6 +8,7 @@ pub fn Sheet.move_corners(edit self, goals: [Point]) -> Size {
   claim is_goal_or_start(@points, goals, old @points)
   claim result == range_list(0, goals.size)
     .count(corner => @points[corner] != goals[corner] and not @wedges[corner].is_empty())
+  claim every cell in @inner_cells { @is_surrounded(cell) }
 
   var moved = List.filled_by(goals.size, at => if polygon.is_in_range(goals[at]) {
     goals[at]
@@ -21,15 +22,40 @@ pub fn Sheet.move_corners(edit self, goals: [Point]) -> Size {
   // cells overlap, a cell on the rim does.
   var changed = @undo_folds(edit moved, @cells())
   var suspects = changed.filter(cell => @is_on_rim(cell))
+  spec inner = range_list(0, @rings.size).filter(cell => @has(cell) and not suspects.has(cell))
+  prove every cell in inner { @is_surrounded(cell) }
+  prove every cell, ring in @rings { ring.is_empty() or inner.has(cell) or suspects.has(cell) }
+  prove every first in @rings {
+    every second in @rings {
+      if first.is_empty() or second.is_empty() { are_apart(first, second, moved) }
+    }
+  }
+
+  prove are_all_apart(@rings, moved, inner, suspects)
   while not changed.is_empty() {
+    invariant are_all_apart(@rings, moved, inner, suspects)
+    invariant every cell in suspects { changed.has(cell) }
     invariant moved.size == @points.size and every ring in @rings { is_unfolded(ring, moved) }
     invariant is_goal_or_start(moved, goals, @points)
     invariant every cell, ring in @rings { changed.has(cell) or is_filed(index, cell, ring, moved) }
 
     @refile(edit index, changed, moved)
-    held = @hold_back(@overlapping_corners(index, suspects, moved), edit moved)
+    spec checked = moved
+    blamed = @overlapping_corners(index, suspects, moved)
+    held = @hold_back(blamed, edit moved)
+    proof held_cells_are_the_suspects(self, checked, inner, suspects, blamed, held)
+    spec were_held = held
     changed = @undo_folds(edit moved, held)
     suspects = Set.of(changed).keys()
+    prove every cell, ring in @rings { changed.has(cell) or has_stayed(ring, checked, moved) }
+    prove every cell, ring in @rings {
+      changed.has(cell) or is_filed(index, cell, ring, moved)
+    } by {
+      outline_stays(ring, checked, moved)
+    }
+
+    prove every cell in changed { suspects.has(cell) }
+    proof only_moved_cells_become_suspects(@rings, checked, moved, inner, were_held, suspects)
   }
 
   // A corner that no cell has may be left over from a failed plan, and not even be a number.
@@ -40,6 +66,7 @@ pub fn Sheet.move_corners(edit self, goals: [Point]) -> Size {
 
   @points = moved
   @index = index
+  @inner_cells = proof_only(inner)
   declined
 }
 
@@ -50,7 +77,16 @@ spec fn is_goal_or_start(points: [Point], goals: [Point], starts: [Point]) -> Bo
   }
 }
 
+// Whether each of a cell's walls has another cell on its far side.
+spec fn Sheet.is_surrounded(self, cell: CellId) -> Bool {
+  every at in 0..@ring(cell).size {
+    any other in 0..@rings.size { @faces(cell, at, other) }
+  }
+}
+
 pub fn Sheet.is_on_rim(self, cell: CellId) -> Bool {
+  claim result == not @is_surrounded(cell)
+
   for at, corner in @rings[cell] {
     if @left_of(after(@rings[cell], at), corner) is none { return true }
   }
@@ -110,22 +146,74 @@ fn Sheet.overlapping_corners(
   suspects: [CellId],
   moved: [Point],
 ) -> List<Corner> {
+  proved require every cell, ring in @rings {
+    is_unfolded(ring, moved) and is_filed(index, cell, ring, moved)
+  }
+
+  claim every cell in suspects {
+    every other in 0..@rings.size { @is_apart_or_blamed(cell, other, moved, result) }
+  }
+
   var corners = Set<Corner>()
-  for cell in suspects {
-    ring = @rings[cell]
-    for other in index.near(Bounds.around(outline_of(ring, moved))) {
-      if other != cell and clash(ring, @rings[other], moved) {
-        corners.extend(@culprits(ring, @rings[other], moved))
-      }
+  for done, cell in suspects {
+    invariant every suspect in suspects[..done] {
+      every other in 0..@rings.size { @is_apart_or_blamed(suspect, other, moved, corners.keys()) }
     }
+
+    @blame_overlaps(index, cell, moved, edit corners)
   }
 
   corners.keys()
 }
 
+// Adds the corners that are to blame for each of one cell's overlaps.
+fn Sheet.blame_overlaps(
+  self,
+  index: Index,
+  cell: CellId,
+  moved: [Point],
+  edit blamed: Set<Corner>,
+) {
+  proved require every other, ring in @rings {
+    is_unfolded(ring, moved) and is_filed(index, other, ring, moved)
+  }
+
+  claim every corner in old blamed { blamed.has(corner) }
+  claim every other in 0..@rings.size { @is_apart_or_blamed(cell, other, moved, blamed.keys()) }
+
+  ring = @rings[cell]
+  near = index.near(Bounds.around(outline_of(ring, moved)))
+  prove every other, far in @rings { near.has(other) or are_apart(ring, far, moved) }
+  for at, other in near {
+    invariant every corner in old blamed { blamed.has(corner) }
+    invariant every each in near[..at] { @is_apart_or_blamed(cell, each, moved, blamed.keys()) }
+
+    if other != cell and clash(ring, @rings[other], moved) {
+      culprits = @culprits(ring, @rings[other], moved)
+      blamed.extend(culprits)
+      prove blamed.keys().has(culprits[0])
+      prove @is_apart_or_blamed(cell, other, moved, blamed.keys())
+    }
+  }
+}
+
+spec fn Sheet.is_apart_or_blamed(
+  self,
+  one: CellId,
+  other: CellId,
+  moved: [Point],
+  blamed: [Corner],
+) -> Bool {
+  one == other
+    or are_apart(@ring(one), @ring(other), moved)
+    or any corner in blamed { @ring(one).has(corner) or @ring(other).has(corner) }
+}
+
 // The moves to blame for a clash between two rings, or a fold in one. Where walls cross, only their
 // ends are blamed, or a cell that's pressed against something would be frozen whole.
 fn Sheet.culprits(self, first: [Corner], second: [Corner], moved: [Point]) -> List<Corner> {
+  claim not result.is_empty() and every corner in result { first.has(corner) or second.has(corner) }
+
   var blamed = Set<Corner>()
   for i, a in first {
     for j, c in second {
@@ -150,6 +238,10 @@ fn Sheet.hold_back(self, corners: [Corner], edit moved: List<Point>) -> List<Cel
   proved require moved.size == @points.size
   claim moved.size == @points.size and is_goal_or_start(moved, old moved, @points)
   claim every cell, ring in @rings { result.has(cell) or has_stayed(ring, old moved, moved) }
+  claim every cell, ring in @rings {
+    if any corner in corners { ring.has(corner) } { result.has(cell) }
+  }
+
   claim every cell, ring in @rings {
     if is_unfolded(ring, old moved) and not result.has(cell) { is_unfolded(ring, moved) }
   } by {

@@ -40,3 +40,101 @@ spec fn has_stayed(ring: [Corner], earlier: [Point], later: [Point]) -> Bool {
     corner < min(earlier.size, later.size) and identical(earlier[corner], later[corner])
   }
 }
+
+proof fn outline_stays(ring: [Corner], earlier: [Point], later: [Point]) {
+  claim if has_stayed(ring, earlier, later) {
+    identical(ring.map(corner => earlier[corner]), ring.map(corner => later[corner]))
+  }
+}
+
+// Whether every two cells are apart, unless both are inner cells or one is a suspect.
+spec fn are_all_apart(rings: [Ring], points: [Point], inner: [CellId], suspects: [CellId]) -> Bool {
+  every one, first in rings {
+    every other, second in rings {
+      one == other
+        or are_apart(first, second, points)
+        or (inner.has(one) and inner.has(other))
+        or suspects.has(one)
+        or suspects.has(other)
+    }
+  }
+}
+
+proof fn order_is_ignored(first: [Corner], second: [Corner], points: [Point]) {
+  claim are_apart(first, second, points) == are_apart(second, first, points)
+}
+
+proof fn cells_that_stay_are_still_apart(
+  first: [Corner],
+  second: [Corner],
+  earlier: [Point],
+  later: [Point],
+) {
+  claim if are_apart(first, second, earlier)
+      and has_stayed(first, earlier, later)
+      and has_stayed(second, earlier, later) {
+    are_apart(first, second, later)
+  }
+}
+
+proof fn all_that_stay_are_still_apart(rings: [Ring], earlier: [Point], later: [Point]) {
+  claim every first in rings {
+    every second in rings {
+      if are_apart(first, second, earlier)
+          and has_stayed(first, earlier, later)
+          and has_stayed(second, earlier, later) {
+        are_apart(first, second, later)
+      }
+    }
+  } by {
+    cells_that_stay_are_still_apart(first, second, earlier, later)
+  }
+}
+
+proof fn held_cells_are_the_suspects(
+  sheet: Sheet,
+  moved: [Point],
+  inner: [CellId],
+  suspects: [CellId],
+  blamed: [Corner],
+  held: [CellId],
+) {
+  require are_all_apart(sheet.rings, moved, inner, suspects)
+  require every cell in suspects {
+    every other in 0..sheet.rings.size { sheet.is_apart_or_blamed(cell, other, moved, blamed) }
+  }
+
+  require every cell, ring in sheet.rings {
+    if any corner in blamed { ring.has(corner) } { held.has(cell) }
+  }
+
+  claim are_all_apart(sheet.rings, moved, inner, held)
+
+  prove every one, first in sheet.rings {
+    every other, second in sheet.rings {
+      if one != other and (suspects.has(one) or suspects.has(other)) {
+        held.has(one) or held.has(other) or are_apart(first, second, moved)
+      }
+    }
+  } by {
+    order_is_ignored(first, second, moved)
+    prove sheet.is_apart_or_blamed(one, other, moved, blamed)
+      or sheet.is_apart_or_blamed(other, one, moved, blamed)
+  }
+}
+
+proof fn only_moved_cells_become_suspects(
+  rings: [Ring],
+  earlier: [Point],
+  later: [Point],
+  inner: [CellId],
+  held: [CellId],
+  suspects: [CellId],
+) {
+  require are_all_apart(rings, earlier, inner, held)
+  require every cell in held { suspects.has(cell) }
+  require every cell, ring in rings { suspects.has(cell) or has_stayed(ring, earlier, later) }
+  claim are_all_apart(rings, later, inner, suspects)
+
+  all_that_stay_are_still_apart(rings, earlier, later)
+}

@@ -33,6 +33,7 @@ pub type Sheet {
   pub readonly rings: List<Ring>,  // by cell, and empty for one that isn't in the sheet
   index: Index?,  // none only while `move_corners` has it out, as it then runs ahead of `points`
   spare_corners: List<Corner> = [],
+  inner_cells: ProofOnly<List<CellId>> = proof_only([]),  // those off the rim at the last move
 }
   claim @wedges.size == @points.size
   claim every cell, ring in @rings { is_listed(cell, ring, @wedges) }
@@ -56,6 +57,9 @@ pub type Sheet {
   claim if @index is some(index) {
     every cell, ring in @rings { is_filed(index, cell, ring, @points) }
   }
+  // No two cells overlap. For two inner cells that's left to the argument in `move_corners`.
+  claim are_all_apart(@rings, @points, @inner_cells, [])
+  claim every pub method except [move_corners] { @inner_cells == old @inner_cells }
 
 // Whether a ring goes directly from one corner to the other.
 pub spec fn has_wall(ring: [Corner], start: Int, end: Int) -> Bool {
@@ -348,12 +352,14 @@ pub fn Sheet.add_corner(edit self, point: Point) -> Corner {
   if @spare_corners.pop() is some(corner) {
     if not @wedges[corner].is_empty() { panic("a corner was used after it had been recycled") }
     @points[corner] = point
+    proof all_that_stay_are_still_apart(@rings, old @points, @points)
 
     return corner
   }
 
   @points.push(point)
   @wedges.push([])
+  proof all_that_stay_are_still_apart(@rings, old @points, @points)
 
   @points.size - 1
 }
@@ -410,6 +416,10 @@ pub fn Sheet.place(edit self, cell: CellId, ring: [Corner]) fails Misfit {
   }
 
   if cell >= @rings.size { @rings.grow_to(cell + 1, []) }
+  prove every other in old @rings { are_apart(other, ring, @points) } by {
+    order_is_ignored(ring, other, @points)
+  }
+
   @rings[cell] = copy ring
   index.put(cell, bounds)
 }
