@@ -30,6 +30,8 @@ spec fn has_places(ring: [Corner], points: [Point]) -> Bool {
 
 // Whether the index knows where a cell is.
 spec fn is_filed(index: Index, cell: CellId, ring: [Corner], points: [Point]) -> Bool {
+  opaque
+
   ring.is_empty()
     or (has_places(ring, points)
       and index.covers(cell, Bounds.around(ring.map(corner => points[corner]))))
@@ -49,6 +51,8 @@ proof fn outline_stays(ring: [Corner], earlier: [Point], later: [Point]) {
 
 // Whether every two cells are apart, unless both are inner cells or one is a suspect.
 spec fn are_all_apart(rings: [Ring], points: [Point], inner: [CellId], suspects: [CellId]) -> Bool {
+  opaque
+
   every one, first in rings {
     every other, second in rings {
       one == other
