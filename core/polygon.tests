@@ -1,5 +1,6 @@
 import random
 import vectors { vec2 }
+import ./exact
 
 fn shape(corners: [(Int, Int)]) -> List<Point> { corners.map(((x, y)) => vec2(F64(x), F64(y))) }
 
@@ -18,6 +19,26 @@ test "a turn too slight for plain floats is still seen" {
   expect turn(vec2(0.5, 0.5 + nudge), vec2(12.0, 12.0), vec2(24.0, 24.0)) == :left
   expect turn(vec2(0.5 + nudge, 0.5), vec2(12.0, 12.0), vec2(24.0, 24.0)) == :right
   expect turn(vec2(0.5 + nudge, 0.5 + nudge), vec2(12.0, 12.0), vec2(24.0, 24.0)) == :straight
+}
+
+test "rounding never makes a turn go the wrong way" {
+  (b, c) = (vec2(12.0, 12.0), vec2(24.0, 24.0))
+  for i in 0..64 {
+    for j in 0..64 {
+      a = vec2(0.5, 0.5) + vec2(F64(i), F64(j)) * (F64.epsilon() / 2.0)
+      expected: Turn = if j > i { :left } else if j < i { :right } else { :straight }
+      expect turn(a, b, c) == expected and turn(b, c, a) == expected and turn(c, a, b) == expected
+    }
+  }
+}
+
+test "a clockwise sliver is folded, even if its area rounds to more than 0" {
+  sliver = [
+    vec2(0.5 + 48.0 * F64.epsilon() / 2.0, 0.5 + 41.0 * F64.epsilon() / 2.0),
+    vec2(12.0, 12.0),
+    vec2(24.0, 24.0),
+  ]
+  expect area(sliver) > 0.0 and not is_simple(sliver)
 }
 
 test "dents and straight corners aren't folds" {
@@ -53,6 +74,12 @@ test "sharing a side or a corner isn't overlapping" {
   expect not overlap(square(0, 0, 2), square(2, each(0, 2, 3), 2))
   dented = shape([(0, 0), (4, 0), (4, 4), (2, 1), (0, 4)])
   expect not overlap(dented, shape([(2, 1), (4, 4), (0, 4)]))
+}
+
+test "a cell that hangs inside another, from the corner of a dent, overlaps it" {
+  dented = shape([(0, 0), (8, 0), (8, 8), (4, 4), (0, 8)])
+  inner = shape(each([(4, 4), (1, 5), (1, 4)], [(4, 4), (3, 1), (5, 1)], [(4, 4), (7, 4), (7, 5)]))
+  expect overlap(dented, inner) and overlap(inner, dented)
 }
 
 test "each kind of overlap is found" {
@@ -91,4 +118,46 @@ test "triangles overlap unless a line separates them" {
     do_touch = has_corner_on_side(a, b) or has_corner_on_side(b, a)
     expect overlap(a, b) == (do_touch or not are_separate)
   }
+}
+
+// A scale and an offset that keep whole numbers exact: plain, tiny, huge and far away.
+const placings: List<(F64, F64)> = [
+  (1.0, 0.0),
+  (F64(1).ldexp(-500), 0.0),
+  (F64(1).ldexp(490), 0.0),
+  (1.0, F64(1 << 52)),
+]
+
+fn placed(outline: [exact.Spot], placing: (F64, F64)) -> List<Point> {
+  (scale, offset) = placing
+  shape(outline).map(point => point * scale + vec2(offset, -offset))
+}
+
+test "the fold check agrees with an exact model" {
+  var rng = random.new(1), sound = 0
+  for i in 0..40_000 {
+    outline = exact.random_outline(edit rng, 5)
+    expect is_simple(placed(outline, placings[i % 4])) == exact.is_unfolded(outline)
+    sound += Int(outline.size > 4 and exact.is_unfolded(outline))
+  }
+
+  expect sound > 500
+}
+
+test "the overlap check agrees with an exact model, on dented outlines too" {
+  var rng = random.new(1), outlines = List<List<exact.Spot>>(), apart = 0
+  while outlines.size < 300 {
+    outline = exact.random_outline(edit rng, 4)
+    if exact.is_unfolded(outline) { outlines.push(outline) }
+  }
+
+  for i, one in outlines {
+    for other in outlines {
+      expected = exact.do_overlap(one, other)
+      expect overlap(placed(one, placings[i % 4]), placed(other, placings[i % 4])) == expected
+      apart += Int(not expected)
+    }
+  }
+
+  expect apart > 1000
 }
