@@ -44,7 +44,7 @@ fn key(start: Point, end: Point) -> (u64, u64, u64, u64) {
   (start.x.bits(), start.y.bits(), end.x.bits(), end.y.bits())
 }
 
-fn audit_walls(sheet: Tissue<Int>) {
+pub fn audit_walls(sheet: Tissue<Int>) {
   var owners = Map<(u64, u64, u64, u64), Size>(), adjacent = Set<(Size, Size)>()
   for cell in sheet.cells() {
     for i, start in cell.outline {
