@@ -1,7 +1,9 @@
+import math
 import random
 import tissue { Division, Seed, Tissue, honeycomb }
 import vectors { vec2 }
 
+import ../core/exact
 import ./audit { audit, grid, numbered, rectangle, shape, total_area }
 
 test "a long cell is cut across its short width, however it's turned" {
@@ -12,6 +14,42 @@ test "a long cell is cut across its short width, however it's turned" {
   cut = sheet.walls().first_where(wall => wall.right is not none) else panic("sisters share a wall")
   expect (cut.end - cut.start).length().is_near(1.0, 1e-12)
   expect (cut.end + cut.start).length() < 1e-12
+}
+
+test "the short width is found when the longest wall doesn't point to it" {
+  // An oval that's 2 across, with a flat stretch on each shoulder.
+  steps = List.filled_by(72, i => i).filter(i => not (1 < i % 36 < 8))
+  oval = steps.map(i => {
+    angle = math.tau * F64(i) / 72.0
+    vec2(3.0 * angle.cos(), angle.sin())
+  })
+
+  var sheet = numbered([oval])
+  _ = sheet.divide(0, (n, _) => (n, n))
+  cut = sheet.walls().first_where(wall => wall.right is not none) else panic("sisters share a wall")
+  expect (cut.end - cut.start).length().is_near(2.0, 0.005)
+}
+
+test "a cut stays a tenth of a wall from any corner" {
+  // The shortest cut through this bow's center would go from notch to notch.
+  bow = shape([(-5.0, -3.0), (0.0, -1.0), (5.0, -3.0), (5.0, 3.0), (0.0, 1.0), (-5.0, 3.0)])
+  var sheet = numbered([bow])
+  _ = sheet.divide(0, (n, _) => (n, n))
+  cut = sheet.walls().first_where(wall => wall.right is not none) else panic("sisters share a wall")
+  expect cut.start.x.abs().is_near(0.5, 1e-12) and cut.end.x.abs().is_near(0.5, 1e-12)
+}
+
+test "a lone cell can be cut however it's dented" {
+  var rng = random.new(1), count = 0
+  while count < 300 {
+    spots = exact.random_outline(edit rng, 12)
+    if spots.size < 6 or not exact.is_unfolded(spots) { continue }
+    var sheet = numbered([spots.map(((x, y)) => vec2(F64(x), F64(y)))])
+    area = total_area(sheet)
+    expect sheet.divide(0, (n, _) => (n, n)) == (1, 2)
+    expect total_area(sheet).is_near(area, 1e-9)
+    count += 1
+  }
 }
 
 test "each daughter gets her own data and her share of the target" {

@@ -1,9 +1,21 @@
-import tissue { Tissue, honeycomb }
+import tissue { Declined, Rules, Tissue, honeycomb }
 
 import ./audit { audit, grid, numbered, rectangle, shape }
 
 fn pairs(sheet: Tissue<Int>) -> Set<(Size, Size)> {
   Set.of(sheet.walls().filter_map(wall => wall.right.map(right => (wall.left, right))))
+}
+
+fn wall_length(sheet: Tissue<Int>, left: Size, right: Size) -> F64 {
+  wall = sheet.walls().first_where(each => each.left == left and each.right == right)
+    else panic("the cells share a wall")
+  (wall.end - wall.start).length()
+}
+
+// Takes a step in which nothing moves, divides or vanishes, and returns the number of swaps.
+fn swap_walls_under(edit sheet: Tissue<Int>, swap_length: F64) -> Size {
+  rules = Rules { split_area: none, vanish_area: 0.0, swap_length, sweeps: 0 }
+  sheet.step(rules, (_, _) => 0.1, (n, _) => (n, n)).swaps
 }
 
 test "two neighbors part, and the cells at the ends of their wall meet" {
@@ -15,6 +27,45 @@ test "two neighbors part, and the cells at the ends of their wall meet" {
   expect pairs(comb).difference(before).keys() == [(1, 6)]
   comb.swap(6, 1)
   expect pairs(comb) == before
+}
+
+test "a wall that's swapped by hand keeps its length" {
+  var comb = numbered(honeycomb(1))
+  length = wall_length(comb, 3, 4)
+  comb.swap(3, 4)
+  expect wall_length(comb, 1, 6).is_near(length, 1e-12)
+}
+
+test "a step swaps a wall once it's short, and makes it half as long again as the limit" {
+  // Two rows of bricks. The wall between 1 and 2 is a sixteenth long.
+  var bricks = numbered([
+    rectangle(0.0, 0.0, 1.0, 1.0),
+    rectangle(1.0, 0.0, 1.0, 1.0),
+    rectangle(0.0, 1.0, 1.0625, 1.0),
+    rectangle(1.0625, 1.0, 0.9375, 1.0),
+  ])
+
+  expect swap_walls_under(edit bricks, 0.0625) == 0
+  expect swap_walls_under(edit bricks, 0.1) == 1
+  expect wall_length(bricks, 0, 3).is_near(0.15, 1e-12) and not pairs(bricks).has((1, 2))
+}
+
+test "a wall that opens in a four-way corner starts at that length too" {
+  var squares = numbered(grid(2, 2))
+  expect swap_walls_under(edit squares, 0.1) == 1
+  lengths = squares.walls().map(wall => (wall.end - wall.start).length())
+  expect (lengths.min() else 0.0).is_near(0.15, 1e-12)
+}
+
+test "a step doesn't count a swap that's declined" {
+  var sheet = numbered([
+    shape([(0.0, 0.0), (4.0, 0.0), (2.0, 3.9)]),
+    shape([(4.0, 0.0), (2.0, 4.0), (2.0, 3.9)]),
+    shape([(2.0, 4.0), (0.0, 0.0), (2.0, 3.9)]),
+  ])
+
+  walls = sheet.walls()
+  expect swap_walls_under(edit sheet, 0.2) == 0 and sheet.walls() == walls
 }
 
 test "a swap at the rim brings an inner cell to the outside" {
@@ -65,4 +116,21 @@ test "other refusals say why" {
   expect strip.swap(0, 1) fails :would_tear
   expect strip.swap(0, each(0, 2)) fails :no_single_wall
   expect strip.swap(0, each(-1, 3)) fails :not_living
+}
+
+test "cells that share two walls can't swap" {
+  var sheet = numbered([
+    shape([(0.0, 0.0), (2.0, 0.0), (2.0, 1.0), (1.0, 1.0), (1.0, 2.0), (0.0, 2.0)]),
+    rectangle(1.0, 1.0, 1.0, 1.0),
+  ])
+
+  expect sheet.swap(0, 1) fails :no_single_wall
+  expect sheet.cell(0)?.neighbors == [1]
+}
+
+test "each refusal has its own words" {
+  reasons: List<Declined> = [:not_living, :would_fold, :would_tear, :no_single_wall]
+  for at, word in ["living", "fold", "tear", "one wall"] {
+    expect reasons.filter(reason => "{reason}".contains(word)) == [reasons[at]]
+  }
 }
