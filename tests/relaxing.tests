@@ -32,6 +32,17 @@ test "a tenser wall ends up shorter" {
   expect walls[0].left == 3 and walls[0].right == 4
 }
 
+test "a very tense wall stops shrinking at half of the swap length" {
+  var comb = numbered(honeycomb(1))
+  rules = Rules.for_cells(1.0)
+  for _ in 0..40 {
+    _ = comb.relax(rules, (a, b) => if a == 3 and b == 4 { 10.0 } else { 0.1 })
+  }
+
+  shortest = comb.walls().map(wall => (wall.end - wall.start).length()).min() else 0.0
+  expect 0.5 < shortest / rules.swap_length < 0.52
+}
+
 fn energy(sheet: Tissue<Int>, tension: F64) -> F64 {
   math.sum_of(sheet.cells(), cell => cell.area - cell.target_area * cell.area.ln())
     + tension * math.sum_of(sheet.walls(), wall => (wall.end - wall.start).length())

@@ -1,4 +1,4 @@
-import tissue { honeycomb }
+import tissue { Seed, Tissue, honeycomb }
 import ./audit { audit, grid, numbered, rectangle }
 
 test "a honeycomb's cells are joined" {
@@ -15,6 +15,18 @@ test "cells that only share a corner aren't neighbors" {
   squares = numbered(grid(2, 2))
   audit(squares)
   expect squares.cell(0)?.neighbors == [1, 2]
+}
+
+test "each cell starts with its own seed's target and data" {
+  squares = grid(3, 1)
+  sheet = Tissue.new(List.filled_by(3, i => Seed<Int> {
+    outline: squares[i],
+    target_area: F64(i),
+    data: -i,
+  }))
+
+  expect sheet.cells().map(cell => (cell.target_area, Int(cell.data)))
+    == [(0.0, 0), (1.0, -1), (2.0, -2)]
 }
 
 test "a tissue may be empty" {

@@ -1,6 +1,6 @@
 import math
 import random
-import tissue { Report, Rules, honeycomb }
+import tissue { Point, Report, Rules, honeycomb }
 import vectors { vec2 }
 
 import ./audit { audit, grid, numbered, rectangle, shape }
@@ -9,6 +9,10 @@ const rules = Rules.for_cells(1.0)
 
 // With no sweeps nothing moves, so a step sees the areas and lengths that a test gave it.
 const still = Rules { ..rules, sweeps: 0 }
+
+test "the usual rules are those that the README gives" {
+  expect Rules.for_cells(4.0) == Rules { split_area: 5.6, vanish_area: 0.12, swap_length: 0.16 }
+}
 
 test "a tissue at rest stays as it is" {
   var comb = numbered(honeycomb(1))
@@ -146,6 +150,35 @@ test "a gap shrinks and closes" {
   for _ in 0..15 { _ = comb.step(rules, (_, _) => 0.1, (n, _) => (n, n)) }
   expect comb.walls().all(wall => wall.right is not none or wall.start.length() > 1.5)
   audit(comb)
+}
+
+// Three cells around a triangular gap.
+fn around_a_gap(gap: [Point]) -> List<List<Point>> {
+  outer = shape([(-2.0, -1.0), (2.0, -1.0), (0.0, 3.0)])
+  List.filled_by(3, i => [outer[i], outer[(i + 1) % 3], gap[(i + 1) % 3], gap[i]])
+}
+
+test "a gap that's a triangle of short walls closes at its center, without a swap" {
+  var sheet = numbered(around_a_gap(shape([(-0.03, -0.01), (0.03, -0.01), (0.0, 0.02)])))
+  expect sheet.step(Rules { ..still, split_area: none }, (_, _) => 0.1, (n, _) => (n, n))
+    == Report {}
+  expect sheet.cells()
+    .all(cell => cell.outline.size == 3 and cell.outline.any(p => p.length() < 1e-12))
+}
+
+test "a gap with only one short wall doesn't pull in its far corner" {
+  var sheet = numbered(around_a_gap(shape([(-0.03, 0.0), (0.03, 0.0), (0.0, 1.0)])))
+  _ = sheet.step(Rules { ..still, split_area: none }, (_, _) => 0.1, (n, _) => (n, n))
+  expect sheet.cells()[1..].all(cell => cell.outline.has(vec2(0.0, 1.0)))
+  audit(sheet)
+}
+
+test "a triangle on the rim keeps its short wall" {
+  flip = each(1.0, -1.0)
+  outlines = [rectangle(0.0, 0.0, 1.0, 1.0), shape([(1.0, 0.0), (1.07, 0.0), (1.0, 1.0)])]
+  var sheet = numbered(outlines.map(outline => outline.map(p => vec2(p.x, flip * p.y))))
+  walls = sheet.walls()
+  expect sheet.step(still, (_, _) => 0.1, (n, _) => (n, n)) == Report {} and sheet.walls() == walls
 }
 
 test "a finely drawn circle is thinned, and stays round" {

@@ -10,6 +10,7 @@ test "the neighbors of a removed cell fill its place" {
   audit(comb)
   expect comb.cells().map(cell => cell.outline.size) == [5, 5, 5, 5, 5, 5]
   expect total_area(comb).is_near(7.0, 1e-12)
+  expect comb.cells().all(cell => cell.outline.any(corner => corner.length() < 1e-12))
   expect comb.family.lives[3].fate == :vanished and comb.data(3) == 3
   expect comb.remove(each(-1, 3, 7)) fails :not_living
 }

@@ -1,0 +1,12 @@
+test "swapping back and forth doesn't use ever more corners" {
+  seeds = honeycomb(1).map(outline => Seed<Int> { outline, target_area: 1.0, data: 0 })
+  var comb = Tissue.new(seeds)
+  for _ in 0..20 {
+    comb.swap(3, 4)
+    comb.swap(1, 6)
+    _ = comb.step(Rules { ..Rules.for_cells(1.0), sweeps: 0 }, (_, _) => 0.1, (n, _) => (n, n))
+  }
+
+  // The mosaic has 24, and each of a round's two swaps takes two more.
+  expect comb.sheet.points.size == 28
+}
