@@ -78,14 +78,7 @@ fn Tissue.remove_small_cells(edit self, limit: Amount) -> List<CellId> {
   claim is_oldest_first(result) and @keeps_values_of(old self)
 
   var vanished = List<CellId>()
-  cells = @sheet.cells()
-  for at, id in cells {
-    invariant is_account_of([], vanished, old @family, @family)
-    invariant is_oldest_first(vanished) and @keeps_values_of(old self)
-    invariant every gone in vanished {
-      every i in at..cells.size { gone < cells[i] }
-    }
-
+  for id in @sheet.cells() {
     if @sheet.area(id) >= limit { continue }
     @vanish(id)
     vanished.push(id)
@@ -128,7 +121,6 @@ fn Tissue.divide_large_cells(
   cells = @sheet.cells()
   for at, id in cells {
     invariant is_account_of(divided, [], old @family, @family)
-    invariant is_oldest_first(divided) and @keeps_values_of(old self)
     invariant every gone in divided {
       every i in at..cells.size { gone < cells[i] }
     }

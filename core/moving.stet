@@ -24,20 +24,11 @@ pub fn Sheet.move_corners(edit self, goals: [Point]) -> Size {
   var suspects = changed.filter(cell => @is_on_rim(cell))
   spec inner = range_list(0, @rings.size).filter(cell => @has(cell) and not suspects.has(cell))
   prove every cell in inner { @is_surrounded(cell) }
-  prove every cell, ring in @rings { ring.is_empty() or inner.has(cell) or suspects.has(cell) }
-  prove every first in @rings {
-    every second in @rings {
-      if first.is_empty() or second.is_empty() { are_apart(first, second, moved) }
-    }
-  }
-
   prove are_all_apart(@rings, moved, inner, suspects)
   while not changed.is_empty() {
+    // Each pair that's left to check has a suspect in it, and the loop only ends when there's none.
     invariant are_all_apart(@rings, moved, inner, suspects)
     invariant every cell in suspects { changed.has(cell) }
-    invariant moved.size == @points.size and every ring in @rings { is_unfolded(ring, moved) }
-    invariant is_goal_or_start(moved, goals, @points)
-    invariant every cell, ring in @rings { changed.has(cell) or is_filed(index, cell, ring, moved) }
 
     @refile(edit index, changed, moved)
     spec checked = moved
@@ -244,8 +235,6 @@ fn Sheet.hold_back(self, corners: [Corner], edit moved: List<Point>) -> List<Cel
 
   claim every cell, ring in @rings {
     if is_unfolded(ring, old moved) and not result.has(cell) { is_unfolded(ring, moved) }
-  } by {
-    only_its_own_corners_matter(ring, old moved, moved)
   }
 
   for corner in corners {

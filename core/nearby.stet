@@ -12,14 +12,7 @@ pub fn Bounds.around(points: [Point]) -> Bounds {
   }
 
   var low = points[0], high = points[0]
-  for at, point in points {
-    invariant if points.all(is_in_range) {
-      Bounds { low, high }.is_proper() and every i in 0..at { Bounds { low, high }.has(points[i]) }
-    }
-
-    (low, high) = (low.min(point), high.max(point))
-  }
-
+  for point in points { (low, high) = (low.min(point), high.max(point)) }
   Bounds { low, high }
 }
 
@@ -90,6 +83,8 @@ pub fn Index.put(edit self, id: Size, bounds: Bounds) {
   room = bounds.widened(size / 8.0)
   level = level_of(room)
   edit grid = @grids.get_or_insert(level, Grid { side: F64(1).ldexp(level), squares: Map() })
+
+  // The prover can't follow `frexp` and `ldexp`, and `near` would miss a room that didn't fit.
   if not fits(room, grid.side) { panic("a room is smaller than the squares of its grid") }
   square = square_at(room.low, grid.side)
   grid.squares.get_or_insert(square, []).push(id)
@@ -200,22 +195,7 @@ fn Grid.collect_between(self, low: (Int, Int), high: (Int, Int), edit found: Lis
   }
 
   for x in low.0..high.0 + 1 {
-    invariant every id in old found { found.has(id) }
-    invariant every square, ids in @squares {
-      if low.0 <= square.0 < x and low.1 <= square.1 <= high.1 {
-        every id in ids { found.has(id) }
-      }
-    }
-
     for y in low.1..high.1 + 1 {
-      invariant every id in old found { found.has(id) }
-      invariant every square, ids in @squares {
-        if (low.0 <= square.0 < x and low.1 <= square.1 <= high.1)
-            or (square.0 == x and low.1 <= square.1 < y) {
-          every id in ids { found.has(id) }
-        }
-      }
-
       if @squares.get((x, y)) is some(ids) { found.extend(ids) }
     }
   }

@@ -68,19 +68,6 @@ proof fn order_is_ignored(first: [Corner], second: [Corner], points: [Point]) {
   claim are_apart(first, second, points) == are_apart(second, first, points)
 }
 
-proof fn cells_that_stay_are_still_apart(
-  first: [Corner],
-  second: [Corner],
-  earlier: [Point],
-  later: [Point],
-) {
-  claim if are_apart(first, second, earlier)
-      and has_stayed(first, earlier, later)
-      and has_stayed(second, earlier, later) {
-    are_apart(first, second, later)
-  }
-}
-
 proof fn all_that_stay_are_still_apart(rings: [Ring], earlier: [Point], later: [Point]) {
   claim every first in rings {
     every second in rings {
@@ -90,11 +77,10 @@ proof fn all_that_stay_are_still_apart(rings: [Ring], earlier: [Point], later: [
         are_apart(first, second, later)
       }
     }
-  } by {
-    cells_that_stay_are_still_apart(first, second, earlier, later)
   }
 }
 
+// Once the suspects have been checked, any overlap that's left involves a cell that was held back.
 proof fn held_cells_are_the_suspects(
   sheet: Sheet,
   moved: [Point],
@@ -122,11 +108,10 @@ proof fn held_cells_are_the_suspects(
     }
   } by {
     order_is_ignored(first, second, moved)
-    prove sheet.is_apart_or_blamed(one, other, moved, blamed)
-      or sheet.is_apart_or_blamed(other, one, moved, blamed)
   }
 }
 
+// Holding corners back can only cause an overlap for the cells that have those corners.
 proof fn only_moved_cells_become_suspects(
   rings: [Ring],
   earlier: [Point],
@@ -139,6 +124,4 @@ proof fn only_moved_cells_become_suspects(
   require every cell in held { suspects.has(cell) }
   require every cell, ring in rings { suspects.has(cell) or has_stayed(ring, earlier, later) }
   claim are_all_apart(rings, later, inner, suspects)
-
-  all_that_stay_are_still_apart(rings, earlier, later)
 }

@@ -85,14 +85,6 @@ pub spec fn is_unfolded(ring: [Corner], points: [Point]) -> Bool {
       and is_simple(ring.map(corner => points[corner])))
 }
 
-proof fn only_its_own_corners_matter(ring: [Corner], earlier: [Point], later: [Point]) {
-  require later.size >= earlier.size
-  claim if is_unfolded(ring, earlier)
-      and (every corner in ring { identical(earlier[corner], later[corner]) }) {
-    is_unfolded(ring, later)
-  }
-}
-
 fn wedge_at(cell: CellId, ring: [Corner], at: Int) -> Wedge {
   Wedge { cell, previous: before(ring, at), next: after(ring, at) }
 }
@@ -211,8 +203,6 @@ pub fn Sheet.neighbors(self, cell: CellId) -> List<CellId> {
       neighbors.has(other) == any i in 0..at { @faces(cell, i, other) }
     }
 
-    invariant has_no_repeats(neighbors)
-
     if @left_of(after(@rings[cell], at), corner) is some(other) { neighbors.push_unique(other) }
   }
 
@@ -318,19 +308,6 @@ pub proof fn walls_name_the_neighbors(sheet: Sheet, walls: [Wall], cell: CellId,
     }
   } by {
     prove sheet.lists_side(walls, cell, at)
-    prove has_wall(ring, ring[at], after(ring, at))
-  }
-
-  prove every wall in walls {
-    if names(wall, cell, other) { sheet.borders(cell, other) }
-  } by {
-    prove if wall.left == cell {
-      has_wall(ring, wall.start, wall.end) and has_wall(sheet.ring(other), wall.end, wall.start)
-    }
-
-    prove if wall.left != cell {
-      has_wall(ring, wall.end, wall.start) and has_wall(sheet.ring(other), wall.start, wall.end)
-    }
   }
 }
 

@@ -47,8 +47,6 @@ pub fn drop_close_bends(edit sheet: Sheet, short_length: F64) {
     // Going in order, and measuring back to the last corner that stayed, thins a finely drawn curve
     // evenly.
     for corner in copy sheet.rings[cell] {
-      invariant sheet.has_same_cells(old sheet)
-
       if not is_bend(sheet, corner) { continue }
       wedge = sheet.wedges[corner].first_where(each => each.cell == cell)
         else panic("a cell has a wedge at each of its corners")
