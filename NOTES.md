@@ -12,6 +12,7 @@ None.
 6. The cells in the mosaic are exactly those that the family tree calls living.
 7. Within README.md's limit, a tracing of a mosaic that fits is accepted, in any order of seeds, and has no crack that the mosaic didn't have.
 8. Seed n is cell n, and a sound outline is never said to cross itself.
+9. A step's report lists exactly the cells that divided or vanished in it.
 
 ## Other rules
 - Parts of the rim that meet stop there, and don't fuse.
