@@ -60,6 +60,8 @@ pub type Sheet {
   // No two cells overlap. For two inner cells that's left to the argument in `move_corners`.
   claim are_all_apart(@rings, @points, @inner_cells, [])
   claim every pub method except [move_corners] { @inner_cells == old @inner_cells }
+  // Nothing else changes a cell's shape.
+  claim every pub method except [move_corners, place, lift] { @looks_like(old self) }
 
 // Whether a ring goes directly from one corner to the other.
 pub spec fn has_wall(ring: [Corner], start: Int, end: Int) -> Bool {
