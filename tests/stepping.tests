@@ -143,6 +143,14 @@ test "a four-way corner opens the way that costs less, or not at all" {
     == (rising == 0.2 and falling == 0.12)
 }
 
+test "a step copes with cells that share a corner, and have all but closed the gap beside it" {
+  var squares = numbered([rectangle(-1.0, -1.0, 1.0, 1.0), rectangle(0.0, 0.0, 1.0, 1.0)])
+  expect squares.move_corners(p => if p == vec2(0.0, 1.0) { vec2(-0.5, 1e-20) } else { p }) == 0
+  walls = squares.walls()
+  expect squares.step(still, (_, _) => 0.0, (n, _) => (n, n)) == Report {}
+  expect squares.walls() == walls
+}
+
 test "a gap shrinks and closes" {
   var outlines = honeycomb(2)
   _ = outlines.remove(9)
