@@ -87,6 +87,13 @@ fn exact_turn(a: Point, b: Point, c: Point) -> Turn {
   if twice_area > 0.0 { :left } else if twice_area < 0.0 { :right } else { :straight }
 }
 
+// Whether a ray from `hub` meets a before b, as it turns counterclockwise from `start`. Neither
+// may be in the direction of `start` itself.
+pub fn is_swept_before(hub: Point, start: Point, a: Point, b: Point) -> Bool {
+  (is_a_early, is_b_early) = (turn(hub, start, a) == :left, turn(hub, start, b) == :left)
+  if is_a_early == is_b_early { turn(hub, a, b) == :left } else { is_a_early }
+}
+
 // Whether a point on the line through a and b is strictly between them.
 fn is_between(point: Point, a: Point, b: Point) -> Bool {
   a.x < point.x < b.x or b.x < point.x < a.x or a.y < point.y < b.y or b.y < point.y < a.y

@@ -1,7 +1,5 @@
 // The changes in which cells trade neighbors.
 
-import math
-
 import ../family { CellId }
 import ./patch { Patch }
 import ./polygon { Point, after, before }
@@ -109,11 +107,10 @@ fn sides(one: CellId?, other: CellId?) -> (CellId, CellId?)? {
 
 // The far ends of a corner's other walls, counterclockwise from its wall to `first`.
 fn spokes_after(sheet: Sheet, corner: Corner, first: Corner) -> List<Corner> {
-  base = sheet.points[first] - sheet.points[corner]
-  sheet.spokes(corner).filter(spoke => spoke != first).sorted_by(spoke => {
-    toward = sheet.points[spoke] - sheet.points[corner]
-    base.cross(toward).atan2(base.dot(toward)).floor_mod(math.tau)
-  })
+  (hub, start) = (sheet.points[corner], sheet.points[first])
+  var spokes = sheet.spokes(corner).filter(spoke => spoke != first)
+  spokes.sort_with((a, b) => polygon.is_swept_before(hub, start, sheet.points[a], sheet.points[b]))
+  spokes
 }
 
 // Replaces the corners of `hub` with a new wall, whose ends are `offset` to either side of
