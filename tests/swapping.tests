@@ -1,4 +1,5 @@
 import tissue { Declined, Rules, Tissue, honeycomb }
+import vectors { vec2 }
 
 import ./audit { audit, grid, numbered, rectangle, shape }
 
@@ -116,6 +117,12 @@ test "other refusals say why" {
   expect strip.swap(0, 1) fails :would_tear
   expect strip.swap(0, each(0, 2)) fails :no_single_wall
   expect strip.swap(0, each(-1, 3)) fails :not_living
+}
+
+test "a swap can't leave a cell hanging by a corner, in either mirror image" {
+  flip = each(1.0, -1.0)
+  var elbow = numbered(grid(2, 2)[..3].map(square => square.map(p => vec2(flip * p.x, p.y))))
+  expect elbow.swap(0, 1) fails :would_tear
 }
 
 test "cells that share two walls can't swap" {
