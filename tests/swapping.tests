@@ -1,3 +1,4 @@
+import random
 import tissue { Declined, Rules, Tissue, honeycomb }
 import vectors { vec2 }
 
@@ -123,6 +124,38 @@ test "a swap can't leave a cell hanging by a corner, in either mirror image" {
   flip = each(1.0, -1.0)
   var elbow = numbered(grid(2, 2)[..3].map(square => square.map(p => vec2(flip * p.x, p.y))))
   expect elbow.swap(0, 1) fails :would_tear
+}
+
+// How many groups the cells fall into, if only walls hold them together.
+fn piece_count(sheet: Tissue<Int>) -> Size {
+  var labels = List.filled_by(sheet.family.lives.size, id => id)
+  for (one, other) in pairs(sheet) {
+    labels = labels.map(label => if label == labels[one] { labels[other] } else { label })
+  }
+
+  Set.of(sheet.cells().map(cell => labels[cell.id])).size
+}
+
+test "no swap, by hand or in a step, leaves a sheet in more pieces" (draw: u32, is_square: Bool) {
+  var rng = random.new(draw)
+  outlines = if is_square { grid(4, 4) } else { honeycomb(2) }
+  var sheet = numbered(outlines.filter(_ => rng.chance(0.7)))
+
+  // Removing cells crowds the corners, and shaking makes some walls short.
+  for id in 0..sheet.family.founder_count {
+    if rng.chance(0.15) { sheet.remove(id) }
+  }
+
+  _ = sheet.move_corners(p => p + vec2(rng.normal(), rng.normal()) * 0.2)
+  pieces = piece_count(sheet)
+  for (one, other) in pairs(sheet) {
+    var swapped = copy sheet
+    swapped.swap(one, other) catch _ { continue }
+    expect piece_count(swapped) <= pieces
+  }
+
+  _ = swap_walls_under(edit sheet, 0.5)
+  expect piece_count(sheet) <= pieces
 }
 
 test "cells that share two walls can't swap" {
