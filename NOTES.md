@@ -20,7 +20,7 @@ None.
 - Cuts are tried every five degrees through a cell's center. The best is short and even, and folds neither daughter. It stays a tenth of a wall's length from any corner, so it may miss the center slightly.
 - A cell divides at most once in a step, by its actual area and not its target.
 - Daughters share their mother's target area in proportion to their own areas.
-- A swap never tears the sheet, so a wall with the outside at both ends stays. A triangle can't give up a wall.
+- A swap never tears the sheet, so a wall between two cells stays if both of its ends are on the rim, or on a gap's edge. A triangle can't give up a wall.
 - A wall that's swapped in a step starts at 1.5 times `swap_length`. One that's swapped by hand keeps its length.
 - Below `swap_length` a wall's tension fades, and below half of it the wall pushes back.
 - A step opens a corner of four or more walls into a new wall, if the tensions would lengthen that wall. That counts as a swap, and `tension` may be asked about cells that don't yet share a wall.

@@ -68,7 +68,7 @@ pub Declined is Shown {
     match self {
       :not_living => "no living cell has that id"
       :would_fold => "it would fold a cell over itself or another"
-      :would_tear => "it would tear the tissue, as there's no cell at either end of the wall"
+      :would_tear => "it would tear the tissue, as both ends of the wall are on the rim"
       :no_single_wall => "the cells don't share exactly one wall"
     }
   }

@@ -164,6 +164,10 @@ pub fn Sheet.is_rim_wall(self, start: Corner, end: Corner) -> Bool {
   @left_of(start, end) is not none and @left_of(end, start) is none
 }
 
+pub fn Sheet.is_rim_corner(self, corner: Corner) -> Bool {
+  @wedges[corner].any(wedge => @is_rim_wall(corner, wedge.next))
+}
+
 // The far end of each wall that meets at a corner, in no particular order.
 pub fn Sheet.spokes(self, corner: Corner) -> List<Corner> {
   var spokes: List<Corner> = @wedges[corner].map(wedge => wedge.next)

@@ -24,14 +24,18 @@ pub fn swap_short_walls(edit sheet: Sheet, short_length: F64) -> Size {
 }
 
 // Turns a wall a quarter turn and gives it a new length, so that the cells beside it part and the
-// cells at its ends meet. The outside may be one of the four. Returns none if there's no cell at
-// either end to hold the sheet together, or if an end is only a bend.
+// cells at its ends meet. The outside may be one of the four. Returns none if the cells at its
+// ends wouldn't hold the sheet together, or if an end is only a bend.
 pub fn plan(edit sheet: Sheet, start: Corner, end: Corner, length: F64) -> Patch? {
   claim sheet.looks_like(old sheet)
   claim if result is some(changes) { patch.only_reshapes(changes, sheet) }
 
   (behind, ahead) = (spokes_after(sheet, start, end), spokes_after(sheet, end, start))
   if behind.size < 2 or ahead.size < 2 { return none }
+
+  // Once two cells have parted, they're held together by those around an end that's off the rim.
+  is_between_cells = sheet.left_of(end, start) is not none
+  if is_between_cells and sheet.is_rim_corner(start) and sheet.is_rim_corner(end) { return none }
 
   // Where several cells are at one end, the middle one gets the wall.
   (i, j) = (behind.size / 2, ahead.size / 2)
