@@ -118,6 +118,15 @@ test "a cell with no target vanishes, and leaves no gap" {
   audit(comb)
 }
 
+test "two neighbors with no target both vanish, and the rest settle" {
+  var comb = numbered(honeycomb(2))
+  comb.set_targets(cell => if cell.id == 9 or cell.id == 10 { 0.0 } else { 1.0 })
+  for _ in 0..20 { _ = comb.step(rules, (_, _) => 0.1, (n, _) => (n, n)) }
+  expect [9, 10].filter(id => comb.family.is_living(id)) == []
+  expect comb.cells().size == 17 and comb.step(rules, (_, _) => 0.1, (n, _) => (n, n)) == Report {}
+  audit(comb)
+}
+
 test "four-way corners open into pairs of three-way ones" {
   var squares = numbered(grid(3, 3))
   expect squares.step(rules, (_, _) => 0.1, (n, _) => (n, n)).swaps == 4
