@@ -127,6 +127,22 @@ test "two neighbors with no target both vanish, and the rest settle" {
   audit(comb)
 }
 
+test "whichever cells are given too small a target die, and no others" (draw: u32) {
+  set_time_limit(120s)
+  var rng = random.new(draw)
+  var sheet = numbered(if rng.chance(0.5) { grid(4, 4) } else { honeycomb(2) })
+  (share, tension) = (rng.float(), [0.0, 0.03, 0.1, 0.2][rng.below(4)])
+  sheet.set_targets(_ => if rng.chance(share) { [0.0, 0.01][rng.below(2)] } else { 1.0 })
+  healthy = sheet.cells().filter(cell => cell.target_area == 1.0).map(cell => cell.id)
+  paced = Rules { ..rules, split_area: none, sweeps: rng.between(1, 20) }
+  for _ in 0..400 {
+    if sheet.cells().size <= healthy.size { break }
+    _ = sheet.step(paced, (_, _) => tension, (n, _) => (n, n))
+  }
+
+  expect sheet.cells().map(cell => cell.id) == healthy
+}
+
 test "four-way corners open into pairs of three-way ones" {
   var squares = numbered(grid(3, 3))
   expect squares.step(rules, (_, _) => 0.1, (n, _) => (n, n)).swaps == 4
