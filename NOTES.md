@@ -25,7 +25,8 @@ None.
 - Below `swap_length` a wall's tension fades, and below half of it the wall pushes back.
 - A step opens a corner of four or more walls into a new wall, if the tensions would lengthen that wall. That counts as a swap, and `tension` may be asked about cells that don't yet share a wall.
 - A step drops a corner of only two walls if one of them is shorter than `swap_length`, so it thins a finely drawn seed.
-- Gaps between cells shrink under the rim's tension, and close once they're triangles of short walls.
+- Gaps between cells shrink under the rim's tension, and close once they're triangles of short walls. A wide one may come to rest while it's still open, as where dozens of cells died together.
+- A cell whose target is under `vanish_area` also vanishes if a step's sweeps shrink it by under 1%, as it's stuck. A step with no sweeps goes by areas alone.
 - Vanishing is never declined. If closing in would fold a neighbor, the cell leaves a gap, which may cut the sheet in two.
 - Nothing pins the rim, so the sheet may drift.
 - Corners that are joined take the place of the earliest seed's.

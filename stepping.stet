@@ -2,6 +2,9 @@
 
 part of tissue
 
+// A dying cell is stuck if a step's sweeps leave it more than this share of its area.
+const stuck_share = 0.99
+
 // What happened in a step. The family tree has the daughters of the cells that divided.
 pub data Report {
   divided: List<CellId> = [],
@@ -45,12 +48,15 @@ pub fn Tissue.step(
   claim is_oldest_first(result.divided) and is_oldest_first(result.vanished)
   claim @keeps_values_of(old self)
 
-  // A cell only divides or vanishes if its area, at that moment, is past the limit.
+  // A cell only divides if its area, at that moment, is past the limit.
   claim before Tissue<T>.divide(now, id, _) {
     rules.split_area is some(limit) and now.sheet.has(id) and now.sheet.area(id) > limit
   }
 
-  claim before Tissue<T>.vanish(now, id) { now.sheet.area(id) < rules.vanish_area }
+  // The same goes for vanishing, unless the cell's target is under the limit.
+  claim before Tissue<T>.vanish(now, id) {
+    now.sheet.area(id) < rules.vanish_area or now.targets[id] < rules.vanish_area
+  }
 
   // `inherit` is asked once for each division, and the daughters still have what it gave them.
   claim ask_inherit<T>.calls.size == result.divided.size
@@ -65,21 +71,49 @@ pub fn Tissue.step(
 
   // This comes first, as the short walls of a finely drawn seed would push apart and crumple it.
   vanishing.drop_close_bends(edit @sheet, rules.swap_length)
+  dying = @areas_of_dying_cells(rules)
   declined_moves = @relax(rules, tension)
-  vanished = @remove_small_cells(rules.vanish_area)
+  vanished = @remove_spent_cells(rules.vanish_area, @stuck_cells(dying))
   vanishing.close_small_gaps(edit @sheet, rules.swap_length)
   swaps = @trade_neighbors(rules.swap_length, tension)
   divided = @divide_large_cells(rules.split_area, inherit)
   Report { divided, vanished, swaps, declined_moves }
 }
 
-fn Tissue.remove_small_cells(edit self, limit: Amount) -> List<CellId> {
+// The cells that the sweeps ought to shrink away, with their areas. With no sweeps, there are none.
+fn Tissue.areas_of_dying_cells(self, rules: Rules) -> Map<CellId, F64> {
+  claim every id, _ in result { @sheet.has(id) and @targets[id] < rules.vanish_area }
+
+  var areas = Map<CellId, F64>()
+  if rules.sweeps == 0 { return areas }
+  for id in @sheet.cells() {
+    if @targets[id] < rules.vanish_area { areas[id] = @sheet.area(id) }
+  }
+
+  areas
+}
+
+// A cell that collapses unevenly runs a corner into one of its own walls. Its moves are declined
+// from then on, so it would never get small enough to vanish.
+fn Tissue.stuck_cells(self, earlier_areas: Map<CellId, F64>) -> Set<CellId> {
+  claim every id in result { earlier_areas.has(id) }
+
+  var stuck = Set<CellId>()
+  for id, area in earlier_areas {
+    if @sheet.area(id) > stuck_share * area { stuck.add(id) }
+  }
+
+  stuck
+}
+
+// Removes the cells that are smaller than `limit`, or stuck.
+fn Tissue.remove_spent_cells(edit self, limit: Amount, stuck: Set<CellId>) -> List<CellId> {
   claim is_account_of([], result, old @family, @family)
   claim is_oldest_first(result) and @keeps_values_of(old self)
 
   var vanished = List<CellId>()
   for id in @sheet.cells() {
-    if @sheet.area(id) >= limit { continue }
+    if @sheet.area(id) >= limit and not stuck.has(id) { continue }
     @vanish(id)
     vanished.push(id)
   }

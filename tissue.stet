@@ -50,7 +50,8 @@ pub data Division { first_share: F64, first_center: Point, second_center: Point 
 // What a step does. Start from `Rules.for_cells`.
 pub data Rules {
   split_area: Amount?,  // A cell that's larger than this divides. With none, no cell does.
-  vanish_area: Amount,  // A cell that's smaller than this vanishes.
+  // A cell vanishes once it's smaller than this, or is stuck on its way there.
+  vanish_area: Amount,
   swap_length: Amount,  // A wall that's shorter than this has shrunk away.
   sweeps: Size = 20,    // Each sweep moves every corner once. More of them get closer to a balance.
 }

@@ -127,6 +127,17 @@ test "two neighbors with no target both vanish, and the rest settle" {
   audit(comb)
 }
 
+test "a dying cell isn't removed while it's still shrinking" {
+  var comb = numbered(honeycomb(1)), last_area = 1.0
+  comb.set_targets(cell => if cell.id == 3 { 0.0 } else { 1.0 })
+  while comb.cell(3)?.area is some(area) {
+    last_area = area
+    _ = comb.step(Rules { ..rules, sweeps: 1 }, (_, _) => 0.1, (n, _) => (n, n))
+  }
+
+  expect last_area < 2.0 * rules.vanish_area
+}
+
 test "whichever cells are given too small a target die, and no others" (draw: u32) {
   set_time_limit(120s)
   var rng = random.new(draw)
