@@ -30,6 +30,12 @@ test "a snap doesn't spoil polygons that fit exactly" {
   expect sheet.cell(0)?.neighbors == [1, 2] and rim_size(sheet) == 5
 }
 
+test "two triangles that share a slanted side are joined with a snap of 0" {
+  (a, b) = (vec2(0.1, 0.2), vec2(0.7, 0.9))
+  sheet = numbered([[a, b, vec2(0.0, 1.0)], [b, a, vec2(1.0, 0.0)]], 0.0)
+  expect are_neighbors(sheet, 0, 1)
+}
+
 test "the cells around a short wall agree about it, in any order" {
   (bottom, top, left) = each((48.0, 48.0, 49.0), (49.0, 47.0, 48.0))
   outlines = [
