@@ -1,6 +1,6 @@
 import math { tau }
 import random { Rng }
-import tissue { Point, Tissue }
+import tissue { Point, Tissue, honeycomb }
 import vectors { vec2 }
 import ./audit { audit, numbered, rectangle, shape, total_area }
 import ./mosaics { Mosaic, distance_to, finely_drawn, trace, width }
@@ -34,6 +34,16 @@ test "two triangles that share a slanted side are joined with a snap of 0" {
   (a, b) = (vec2(0.1, 0.2), vec2(0.7, 0.9))
   sheet = numbered([[a, b, vec2(0.0, 1.0)], [b, a, vec2(1.0, 0.0)]], 0.0)
   expect are_neighbors(sheet, 0, 1)
+}
+
+test "a tissue's own outlines make the same tissue, however small the snap" (draw: u32) {
+  var rng = random.new(draw), sheet = numbered(honeycomb(2).filter(_ => rng.chance(0.9)))
+  _ = sheet.move_corners(p => p + vec2(rng.normal(), rng.normal()) * 0.3)
+  offset = vec2(rng.normal(), rng.normal()) * F64(10).powi(rng.below(13))
+  unit = F64(10).powi(rng.between(-9, 9))
+  _ = sheet.move_corners(p => (p + offset) * unit)
+  again = numbered(sheet.cells().map(cell => copy cell.outline), each(0.0, 1e-12) * unit)
+  expect again.walls() == sheet.walls()
 }
 
 test "the cells around a short wall agree about it, in any order" {
