@@ -110,7 +110,12 @@ fn pokes_into(guest: [Point], host: [Point], depth: F64) -> Bool {
 }
 
 fn is_deep_in(point: Point, outline: [Point], depth: F64) -> Bool {
-  polygon.encloses(outline, point) and sides_within(outline, point, depth) == 0
+  if not polygon.encloses(outline, point) { return false }
+
+  // The middle of a shared side is rounded to one side of it, which mustn't count at any depth.
+  bounds = Bounds.around(outline)
+  farthest = max(bounds.low.max_abs_component(), bounds.high.max_abs_component())
+  sides_within(outline, point, depth + 16.0 * F64.epsilon() * farthest) == 0
 }
 
 // A seed's ring, without any thin parts that have closed up.
