@@ -30,6 +30,19 @@ test "the short width is found when the longest wall doesn't point to it" {
   expect (cut.end - cut.start).length().is_near(2.0, 0.005)
 }
 
+test "a long brick is cut straight across, though the rows beside it have joints at its middle" {
+  var bricks = numbered([
+    rectangle(-10.0, 0.0, 20.0, 1.0),
+    rectangle(0.01, 1.0, 20.0, 1.0),
+    rectangle(-0.01, -1.0, 20.0, 1.0),
+  ])
+
+  (first, _) = bricks.divide(0, (n, _) => (n, n))
+  cut = bricks.walls().first_where(wall => wall.left == first and wall.right is not none)
+    else panic("sisters share a wall")
+  expect (cut.end - cut.start).length().is_near(1.0, 1e-9)
+}
+
 test "a cut stays a tenth of a wall from any corner" {
   // The shortest cut through this bow's center would go from notch to notch.
   bow = shape([(-5.0, -3.0), (0.0, -1.0), (5.0, -3.0), (5.0, 3.0), (0.0, 1.0), (-5.0, 3.0)])
