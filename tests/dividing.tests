@@ -43,6 +43,22 @@ test "a long brick is cut straight across, though the rows beside it have joints
   expect (cut.end - cut.start).length().is_near(1.0, 1e-9)
 }
 
+test "a strip is cut across, near its middle, wherever it has corners along its sides" (draw: u32) {
+  var rng = random.new(draw)
+  (half, angle) = (F64(100).pow(rng.float()), math.tau * rng.float())
+  var strip = List<tissue.Point>()
+  for side in [1.0, -1.0] {
+    joints = List.filled_by(rng.below(4), _ => half * (2.0 * rng.float() - 1.0).powi(3))
+    for x in [-half] + joints.sorted() + [half] { strip.push(vec2(x, -0.5) * side) }
+  }
+
+  var sheet = numbered([strip.map(p => p.rotate(vec2(angle.cos(), angle.sin())))])
+  _ = sheet.divide(0, (n, _) => (n, n))
+  cut = sheet.walls().first_where(wall => wall.right is not none) else panic("sisters share a wall")
+  expect (cut.end - cut.start).length() < 1.05
+  expect sheet.cells().all(cell => cell.area > 0.39 * total_area(sheet))
+}
+
 test "a cut stays a tenth of a wall from any corner" {
   // The shortest cut through this bow's center would go from notch to notch.
   bow = shape([(-5.0, -3.0), (0.0, -1.0), (5.0, -3.0), (5.0, 3.0), (0.0, 1.0), (-5.0, 3.0)])
