@@ -17,7 +17,7 @@ None.
 ## Other rules
 - Parts of the rim that meet stop there, and don't fuse.
 - A cell's short width is the shortest straight cut through its center.
-- Cuts are tried every five degrees through a cell's center. The best is short and even, and folds neither daughter. It stays a tenth of a wall's length from any corner, so it may miss the center slightly.
+- Cuts are tried every five degrees through a cell's center. The best is short and even, and folds neither daughter. It stays a tenth of a wall's length from any corner, by moving one end or the whole cut aside, so it may miss the center slightly.
 - A cell divides at most once in a step, by its actual area and not its target.
 - Daughters share their mother's target area in proportion to their own areas.
 - A swap never tears the sheet, so a wall between two cells stays if both of its ends are on the rim, or on a gap's edge. A triangle can't give up a wall.

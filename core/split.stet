@@ -4,7 +4,7 @@ import math
 
 import ../family { CellId }
 import ./patch { Patch }
-import ./polygon { Point, after }
+import ./polygon { Point, after, before }
 import ./sheet { Corner, Sheet }
 
 // Cuts are tried every five degrees.
@@ -67,10 +67,13 @@ fn best_cut(outline: [Point]) -> Cut? {
   var cuts = List<Cut>()
   for turn in 0..direction_count {
     angle = math.pi * F64(turn) / F64(direction_count)
-    cuts.append(cuts_along(outline, center, square.rotate(Point {
-      x: angle.cos(),
-      y: angle.sin(),
-    })))
+    direction = square.rotate(Point { x: angle.cos(), y: angle.sin() })
+    cuts.append(cuts_along(outline, center, direction))
+
+    // Moving just a cut's ends away from corners slants it, and steeply so in a long cell.
+    if sidestep(outline, center, direction) is some(through) {
+      cuts.append(cuts_along(outline, through, direction))
+    }
   }
 
   cuts.sort_by(cut => -cut.merit(outline))
@@ -78,6 +81,35 @@ fn best_cut(outline: [Point]) -> Cut? {
     (first, second) = cut.halves(outline, cut.start.point, cut.end.point)
     polygon.is_simple(first) and polygon.is_simple(second)
   })
+}
+
+// A point on the nearest parallel line that's clear of every corner, or none if this line is.
+fn sidestep(outline: [Point], through: Point, direction: Point) -> Point? {
+  leftward = direction.perpendicular().normalize_or_zero()
+  offsets = outline.map(corner => leftward.dot(corner - through))
+  left = first_clear_offset(offsets)
+  if left == 0.0 { return none }
+  right = first_clear_offset(offsets.map(offset => -offset))
+  through + leftward * if left <= right { left } else { -right }
+}
+
+// The least offset, from 0 up, that's clear of corners with these offsets.
+fn first_clear_offset(offsets: [F64]) -> F64 {
+  var bands = List<(F64, F64)>()
+  for at, offset in offsets {
+    back = offset + clearance * (before(offsets, at) - offset)
+    on = offset + clearance * (after(offsets, at) - offset)
+    (low, high) = (min(offset, min(back, on)), max(offset, max(back, on)))
+    if high > 0.0 { bands.push((low, high)) }
+  }
+
+  bands.sort_by(((low, _)) => low)
+  var clear = 0.0
+  for (low, high) in bands {
+    if low < clear < high { clear = high }
+  }
+
+  clear
 }
 
 // The stretches of a line that are inside an outline. There can be several if it has a dent.
