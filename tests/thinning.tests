@@ -2,10 +2,11 @@
 // far longer than joining the seeds did.
 
 import math { tau }
+import random
 import tissue { Rules }
 import vectors { vec2 }
 
-import ./audit { numbered, total_area }
+import ./audit { audit, grid, numbered, total_area }
 
 const still = Rules { ..Rules.for_cells(1.0), sweeps: 0 }
 
@@ -20,3 +21,32 @@ test "a leaf that's drawn with 4,000 corners is thinned promptly" {
   _ = sheet.step(still, (_, _) => 0.1, (n, _) => (n, n))
   expect 40 < sheet.walls().size < 60 and total_area(sheet).is_near(area, 0.02)
 }
+
+// Thins up to four wavy squares.
+fn try_thinning(draw: Int, per_side: Size) {
+  var rng = random.new(draw)
+  wave = 0.1 * rng.float()
+  var sheet = numbered(grid(2, 2).filter(_ => rng.chance(0.8)).map(square => {
+    List.filled_by(4 * per_side, i => {
+      side = i / per_side
+      p = square[side].mix(square[(side + 1) % 4], F64(i % per_side) / F64(per_side))
+      p + vec2((7.0 * p.y).sin(), (5.0 * p.x).sin()) * wave
+    })
+  }))
+
+  earlier = sheet.cells().map(cell => (cell.neighbors.sorted(), cell.area))
+  _ = sheet.step(still, (_, _) => 0.0, (n, _) => (n, n))
+  audit(sheet)
+  expect sheet.cells().size == earlier.size
+  for cell in sheet.cells() {
+    (neighbors, area) = earlier[cell.id]
+    expect cell.neighbors.sorted() == neighbors and cell.area.is_near(area, 0.03)
+    expect cell.outline.size < 60
+  }
+}
+
+test "thinning keeps each cell's neighbors, and nearly its area" (draw: u32) {
+  try_thinning(draw, 30)
+}
+
+test "mosaics with 2,000 corners to a cell are thinned promptly" { try_thinning(each(0..3), 500) }
