@@ -2,7 +2,7 @@
 
 import ../family { CellId }
 import ./patch { Patch }
-import ./polygon { Point }
+import ./polygon { Point, after, before }
 import ./sheet { Corner, Sheet, without_repeats }
 
 // Shrinks a cell to its center, so that its neighbors close in. If that would fold one of them, the
@@ -44,29 +44,46 @@ pub fn drop_close_bends(edit sheet: Sheet, short_length: F64) {
   for cell in sheet.cells_at(ends) {
     invariant sheet.has_same_cells(old sheet)
 
-    // Going in order, and measuring back to the last corner that stayed, thins a finely drawn curve
-    // evenly.
-    for corner in copy sheet.rings[cell] {
-      if not is_bend(sheet, corner) { continue }
-      wedge = sheet.wedges[corner].first_where(each => each.cell == cell)
-        else panic("a cell has a wedge at each of its corners")
-      is_close = sheet.distance(wedge.previous, corner) < short_length
-        or (sheet.distance(corner, wedge.next) < short_length and not is_bend(sheet, wedge.next))
-      if is_close {
-        patch.apply(edit sheet, plan_drop(sheet, corner)) catch _ { continue }
-      }
-    }
+    drop_bends(edit sheet, close_bends(sheet, cell, short_length))
   }
+}
+
+// Going in order, and measuring back to the last corner that stays, thins a finely drawn curve
+// evenly.
+fn close_bends(sheet: Sheet, cell: CellId, short_length: F64) -> List<Corner> {
+  ring = sheet.rings[cell]
+  var bends = List<Corner>(), last_kept = before(ring, 0)
+  for at, corner in ring {
+    next = after(ring, at)
+    is_close = sheet.distance(last_kept, corner) < short_length
+      or (sheet.distance(corner, next) < short_length and not is_bend(sheet, next))
+    if is_close and is_bend(sheet, corner) { bends.push(corner) } else { last_kept = corner }
+  }
+
+  bends
 }
 
 fn is_bend(sheet: Sheet, corner: Corner) -> Bool { sheet.spokes(corner).size == 2 }
 
-fn plan_drop(sheet: Sheet, bend: Corner) -> Patch {
+// Checking a finely drawn cell is slow, so the bends go all at once if they can, or else by halves.
+fn drop_bends(edit sheet: Sheet, bends: [Corner]) {
+  claim sheet.has_same_cells(old sheet)
+  decreases bends.size
+
+  patch.apply(edit sheet, plan_drop(sheet, bends)) catch _ {
+    if bends.size > 1 {
+      drop_bends(edit sheet, bends[..bends.size / 2])
+      drop_bends(edit sheet, bends[bends.size / 2..])
+    }
+  }
+}
+
+fn plan_drop(sheet: Sheet, bends: [Corner]) -> Patch {
   claim patch.only_reshapes(result, sheet)
 
   Map.of(
-    sheet.wedges[bend],
-    wedge => (wedge.cell, sheet.rings[wedge.cell].filter(corner => corner != bend)),
+    sheet.cells_at(bends),
+    cell => (cell, sheet.rings[cell].filter(corner => not bends.has(corner))),
   )
 }
 

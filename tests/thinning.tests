@@ -6,7 +6,7 @@ import random
 import tissue { Rules }
 import vectors { vec2 }
 
-import ./audit { audit, grid, numbered, total_area }
+import ./audit { audit, grid, numbered, shape, total_area }
 
 const still = Rules { ..Rules.for_cells(1.0), sweeps: 0 }
 
@@ -50,3 +50,14 @@ test "thinning keeps each cell's neighbors, and nearly its area" (draw: u32) {
 }
 
 test "mosaics with 2,000 corners to a cell are thinned promptly" { try_thinning(each(0..3), 500) }
+
+test "a bend that can't be dropped doesn't keep the others" {
+  // Straightening the notch in the top side would run it through the spike above.
+  bottom = List.filled_by(101, i => vec2(F64(i) / 100.0, 0.0))
+  top = shape([(1.0, 1.0), (0.55, 1.0), (0.5, 0.95), (0.4, 1.0), (0.0, 1.0)])
+  spike = shape([(0.5, 0.96), (0.6, 2.0), (0.4, 2.0)])
+  var sheet = numbered([bottom + top, spike])
+  _ = sheet.step(still, (_, _) => 0.1, (n, _) => (n, n))
+  audit(sheet)
+  expect sheet.cell(0) is some(cell) and cell.outline.has(top[2]) and cell.outline.size < 20
+}
