@@ -10,3 +10,15 @@ test "swapping back and forth doesn't use ever more corners" {
   // The mosaic has 24, and each of a round's two swaps takes two more.
   expect comb.sheet.points.size == 28
 }
+
+test "nor does swapping and relaxing by hand, with no step" {
+  seeds = honeycomb(1).map(outline => Seed<Int> { outline, target_area: 1.0, data: 0 })
+  var comb = Tissue.new(seeds)
+  for _ in 0..100 {
+    comb.swap(3, 4)
+    comb.swap(1, 6)
+    _ = comb.relax(Rules.for_cells(1.0), (_, _) => 0.1)
+  }
+
+  expect comb.sheet.points.size <= 3 * 24
+}
