@@ -1,3 +1,5 @@
+import random
+
 test "swapping back and forth doesn't use ever more corners" {
   seeds = honeycomb(1).map(outline => Seed<Int> { outline, target_area: 1.0, data: 0 })
   var comb = Tissue.new(seeds)
@@ -21,4 +23,24 @@ test "nor does swapping and relaxing by hand, with no step" {
   }
 
   expect comb.sheet.points.size <= 3 * 24
+}
+
+test "whatever is done by hand, the corners stay in proportion to the mosaic" (draw: u32) {
+  seeds = honeycomb(2).map(outline => Seed<Int> { outline, target_area: 1.0, data: 0 })
+  var rng = random.new(draw), comb = Tissue.new(seeds), most_in_use = 0
+  swap_share = rng.float()
+  for _ in 0..300 {
+    most_in_use = max(most_in_use, comb.sheet.wedges.count(wedges => not wedges.is_empty()))
+    ids = comb.sheet.cells()
+    id = ids[rng.below(ids.size)]
+    if rng.chance(swap_share) {
+      comb.swap(id, rng.choice(comb.sheet.neighbors(id)) else id) catch _ {}
+    } else if ids.size > 19 {
+      comb.remove(id)
+    } else {
+      _ = comb.divide(id, (n, _) => (n, n)) catch _ {}
+    }
+
+    expect comb.sheet.points.size <= 3 * most_in_use
+  }
 }
