@@ -335,6 +335,7 @@ pub fn Tissue.divide(edit self, id: Int, inherit: fn(T, Division) -> (T, T)) -> 
   claim @keeps_values_of(old self)
 
   if not @sheet.has(id) { fail :not_living }
+  @sheet.recycle_corners_if_due()
   (first, second) = @family.next_daughters()
   changes = split.plan(edit @sheet, id, first, second) else fail :would_fold
   patch.apply(edit @sheet, changes, removed: id) catch _ { fail :would_fold }
@@ -383,6 +384,7 @@ pub fn Tissue.swap(edit self, one: Int, other: Int) fails Declined {
   if not @sheet.has(one) or not @sheet.has(other) { fail :not_living }
   walls = @sheet.walls_between(one, other)
   [(start, end)] = walls else fail :no_single_wall
+  @sheet.recycle_corners_if_due()
   changes =
     swapping.plan(edit @sheet, start, end, @sheet.distance(start, end)) else fail :would_tear
   patch.apply(edit @sheet, changes) catch _ { fail :would_fold }
@@ -400,6 +402,7 @@ pub fn Tissue.remove(edit self, id: Int) fails Declined {
   claim @keeps_values_of(old self)
 
   if not @sheet.has(id) { fail :not_living }
+  @sheet.recycle_corners_if_due()
   @vanish(id)
 }
 

@@ -33,6 +33,7 @@ pub type Sheet {
   pub readonly rings: List<Ring>,  // by cell, and empty for one that isn't in the sheet
   index: Index?,  // none only while `move_corners` has it out, as it then runs ahead of `points`
   spare_corners: List<Corner> = [],
+  added_since_recycling: Size = 0,
   inner_cells: ProofOnly<List<CellId>> = proof_only([]),  // those off the rim at the last move
 }
   claim @wedges.size == @points.size
@@ -332,6 +333,7 @@ pub fn Sheet.short_walls(self, limit: F64) -> List<(Corner, Corner)> {
 pub fn Sheet.add_corner(edit self, point: Point) -> Corner {
   claim @looks_like(old self) and @rings == old @rings
 
+  @added_since_recycling += 1
   if @spare_corners.pop() is some(corner) {
     if not @wedges[corner].is_empty() { panic("a corner was used after it had been recycled") }
     @points[corner] = point
@@ -350,10 +352,16 @@ pub fn Sheet.add_corner(edit self, point: Point) -> Corner {
 // Lets `add_corner` reuse the corners that no cell has, so that endless swaps don't use ever more
 // memory and time.
 pub fn Sheet.recycle_corners(edit self) {
+  @added_since_recycling = 0
   @spare_corners.clear()
   for corner, wedges in @wedges {
     if wedges.is_empty() { @spare_corners.push(corner) }
   }
+}
+
+// Recycling visits every corner, so a small change only does it once that's worth the time.
+pub fn Sheet.recycle_corners_if_due(edit self) {
+  if @added_since_recycling > @points.size / 2 { @recycle_corners() }
 }
 
 // Adds a cell, if it fits.
