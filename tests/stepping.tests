@@ -138,8 +138,7 @@ test "a dying cell isn't removed while it's still shrinking" {
   expect last_area < 2.0 * rules.vanish_area
 }
 
-test "whichever cells are given too small a target die, and no others" (draw: u32) {
-  set_time_limit(120s)
+fn try_dying(draw: u32) {
   var rng = random.new(draw)
   var sheet = numbered(if rng.chance(0.5) { grid(4, 4) } else { honeycomb(2) })
   (share, tension) = (rng.float(), [0.0, 0.03, 0.1, 0.2][rng.below(4)])
@@ -152,6 +151,22 @@ test "whichever cells are given too small a target die, and no others" (draw: u3
   }
 
   expect sheet.cells().map(cell => cell.id) == healthy
+}
+
+test "whichever cells are given too small a target die, and no others" (draw: u32) {
+  set_time_limit(120s)
+  try_dying(draw)
+}
+
+test "a healthy cell outlives the neighbors that collapse around it" {
+  try_dying(each(3569927155, 827, 24541, 24834, 29907))
+}
+
+test "a sliver that vanishes doesn't take its neighbor with it" {
+  sliver = shape([(0.0, -1.0), (0.0, 1.0), (-0.01, 0.0)])
+  kite = shape([(0.0, -1.0), (0.5, -0.01), (1.0, 0.0), (0.0, 1.0)])
+  var sheet = numbered([sliver, kite])
+  expect sheet.step(still, (_, _) => 0.1, (n, _) => (n, n)).vanished == [0]
 }
 
 test "four-way corners open into pairs of three-way ones" {
