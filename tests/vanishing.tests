@@ -31,6 +31,19 @@ test "a cell leaves a gap rather than flatten a triangle, and the last cell can 
   expect sheet.cells().is_empty() and sheet.walls().is_empty()
 }
 
+test "removing a cell never crushes another" (draw: u32) {
+  var rng = random.new(draw), sheet = numbered(grid(4, 4))
+  _ = sheet.move_corners(p => p + vec2(rng.normal(), rng.normal()) * 0.3)
+  while rng.choice(sheet.cells())?.id is some(id) {
+    areas = Map.of(sheet.cells(), cell => (cell.id, cell.area))
+    sheet.remove(id)
+    for cell in sheet.cells() {
+      area = areas.get(cell.id) else panic("no cell is new")
+      expect cell.area >= 0.1 * min(area, cell.target_area)
+    }
+  }
+}
+
 // Each number picks one of the living cells, or one of its neighbors.
 type Edit = divide(u8) | swap(u8, u8) | remove(u8) | shake(u8)
 
