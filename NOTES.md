@@ -27,7 +27,7 @@ None.
 - A step drops a corner of only two walls if one of them is shorter than `swap_length`, so it thins a finely drawn seed.
 - Gaps between cells shrink under the rim's tension, and close once they're triangles of short walls. A wide one may come to rest while it's still open, as where dozens of cells died together.
 - A cell whose target is under `vanish_area` also vanishes if a step's sweeps shrink it by under 1%, as it's stuck. A step with no sweeps goes by areas alone.
-- Vanishing is never declined. If closing in would fold a neighbor, the cell leaves a gap, which may cut the sheet in two.
+- Vanishing is never declined. If closing in would fold a neighbor, or leave it under a tenth of both its area and its target, the cell leaves a gap, which may cut the sheet in two.
 - Nothing pins the rim, so the sheet may drift.
 - Corners that are joined take the place of the earliest seed's.
 - A tip or whisker that's thinner than the snap may be trimmed. The seed is refused instead if that would lose more than about five snaps of rim, or of its only border with a neighbor.

@@ -111,9 +111,12 @@ fn Tissue.remove_spent_cells(edit self, limit: Amount, stuck: Set<CellId>) -> Li
   claim is_account_of([], result, old @family, @family)
   claim is_oldest_first(result) and @keeps_values_of(old self)
 
+  // Each removal reshapes the neighbors, so a cell has to be small both at first and in its turn.
+  small = Set.of(@sheet.cells().filter(id => @sheet.area(id) < limit))
   var vanished = List<CellId>()
   for id in @sheet.cells() {
-    if @sheet.area(id) >= limit and not stuck.has(id) { continue }
+    is_small = small.has(id) and @sheet.area(id) < limit
+    if not is_small and not stuck.has(id) { continue }
     @vanish(id)
     vanished.push(id)
   }

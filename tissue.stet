@@ -390,8 +390,8 @@ pub fn Tissue.swap(edit self, one: Int, other: Int) fails Declined {
   patch.apply(edit @sheet, changes) catch _ { fail :would_fold }
 }
 
-// Makes a cell vanish. Its neighbors close in on its center, or leave a gap if that would fold one
-// of them. It's only declined if the cell isn't living.
+// Makes a cell vanish. Its neighbors close in on its center, or leave a gap if that would fold or
+// crush one of them. It's only declined if the cell isn't living.
 pub fn Tissue.remove(edit self, id: Int) fails Declined {
   claim fails == not (old @family).is_living(id)
   claim every other: CellId {
@@ -411,7 +411,7 @@ fn Tissue.vanish(edit self, id: CellId) {
   claim @family.only_differs_at(id, old @family) and @family.lives.size == old @family.lives.size
   claim @family.lives[id].fate == :vanished and @keeps_values_of(old self)
 
-  vanishing.remove_cell(edit @sheet, id)
+  vanishing.remove_cell(edit @sheet, id, cell => @targets[cell])
   @family.record_vanishing(id)
 }
 

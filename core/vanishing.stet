@@ -5,9 +5,12 @@ import ./patch { Patch }
 import ./polygon { Point, after, before }
 import ./sheet { Corner, Sheet, without_repeats }
 
-// Shrinks a cell to its center, so that its neighbors close in. If that would fold one of them, the
-// cell leaves a gap instead.
-pub fn remove_cell(edit sheet: Sheet, cell: CellId) {
+// A cell is crushed if it's left with under this share of both its area and its target.
+const crushed_share = 0.1
+
+// Shrinks a cell to its center, so that its neighbors close in. If that would fold or crush one of
+// them, the cell leaves a gap instead.
+pub fn remove_cell(edit sheet: Sheet, cell: CellId, target_of: fn(CellId) -> F64) {
   claim every other: CellId {
     sheet.has(other) == (other != cell and (old sheet).has(other))
   }
@@ -15,7 +18,16 @@ pub fn remove_cell(edit sheet: Sheet, cell: CellId) {
   center = polygon.center(sheet.outline(cell))
   var changes = plan_merge(edit sheet, sheet.rings[cell], center)
   _ = changes.swap_remove(cell)
-  patch.apply(edit sheet, changes, removed: cell) catch _ { sheet.lift(cell) }
+  would_crush = changes.any((neighbor, ring) => {
+    area = polygon.area(ring.map(corner => sheet.points[corner]))
+    area < crushed_share * min(sheet.area(neighbor), target_of(neighbor))
+  })
+
+  if would_crush {
+    sheet.lift(cell)
+  } else {
+    patch.apply(edit sheet, changes, removed: cell) catch _ { sheet.lift(cell) }
+  }
 }
 
 // Closes each gap that has shrunk to a triangle of short walls, which can't swap any further.
