@@ -1,5 +1,6 @@
 import math { tau }
 import random
+import tissue { Point }
 import vectors { vec2 }
 import ./audit { grid, numbered, rectangle, refusal, shape }
 import ./mosaics { finely_drawn, trace }
@@ -34,6 +35,17 @@ test "an outline that really crosses or touches itself is refused, whatever the 
   )
 
   expect refusal([outline], each(none, 0.0, 3.0))?.starts_with("seed 0 crosses or touches") == true
+}
+
+// Four outlines that jump around a small lattice.
+fn scribbles(draw: Int, span: Int) -> List<List<Point>> {
+  var rng = random.new(draw)
+  List.filled_by(4, _ => List.filled_by(300, _ => vec2(F64(rng.below(span)), F64(rng.below(span)))))
+}
+
+// This runs out of time if they're mended first.
+test "scribbles that are barely larger than the snap are refused promptly" {
+  expect numbered(scribbles(7, 6), 3.0) fails :not_simple(_)
 }
 
 test "seeds that overlap by well over the snap are refused" {
