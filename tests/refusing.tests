@@ -48,6 +48,11 @@ test "scribbles that are barely larger than the snap are refused promptly" {
   expect numbered(scribbles(7, 6), 3.0) fails :not_simple(_)
 }
 
+test "so are scribbles of any size" {
+  (draw, span) = (each(0..8), each(4, 6, 9, 15, 30))
+  expect numbered(scribbles(draw, span), each(1.0, 3.0, 4.0)) fails _
+}
+
 test "seeds that overlap by well over the snap are refused" {
   second = each(
     rectangle(90.0, 0.0, 100.0, 100.0),
