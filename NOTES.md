@@ -31,6 +31,6 @@ None.
 - Nothing pins the rim, so the sheet may drift.
 - Corners that are joined take the place of the earliest seed's.
 - A tip or whisker that's thinner than the snap may be trimmed. The seed is refused instead if that would lose more than about five snaps of rim, or of its only border with a neighbor.
-- An outline that crosses itself by no more than about the snap is untangled, and not refused.
+- An outline that crosses itself by no more than about the snap is untangled, and not refused, unless it's under five snaps across and has over ten crossings for each corner.
 - A hole between traced seeds may be closed if it's under about two snaps across, or three for a triangle.
 - Coordinates must be within 1e150 of 0, so that areas can't overflow.

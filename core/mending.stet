@@ -159,9 +159,18 @@ fn undo_crossings(
   joined
 }
 
-// Whether a seed has two walls that cross too deeply to be mended.
-pub fn crosses_itself_deeply(draft: Draft, seed: SeedId, snap: F64) -> Bool {
-  crossings(draft, seed, [seed]).any(((a, b)) => slight_repair(draft, a, b, snap) is none)
+// In snaps. README.md only promises to accept seeds that are at least this wide.
+const promised_width = 5.0
+
+// A scribble's crossings grow with the square of its corners, so a long one is far past this.
+const max_crossings_per_corner = 10
+
+// Whether a seed has two walls that cross too deeply to be mended, or is just a small, dense knot.
+pub fn is_past_mending(draft: Draft, seed: SeedId, snap: F64) -> Bool {
+  (ring, found) = (draft.rings[seed], crossings(draft, seed, [seed]))
+  is_knot = found.size > max_crossings_per_corner * ring.size
+    and Bounds.around(draft.outline(ring)).longer_side() < promised_width * snap
+  is_knot or found.any(((a, b)) => slight_repair(draft, a, b, snap) is none)
 }
 
 // Where a seed crosses itself or an earlier one.

@@ -2,7 +2,7 @@
 
 import ./draft { Draft, SeedId }
 import ./gathering { gather }
-import ./mending { crosses_itself_deeply, mend, search_range }
+import ./mending { is_past_mending, mend, search_range }
 import ./nearby { Bounds, Index }
 import ./polygon { Point, after }
 import ./sheet { Corner, Ring, Sheet }
@@ -50,7 +50,7 @@ pub fn weld(outlines: [List<Point>], snap: F64?) -> Sheet fails BadSeed {
   var draft = Draft.new(outlines, reach / 2.0)
   for seed, outline in outlines {
     // A scribble would be refused after mending too, but that could take minutes.
-    if crosses_itself_deeply(draft, seed, reach) { fail refusal(seed, outline, is_twisted: true) }
+    if is_past_mending(draft, seed, reach) { fail refusal(seed, outline, is_twisted: true) }
   }
 
   refuse_deep_overlaps(outlines, near, 2.0 * reach)
