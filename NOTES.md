@@ -1,7 +1,8 @@
 # Notes
 
 ## Open questions
-None.
+- **Should a corner that runs into a wall trade neighbors there?** Today its moves are declined for good, and that spot never settles. With targets spread from 0 to 1.3 and many tiny, a quarter of small sheets ended up so. With targets of 0.1 and up, and the usual tension, none did. The alternative is a new kind of swap, which would also let rims fuse.
+- **Should a sheet always close over dead cells?** Today a patch of about 30 that die together usually leaves a lasting hole, and now and then a death leaves a cell loose, or hanging by a corner. The alternative is to pull gaps shut, which would also close those that a user drew.
 
 ## Rules that must always hold
 1. Every interior wall belongs to exactly two cells, and every wall on the rim to one.
