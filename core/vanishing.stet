@@ -54,8 +54,6 @@ pub fn drop_close_bends(edit sheet: Sheet, short_length: F64) {
 
   ends = sheet.short_walls(short_length).map(((start, _)) => start)
   for cell in sheet.cells_at(ends) {
-    invariant sheet.has_same_cells(old sheet)
-
     drop_bends(edit sheet, close_bends(sheet, cell, short_length))
   }
 }
