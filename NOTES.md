@@ -1,8 +1,7 @@
 # Notes
 
 ## Open questions
-- **Should a corner that runs into a wall trade neighbors there?** Today its moves are declined for good, and that spot never settles. With targets spread from 0 to 1.3 and many tiny, a quarter of small sheets ended up so. With targets of 0.1 and up, and the usual tension, none did. The alternative is a new kind of swap, which would also let rims fuse.
-- **Should a sheet always close over dead cells?** Today a patch of about 30 that die together usually leaves a lasting hole, and now and then a death leaves a cell loose, or hanging by a corner. The alternative is to pull gaps shut, which would also close those that a user drew.
+None.
 
 ## Rules that must always hold
 1. Every interior wall belongs to exactly two cells, and every wall on the rim to one.
@@ -14,9 +13,12 @@
 7. Within README.md's limit, a tracing of a mosaic that fits is accepted, in any order of seeds, and has no crack that the mosaic didn't have.
 8. Seed n is cell n, and a sound outline is never said to cross itself.
 9. A step's report lists exactly the cells that divided or vanished in it.
+10. A step only removes a cell that isn't under `vanish_area` if its target is, and that step's sweeps shrank it by under 1%.
+11. No part of any living cell is ever outside the frame, beyond README.md's allowance. That includes the middle of a wall.
+12. A frame that's refused, or a swap that it declines, leaves the tissue as it was. Setting, replacing or removing a frame changes no cell.
 
 ## Other rules
-- Parts of the rim that meet stop there, and don't fuse.
+- Parts of the rim that meet stop there, and don't fuse. A corner that runs into another cell's wall is declined, and doesn't trade neighbors there.
 - A cell's short width is the shortest straight cut through its center.
 - Cuts are tried every five degrees through a cell's center. The best is short and even, and folds neither daughter. It stays a tenth of a wall's length from any corner, by moving one end or the whole cut aside, so it may miss the center slightly.
 - A cell divides at most once in a step, by its actual area and not its target.
@@ -28,8 +30,10 @@
 - A step drops a corner of only two walls if one of them is shorter than `swap_length`, so it thins a finely drawn seed.
 - Gaps between cells shrink under the rim's tension, and close once they're triangles of short walls. A wide one may come to rest while it's still open, as where dozens of cells died together.
 - A cell whose target is under `vanish_area` also vanishes if a step's sweeps shrink it by under 1%, as it's stuck. A step with no sweeps goes by areas alone.
-- Vanishing is never declined. If closing in would fold a neighbor, or leave it under a tenth of both its area and its target, the cell leaves a gap, which may cut the sheet in two.
-- Nothing pins the rim, so the sheet may drift.
+- Vanishing is never declined. If closing in would fold a neighbor, take it outside the frame, or leave it under a tenth of both its area and its target, the cell leaves a gap, which may cut the sheet in two.
+- Nothing pins the rim, so the sheet may drift. A frame is slippery and isn't sticky: corners that the forces push against it slide, which isn't a declined move, and may pull away again.
+- A move by hand that would put any part of a cell outside the frame is declined, and doesn't slide.
+- In a step, the rim gains corners where it needs them to follow the frame, down to `swap_length`.
 - Corners that are joined take the place of the earliest seed's.
 - A tip or whisker that's thinner than the snap may be trimmed. The seed is refused instead if that would lose more than about five snaps of rim, or of its only border with a neighbor.
 - An outline that crosses itself by no more than about the snap is untangled, and not refused, unless it's under five snaps across and has over ten crossings for each corner.
