@@ -53,9 +53,23 @@ pub fn Tissue.step(
     rules.split_area is some(limit) and now.sheet.has(id) and now.sheet.area(id) > limit
   }
 
-  // The same goes for vanishing, unless the cell's target is under the limit.
+  // The same goes for vanishing, unless the cell's target is under the limit, and this step's
+  // sweeps shrank it by under 1%.
   claim before Tissue<T>.vanish(now, id) {
-    now.sheet.area(id) < rules.vanish_area or now.targets[id] < rules.vanish_area
+    now.sheet.area(id) < rules.vanish_area
+      or (now.targets[id] < rules.vanish_area
+        and rules.sweeps > 0
+        and any Tissue<T>.areas_of_dying_cells(unswept, _) returned _ {
+          any Tissue<T>.relax(swept, _, _) returned _ {
+            swept.sheet.area(id) > 0.99 * unswept.sheet.area(id)
+          }
+        })
+  }
+
+  // Nothing but the sweeps comes between those two areas.
+  claim Tissue<T>.areas_of_dying_cells.calls.size == 1
+  claim before Tissue<T>.relax(now, _, _) {
+    any Tissue<T>.areas_of_dying_cells(unswept, _) returned _ { identical(unswept, now) }
   }
 
   // `inherit` is asked once for each division, and the daughters still have what it gave them.
@@ -82,7 +96,12 @@ pub fn Tissue.step(
 
 // The cells that the sweeps ought to shrink away, with their areas. With no sweeps, there are none.
 fn Tissue.areas_of_dying_cells(self, rules: Rules) -> Map<CellId, F64> {
-  claim every id, _ in result { @sheet.has(id) and @targets[id] < rules.vanish_area }
+  claim every id, area in result {
+    @sheet.has(id)
+      and @targets[id] < rules.vanish_area
+      and rules.sweeps > 0
+      and identical(area, @sheet.area(id))
+  }
 
   var areas = Map<CellId, F64>()
   if rules.sweeps == 0 { return areas }
@@ -96,7 +115,9 @@ fn Tissue.areas_of_dying_cells(self, rules: Rules) -> Map<CellId, F64> {
 // A cell that collapses unevenly runs a corner into one of its own walls. Its moves are declined
 // from then on, so it would never get small enough to vanish.
 fn Tissue.stuck_cells(self, earlier_areas: Map<CellId, F64>) -> Set<CellId> {
-  claim every id in result { earlier_areas.has(id) }
+  claim every id in result {
+    earlier_areas.get(id) is some(area) and @sheet.area(id) > stuck_share * area
+  }
 
   var stuck = Set<CellId>()
   for id, area in earlier_areas {
