@@ -1,5 +1,5 @@
-// A slow, plain model of folds and overlaps, in whole numbers. It shares nothing with polygon.stet,
-// and goes by the middles of sides where that goes by the angles at corners.
+// A slow, plain model of folds, overlaps and frames, in whole numbers. It shares nothing with
+// polygon.stet, and goes by the middles of sides where that goes by the angles at corners.
 
 import random
 
@@ -22,6 +22,23 @@ pub fn do_overlap(one: [Spot], other: [Spot]) -> Bool {
     or sides(one).any(side => sides(other).has(side))
     or has_a_side_in(one, other)
     or has_a_side_in(other, one)
+}
+
+// Whether every part of one unfolded outline is inside another, or on its edge.
+pub fn is_within(guest: [Spot], host: [Spot]) -> Bool {
+  sides(guest).all(((a, b)) => {
+    // If a side crosses none of the host's, it can only leave at one of the host's corners.
+    stops = [a, b] + host.filter(spot => is_partway(spot, a, b))
+    not sides(host).any(((c, d)) => straddles(a, b, c, d) and straddles(c, d, a, b))
+      and stops.all(one => stops.all(other => has_middle_of(host, one, other)))
+  })
+}
+
+fn has_middle_of(host: [Spot], a: Spot, b: Spot) -> Bool {
+  doubled = host.map(((x, y)) => (2 * x, 2 * y))
+  middle = (a.0 + b.0, a.1 + b.1)
+  winding(doubled, middle) != 0
+    or sides(doubled).any(((c, d)) => c == middle or is_partway(middle, c, d))
 }
 
 fn sides(outline: [Spot]) -> List<(Spot, Spot)> {

@@ -206,3 +206,20 @@ pub fn encloses(outline: [Point], point: Point) -> Bool {
 
   is_inside
 }
+
+// Whether an outline, just as it was given, goes around some area without meeting itself.
+pub fn is_sound(outline: [Point]) -> Bool {
+  has_area(outline) and is_simple(counterclockwise(copy outline))
+}
+
+pub fn has_area(outline: [Point]) -> Bool {
+  outline.all(is_in_range) and area(outline).abs() >= F64.smallest_normal()
+}
+
+// Also drops each point that's the same as the one before it.
+pub fn counterclockwise(take outline: List<Point>) -> List<Point> {
+  outline.dedup()
+  if outline.first() == outline.last() { _ = outline.pop() }
+  if area(outline) < 0.0 { outline.reverse() }
+  outline
+}

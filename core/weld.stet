@@ -31,11 +31,13 @@ pub fn weld(outlines: [List<Point>], snap: F64?) -> Sheet fails BadSeed {
     every cell: CellId { result.has(cell) == (cell < outlines.size) }
   }
 
-  claim if fails :not_simple(seed) { seed < outlines.size and not is_sound(outlines[seed]) }
+  claim if fails :not_simple(seed) {
+    seed < outlines.size and not polygon.is_sound(outlines[seed])
+  }
 
   var index = Index.new(), smallest = F64.infinity()
   for seed, outline in outlines {
-    if not has_area(outline) { fail :not_simple(seed) }
+    if not polygon.has_area(outline) { fail :not_simple(seed) }
 
     bounds = Bounds.around(outline)
     if snap is some(given) and bounds.longer_side() <= given { fail :snap_too_large(seed) }
@@ -126,7 +128,7 @@ fn body_of(draft: Draft, seed: SeedId, outline: [Point]) -> Ring fails BadSeed {
     // Pinching a neck leaves a lobe outside the body, and pinching a notch leaves a hole inside it.
     offcut = draft.outline(ring)
     is_hole = polygon.area(offcut) < 0.0
-    is_inside = polygon.overlap(draft.outline(body), counterclockwise(offcut))
+    is_inside = polygon.overlap(draft.outline(body), polygon.counterclockwise(offcut))
     fail refusal(seed, outline, is_twisted: is_hole != is_inside)
   }
 
@@ -136,7 +138,7 @@ fn body_of(draft: Draft, seed: SeedId, outline: [Point]) -> Ring fails BadSeed {
 // Says why a seed couldn't be made into a cell. Tracing can make the sides of a thin part cross, so
 // the outline is only blamed for a crossing that left the seed twisted, or for an exact touch.
 fn refusal(seed: SeedId, outline: [Point], is_twisted: Bool) -> BadSeed {
-  if not is_sound(outline) and (is_twisted or touches_itself(outline)) {
+  if not polygon.is_sound(outline) and (is_twisted or touches_itself(outline)) {
     :not_simple(seed)
   } else {
     :snap_too_large(seed)
@@ -167,25 +169,8 @@ fn overlap_refusal(
   :overlapping(first, second)
 }
 
-// Whether an outline, just as it was given, goes around some area without meeting itself.
-fn is_sound(outline: [Point]) -> Bool {
-  has_area(outline) and polygon.is_simple(counterclockwise(copy outline))
-}
-
-fn has_area(outline: [Point]) -> Bool {
-  outline.all(polygon.is_in_range) and polygon.area(outline).abs() >= F64.smallest_normal()
-}
-
-// Also drops each point that's the same as the one before it.
-fn counterclockwise(take outline: List<Point>) -> List<Point> {
-  outline.dedup()
-  if outline.first() == outline.last() { _ = outline.pop() }
-  if polygon.area(outline) < 0.0 { outline.reverse() }
-  outline
-}
-
 fn touches_itself(outline: [Point]) -> Bool {
-  corners = counterclockwise(copy outline)
+  corners = polygon.counterclockwise(copy outline)
   corners.any(point => sides_within(corners, point, 0.0) > 2)
 }
 
