@@ -19,6 +19,7 @@ import ./family
 
 pub type Point = polygon.Point
 pub type BadSeed = weld.BadSeed
+pub type BadFrame = sheet.BadFrame
 pub type CellId = family.CellId
 pub type FamilyTree = family.FamilyTree
 pub type Life = family.Life
@@ -42,7 +43,13 @@ pub data Cell<T: Owned> {
 }
 
 // `left` is on your left as you go from `start` to `end`. On the rim, nothing is on the right.
-pub data Wall { start: Point, end: Point, left: CellId, right: CellId? }
+pub data Wall {
+  start: Point,
+  end: Point,
+  left: CellId,
+  right: CellId?,
+  is_along_frame: Bool = false,  // for its whole length, which only a wall on the rim can be
+}
 
 // How a cell was cut. The first daughter got `first_share` of its area, and the second the rest.
 pub data Division { first_share: F64, first_center: Point, second_center: Point }
@@ -62,7 +69,7 @@ pub fn Rules.for_cells(area: Amount) -> Rules {
 }
 
 // Why a change wasn't made. The tissue is as it was.
-pub type Declined = not_living | would_fold | would_tear | no_single_wall
+pub type Declined = not_living | would_fold | would_tear | no_single_wall | would_leave_frame
 
 pub Declined is Shown {
   fn text(self) -> Text {
@@ -71,8 +78,14 @@ pub Declined is Shown {
       :would_fold => "it would fold a cell over itself or another"
       :would_tear => "it would tear the tissue, as both ends of the wall are on the rim"
       :no_single_wall => "the cells don't share exactly one wall"
+      :would_leave_frame => "it would put part of a cell outside the frame"
     }
   }
+}
+
+table reason_for(misfit: sheet.Misfit) -> Declined {
+  :folded or :overlaps(_) => :would_fold
+  :outside                => :would_leave_frame
 }
 
 pub type Tissue<T: Owned> {
@@ -84,6 +97,9 @@ pub type Tissue<T: Owned> {
   // The cells in the mosaic are exactly those that the family tree calls living.
   claim every id: CellId { @sheet.has(id) == @family.is_living(id) }
   claim @targets.size == @family.lives.size and @contents.size == @family.lives.size
+  claim every pub method except [set_frame, remove_frame, data] {
+    identical(@sheet.frame, old @sheet.frame)
+  }
 
 // Seed n becomes cell n. Seeds are joined where they come within `snap` of each other, so each
 // corner may be off by half of that. By default it's a millionth of the smallest seed's length. A
@@ -176,6 +192,7 @@ spec fn Tissue.is_shown_by(self, cell: Cell<T>) -> Bool {
     and identical(cell.outline, @sheet.rings[cell.id].map(corner => @sheet.points[corner]))
     and (every other: CellId { cell.neighbors.has(other) == @sheet.borders(cell.id, other) })
     and has_no_repeats(cell.neighbors)
+    and (if @sheet.frame is some(frame) { frame.holds(cell.outline) })
     and identical(cell.target_area, @targets[cell.id])
     and identical(cell.data, @contents[cell.id])
 }
@@ -230,6 +247,7 @@ pub fn Tissue.walls(self) -> List<Wall> {
     end: @sheet.points[wall.end],
     left: wall.left,
     right: wall.right,
+    is_along_frame: wall.right is none and @sheet.is_along_frame(wall.start, wall.end),
   })
 }
 
@@ -268,9 +286,31 @@ pub fn Tissue.set_targets(edit self, target_of: fn(Cell<T>) -> Amount) {
   for id in @sheet.cells() { @targets[id] = target_of(@view(id)) }
 }
 
+// Gives the tissue a rigid, slippery outline that it can fill and can't leave, in place of any that
+// it had. The outline may run in either direction, and must already hold every living cell.
+pub fn Tissue.set_frame(edit self, outline: [Point]) fails BadFrame {
+  claim @is_unchanged_from(old self)
+  claim if succeeds {
+    @frame() is some(kept) and identical(kept, outline)
+  } else {
+    identical(self, old self)
+  }
+
+  @sheet.set_frame(outline)
+}
+
+pub fn Tissue.remove_frame(edit self) {
+  claim @is_unchanged_from(old self) and @frame() is none
+
+  @sheet.remove_frame()
+}
+
+// The frame's outline, just as you gave it.
+pub fn Tissue.frame(self) -> List<Point>? { copy (try @sheet.frame).outline }
+
 // Moves each corner to the point that `goal_of` returns for it, as to stretch, shake or poke the
-// tissue. A move that would fold a cell, or push it over another, is declined, and that corner
-// stays where it was. Returns the number that were declined.
+// tissue. A move that would fold a cell, push it over another or put any of it outside the frame is
+// declined, and that corner stays where it was. Returns the number that were declined.
 pub fn Tissue.move_corners(edit self, goal_of: fn(Point) -> Point) -> Size {
   claim @is_only_reshaped_from(old self) and @sheet.rings == old @sheet.rings
 
@@ -338,7 +378,7 @@ pub fn Tissue.divide(edit self, id: Int, inherit: fn(T, Division) -> (T, T)) -> 
   @sheet.recycle_corners_if_due()
   (first, second) = @family.next_daughters()
   changes = split.plan(edit @sheet, id, first, second) else fail :would_fold
-  patch.apply(edit @sheet, changes, removed: id) catch _ { fail :would_fold }
+  patch.apply(edit @sheet, changes, removed: id) catch misfit { fail reason_for(misfit) }
 
   division = Division.between(@sheet.outline(first), @sheet.outline(second))
   (first_data, second_data) = ask_inherit(@contents[id], division, inherit)
@@ -387,11 +427,11 @@ pub fn Tissue.swap(edit self, one: Int, other: Int) fails Declined {
   @sheet.recycle_corners_if_due()
   changes =
     swapping.plan(edit @sheet, start, end, @sheet.distance(start, end)) else fail :would_tear
-  patch.apply(edit @sheet, changes) catch _ { fail :would_fold }
+  patch.apply(edit @sheet, changes) catch misfit { fail reason_for(misfit) }
 }
 
 // Makes a cell vanish. Its neighbors close in on its center, or leave a gap if that would fold or
-// crush one of them. It's only declined if the cell isn't living.
+// crush one of them, or take it outside the frame. It's only declined if the cell isn't living.
 pub fn Tissue.remove(edit self, id: Int) fails Declined {
   claim fails == not (old @family).is_living(id)
   claim every other: CellId {

@@ -104,6 +104,11 @@ pub fn Frame.holds_wall(self, start: Point, end: Point) -> Bool {
 
 pub fn Frame.holds_point(self, point: Point) -> Bool { @holds_wall(point, point) }
 
+// Whether a wall is touching for its whole length.
+pub fn Frame.runs_along(self, start: Point, end: Point) -> Bool {
+  @loose_middles(@sides_near(Bounds.around([start, end])), start, end).is_empty()
+}
+
 // A stretch that touches no side is all inside or all outside, so its middle tells which.
 fn Frame.holds_among(self, near: [Size], start: Point, end: Point) -> Bool {
   @loose_middles(near, start, end).all(share => @encloses(start, (end - start) * share))

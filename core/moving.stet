@@ -1,4 +1,5 @@
-// Moves a sheet's corners all at once, apart from those that would cause a fold or an overlap.
+// Moves a sheet's corners all at once, apart from those that would cause a fold or an overlap, or
+// take a cell outside the frame.
 
 part of sheet
 
@@ -20,7 +21,7 @@ pub fn Sheet.move_corners(edit self, goals: [Point]) -> Size {
 
   // While no cell is folded, the number of cells over a spot only changes at the rim. So if any
   // cells overlap, a cell on the rim does.
-  var changed = @undo_folds(edit moved, @cells())
+  var changed = @undo_misfits(edit moved, @cells())
   var suspects = changed.filter(cell => @is_on_rim(cell))
   spec inner = range_list(0, @rings.size).filter(cell => @has(cell) and not suspects.has(cell))
   prove every cell in inner { @is_surrounded(cell) }
@@ -36,7 +37,7 @@ pub fn Sheet.move_corners(edit self, goals: [Point]) -> Size {
     held = @hold_back(blamed, edit moved)
     proof held_cells_are_the_suspects(self, checked, inner, suspects, blamed, held)
     spec were_held = held
-    changed = @undo_folds(edit moved, held)
+    changed = @undo_misfits(edit moved, held)
     suspects = Set.of(changed).keys()
     prove every cell, ring in @rings { changed.has(cell) or has_stayed(ring, checked, moved) }
     prove every cell, ring in @rings {
@@ -85,11 +86,11 @@ pub fn Sheet.is_on_rim(self, cell: CellId) -> Bool {
   false
 }
 
-// Holds corners back until no cell is folded, given that only `cells` may be. Returns those cells,
-// and any others whose corners it held.
-fn Sheet.undo_folds(self, edit moved: List<Point>, take cells: List<CellId>) -> List<CellId> {
-  proved require moved.size == @points.size and @only_folds_in(cells, moved)
-  claim moved.size == @points.size and every ring in @rings { is_unfolded(ring, moved) }
+// Holds corners back until no cell is folded or outside the frame, given that only `cells` may be.
+// Returns those cells, and any others whose corners it held.
+fn Sheet.undo_misfits(self, edit moved: List<Point>, take cells: List<CellId>) -> List<CellId> {
+  proved require moved.size == @points.size and @only_misfits_in(cells, moved)
+  claim moved.size == @points.size and every ring in @rings { @fits(ring, moved) }
   claim is_goal_or_start(moved, old moved, @points)
   claim every cell in old cells { result.has(cell) }
   claim every cell, ring in @rings { result.has(cell) or has_stayed(ring, old moved, moved) }
@@ -101,13 +102,14 @@ fn Sheet.undo_folds(self, edit moved: List<Point>, take cells: List<CellId>) -> 
     invariant is_goal_or_start(moved, old moved, @points)
     invariant moved.size == @points.size
       and 0 <= done <= cells.size
-      and @only_folds_in(cells[done..], moved)
+      and @only_misfits_in(cells[done..], moved)
 
     ring = @rings[cells[done]]
-    if is_simple(outline_of(ring, moved)) {
+    outline = outline_of(ring, moved)
+    if is_simple(outline) and @is_in_frame(outline) {
       done += 1
     } else {
-      cells.append(@hold_back(@culprits(ring, ring, moved), edit moved))
+      cells.append(@hold_back(@misfit_culprits(ring, moved), edit moved))
     }
   }
 
@@ -220,6 +222,24 @@ fn Sheet.culprits(self, first: [Corner], second: [Corner], moved: [Point]) -> Li
   blamed.keys()
 }
 
+// The moves to blame for a cell that's folded or outside the frame. A corner that has itself left
+// the frame comes first, since the others may be fine once it's back.
+fn Sheet.misfit_culprits(self, ring: [Corner], moved: [Point]) -> List<Corner> {
+  around = @frame else return @culprits(ring, ring, moved)
+  strays = @moving(ring, moved).filter(corner => not around.holds_point(moved[corner]))
+  if not strays.is_empty() { return strays }
+
+  var blamed = List<Corner>()
+  for at, start in ring {
+    end = after(ring, at)
+    if not around.holds_wall(moved[start], moved[end]) {
+      blamed.append(@moving([start, end], moved))
+    }
+  }
+
+  if blamed.is_empty() { @culprits(ring, ring, moved) } else { blamed }
+}
+
 fn Sheet.moving(self, corners: [Corner], moved: [Point]) -> List<Corner> {
   corners.filter(corner => moved[corner] != @points[corner])
 }
@@ -234,7 +254,7 @@ fn Sheet.hold_back(self, corners: [Corner], edit moved: List<Point>) -> List<Cel
   }
 
   claim every cell, ring in @rings {
-    if is_unfolded(ring, old moved) and not result.has(cell) { is_unfolded(ring, moved) }
+    if @fits(ring, old moved) and not result.has(cell) { @fits(ring, moved) }
   }
 
   for corner in corners {
@@ -248,6 +268,10 @@ fn Sheet.hold_back(self, corners: [Corner], edit moved: List<Point>) -> List<Cel
   @cells_at(corners)
 }
 
-spec fn Sheet.only_folds_in(self, cells: [CellId], moved: [Point]) -> Bool {
-  every cell, ring in @rings { is_unfolded(ring, moved) or cells.has(cell) }
+spec fn Sheet.only_misfits_in(self, cells: [CellId], moved: [Point]) -> Bool {
+  every cell, ring in @rings { @fits(ring, moved) or cells.has(cell) }
+}
+
+spec fn Sheet.fits(self, ring: [Corner], moved: [Point]) -> Bool {
+  is_unfolded(ring, moved) and is_framed(ring, moved, @frame)
 }

@@ -1,9 +1,10 @@
 // Cells that share corners. Only this module can change a Sheet, and it refuses any cell that's
 // folded or doesn't fit, so the code that proposes changes can't damage one.
 
-part moving, overlaps
+part framing, moving, overlaps
 
 import ../family { CellId }
+import ./frame { Frame }
 import ./nearby { Bounds, Index }
 import ./polygon { Point, after, before, is_simple }
 
@@ -25,12 +26,13 @@ pub data Wedge { cell: CellId, previous: Corner, next: Corner }
 
 pub data Wall { start: Corner, end: Corner, left: CellId, right: CellId? }
 
-pub type Misfit = folded | overlaps(CellId)
+pub type Misfit = folded | overlaps(CellId) | outside
 
 pub type Sheet {
   pub readonly points: List<Point>,
   pub readonly wedges: List<List<Wedge>>,  // by corner
-  pub readonly rings: List<Ring>,  // by cell, and empty for one that isn't in the sheet
+  pub readonly rings: List<Ring>,          // by cell, and empty for one that isn't in the sheet
+  pub readonly frame: Frame? = none,
   index: Index?,  // none only while `move_corners` has it out, as it then runs ahead of `points`
   spare_corners: List<Corner> = [],
   added_since_recycling: Size = 0,
@@ -55,6 +57,9 @@ pub type Sheet {
   claim every ring in @rings { has_no_repeats(ring) }
   // No cell is folded.
   claim every ring in @rings { is_unfolded(ring, @points) }
+  // No part of any cell is outside the frame.
+  claim every ring in @rings { is_framed(ring, @points, @frame) }
+  claim every pub method except [set_frame, remove_frame] { identical(@frame, old @frame) }
   claim if @index is some(index) {
     every cell, ring in @rings { is_filed(index, cell, ring, @points) }
   }
@@ -377,6 +382,7 @@ pub fn Sheet.place(edit self, cell: CellId, ring: [Corner]) fails Misfit {
   // walls shouldn't rest on floats.
   outline = outline_of(ring, @points)
   if not has_no_repeats(ring) or not is_simple(outline) { fail :folded }
+  if not @is_in_frame(outline) { fail :outside }
   if @owner_of_a_wall(ring) is some(other) { fail :overlaps(other) }
 
   edit index = @index else panic("no move is under way")

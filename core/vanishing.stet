@@ -9,7 +9,7 @@ import ./sheet { Corner, Sheet, without_repeats }
 const crushed_share = 0.1
 
 // Shrinks a cell to its center, so that its neighbors close in. If that would fold or crush one of
-// them, the cell leaves a gap instead.
+// them, or take it outside the frame, the cell leaves a gap instead.
 pub fn remove_cell(edit sheet: Sheet, cell: CellId, target_of: fn(CellId) -> F64) {
   claim every other: CellId {
     sheet.has(other) == (other != cell and (old sheet).has(other))

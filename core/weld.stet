@@ -75,6 +75,7 @@ pub fn weld(outlines: [List<Point>], snap: F64?) -> Sheet fails BadSeed {
       match misfit {
         :folded => fail refusal(seed, outlines[seed], is_twisted: true)
         :overlaps(other) => fail overlap_refusal(draft, outlines, other, seed, reach)
+        :outside => panic("a new sheet has no frame")
       }
     }
   }

@@ -26,6 +26,16 @@ pub fn numbered(outlines: [List<Point>], snap: Amount? = none) -> Tissue<Int> {
   Tissue.new(seeds, snap)
 }
 
+pub fn framed(outlines: [List<Point>], frame: [Point]) -> Tissue<Int> {
+  var sheet = numbered(outlines)
+  sheet.set_frame(frame)
+  sheet
+}
+
+pub fn small_l() -> List<Point> {
+  shape([(0.0, 0.0), (4.0, 0.0), (4.0, 2.0), (2.0, 2.0), (2.0, 4.0), (0.0, 4.0)])
+}
+
 // What the user is told, if these outlines are refused.
 pub fn refusal(outlines: [List<Point>], snap: Amount? = none) -> Text? {
   _ = numbered(outlines, snap) catch e { return "{e}" }
@@ -38,6 +48,7 @@ pub fn audit(sheet: Tissue<Int>) {
   audit_walls(sheet)
   audit_shapes(sheet)
   audit_family(sheet)
+  audit_frame(sheet)
 }
 
 fn key(start: Point, end: Point) -> (u64, u64, u64, u64) {
@@ -101,6 +112,37 @@ fn is_inside(point: Point, outline: [Point]) -> Bool {
   }
 
   crossings % 2 == 1
+}
+
+// A frame has no holes, so it holds whatever the rim goes around. Each wall of the rim is cut
+// wherever it might cross the frame, and the end and middle of each piece are checked.
+pub fn audit_frame(sheet: Tissue<Int>) {
+  frame = sheet.frame() else return
+  (xs, ys) = (frame.map(p => p.x).sorted_by(x => x), frame.map(p => p.y).sorted_by(y => y))
+  allowance = 2e-7 * max(xs[xs.size - 1] - xs[0], ys[ys.size - 1] - ys[0])
+  sides = List.filled_by(frame.size, i => (frame[i], frame[(i + 1) % frame.size]))
+  for wall in sheet.walls() {
+    if wall.right is not none { continue }
+    var cuts: List<F64> = [0.0, 1.0]
+    for (a, b) in sides {
+      (from, to) = ((b - a).cross(wall.start - a), (b - a).cross(wall.end - a))
+      if (from < 0.0) != (to < 0.0) { cuts.push(from / (from - to)) }
+    }
+
+    cuts.sort_by(share => share)
+    for i in 1..cuts.size {
+      for share in [cuts[i], (cuts[i - 1] + cuts[i]) / 2.0] {
+        point = wall.start.mix(wall.end, share)
+        expect is_inside(point, frame)
+          or sides.any(((a, b)) => distance_to(point, a, b) <= allowance)
+      }
+    }
+  }
+}
+
+pub fn distance_to(point: Point, start: Point, end: Point) -> F64 {
+  share = (point - start).dot(end - start) / (end - start).length_squared()
+  (start.mix(end, share.clamp(0.0, 1.0)) - point).length()
 }
 
 fn audit_family(sheet: Tissue<Int>) {

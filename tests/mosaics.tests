@@ -4,7 +4,7 @@ import math { tau }
 import random { Rng }
 import tissue { Point, Wall }
 import vectors { vec2 }
-import ./audit { rectangle }
+import ./audit { distance_to, rectangle }
 
 // Convex, counterclockwise outlines.
 pub type Mosaic = List<List<Point>>
@@ -151,11 +151,6 @@ pub fn trace(edit rng: Rng, outline: [Point], error: F64) -> List<Point> {
   })
 
   if rng.chance(0.5) { traced.reversed() } else { traced }
-}
-
-pub fn distance_to(point: Point, start: Point, end: Point) -> F64 {
-  share = (point - start).dot(end - start) / (end - start).length_squared()
-  (start.mix(end, share.clamp(0.0, 1.0)) - point).length()
 }
 
 // A mosaic's true walls, from both sides. A side is cut wherever another corner lies along it.

@@ -2,8 +2,8 @@ import math { tau }
 import random { Rng }
 import tissue { Point, Tissue, honeycomb }
 import vectors { vec2 }
-import ./audit { audit, numbered, rectangle, shape, total_area }
-import ./mosaics { Mosaic, distance_to, finely_drawn, trace, width }
+import ./audit { audit, distance_to, numbered, rectangle, shape, total_area }
+import ./mosaics { Mosaic, finely_drawn, trace, width }
 
 const snap = 0.02
 const min_width = 5.0 * snap

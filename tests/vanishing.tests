@@ -2,7 +2,7 @@ import random
 import tissue { Tissue, honeycomb }
 import vectors { vec2 }
 
-import ./audit { audit, grid, numbered, shape, total_area }
+import ./audit { audit, framed, grid, numbered, shape, small_l, total_area }
 
 test "the neighbors of a removed cell fill its place" {
   var comb = numbered(honeycomb(1))
@@ -77,7 +77,15 @@ test "any edits keep the rules, and declined ones change nothing" (
   is_square: Bool,
   edits: List<Edit>,
 ) {
-  var sheet = numbered(if is_square { grid(3, 3) } else { honeycomb(1) })
+  try_edits(numbered(if is_square { grid(3, 3) } else { honeycomb(1) }), edits)
+}
+
+test "the same goes inside a frame" (edits: List<Edit>) {
+  squares = grid(4, 4).filter(square => min(square[0].x, square[0].y) < 2.0)
+  try_edits(framed(squares, small_l()), edits)
+}
+
+fn try_edits(take sheet: Tissue<Int>, edits: [Edit]) {
   for change in edits {
     (walls, lives, count) = (sheet.walls(), copy sheet.family.lives, sheet.cells().size)
     if count == 0 { return }

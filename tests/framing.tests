@@ -1,0 +1,127 @@
+// Setting a frame, and changing a tissue by hand inside one.
+
+import math { tau }
+import random
+import tissue { Tissue }
+import vectors { vec2 }
+
+import ./audit { audit, framed, grid, numbered, rectangle, shape, small_l }
+import ./mosaics
+
+fn square_and_triangle() -> Tissue<Int> {
+  numbered([rectangle(0.0, 0.0, 0.5, 0.5), shape([(1.0, 1.0), (3.5, 1.0), (1.0, 3.5)])])
+}
+
+test "a frame is set, replaced, read back and taken away, and no cell changes" {
+  var sheet = square_and_triangle()
+  outlines = sheet.cells().map(cell => cell.outline)
+  expect sheet.frame() is none
+  square = rectangle(0.0, 0.0, 4.0, 4.0)
+  for frame in [copy square, square.reversed(), square + [square[0]]] {
+    sheet.set_frame(frame)
+    expect sheet.frame() == frame and sheet.cells().map(cell => cell.outline) == outlines
+  }
+
+  sheet.remove_frame()
+  expect sheet.frame() is none and sheet.walls() == square_and_triangle().walls()
+  expect sheet.move_corners(p => p * 9.0) == 0
+}
+
+test "a frame that leaves out part of a cell is refused, and names the oldest" {
+  var sheet = square_and_triangle()
+  sheet.set_frame(rectangle(0.0, 0.0, 4.0, 4.0))
+  walls = sheet.walls()
+  expect sheet.set_frame(small_l()) fails :cell_outside(1)
+  expect sheet.set_frame(rectangle(5.0, 5.0, 1.0, 1.0)) fails :cell_outside(0)
+  expect sheet.set_frame(rectangle(0.1, 0.1, 0.2, 0.2)) fails :cell_outside(0)
+  expect sheet.frame() == rectangle(0.0, 0.0, 4.0, 4.0) and sheet.walls() == walls
+  sheet.remove(1)
+  sheet.set_frame(small_l())
+}
+
+test "a bad outline is refused as that, whatever it leaves out" {
+  var sheet = square_and_triangle()
+  sheet.set_frame(rectangle(0.0, 0.0, 4.0, 4.0))
+  outline = each(
+    shape([(0.0, 0.0), (4.0, 4.0), (4.0, 0.0), (0.0, 4.0)]),
+    shape([(0.0, 0.0), (9.0, 0.0), (3.0, 4.0), (5.0, 4.0)]),
+    shape([(0.0, 0.0), (4.0, 0.0), (4.0, 4.0), (2.0, 0.0), (0.0, 4.0)]),
+    shape([(0.0, 0.0), (1.0, 1.0), (2.0, 2.0)]),
+    shape([(0.0, 0.0)]),
+    shape([]),
+    rectangle(0.0, 0.0, 4.0, 2e150),
+    rectangle(0.0, 0.0, 4.0, F64.nan()),
+  )
+
+  expect sheet.set_frame(outline) fails :not_simple
+  expect sheet.frame() == rectangle(0.0, 0.0, 4.0, 4.0)
+}
+
+test "a mosaic that's cut to fit a slanted frame is accepted, and its cells divide" (draw: u32) {
+  var rng = random.new(draw)
+  angle = tau * rng.float()
+  (turn, shift) = (vec2(angle.cos(), angle.sin()), vec2(1.0, -0.7) * F64(10).powi(rng.below(8)))
+  var sheet = framed(
+    mosaics.scattered(edit rng, 9).map(outline => outline.map(p => p.rotate(turn) + shift)),
+    rectangle(0.0, 0.0, 3.0, 3.0).map(p => p.rotate(turn) + shift),
+  )
+
+  for id in 0..9 { _ = sheet.divide(id, (n, _) => (n, n)) }
+  expect sheet.walls().all(wall => wall.is_along_frame == (wall.right is none))
+}
+
+test "a move by hand that would put any of a cell outside is declined, and doesn't slide" {
+  triangle = shape([(1.0, 1.0), (3.0, 1.0), (1.0, 3.0)])
+  var sheet = framed([copy triangle], small_l())
+  expect sheet.move_corners(p => if p == vec2(3.0, 1.0) { vec2(3.5, 1.0) } else { p }) == 1
+  expect sheet.move_corners(p => if p == vec2(1.0, 1.0) { vec2(-1.0, 1.0) } else { p }) == 1
+  expect sheet.cell(0)?.outline == triangle
+  expect sheet.move_corners(p => if p == vec2(1.0, 1.0) { vec2(0.0, 0.0) } else { p }) == 0
+  expect sheet.cell(0)?.outline == shape([(0.0, 0.0), (3.0, 1.0), (1.0, 3.0)])
+}
+
+test "a corner that would leave the frame doesn't hold back those that wouldn't" {
+  var sheet = framed(grid(1, 1), small_l())
+  expect sheet.move_corners(p => p + vec2(-0.5, 0.25)) == 2
+  expect sheet.cell(0)?.outline == shape([(0.0, 0.0), (0.5, 0.25), (0.5, 1.25), (0.0, 1.0)])
+}
+
+test "the allowance never adds up" {
+  var sheet = framed(grid(1, 1), small_l())
+  for _ in 0..100 { _ = sheet.move_corners(p => p - vec2(1.5e-7, 0.0)) }
+  expect sheet.cells()[0].outline[0] == vec2(-3e-7, 0.0)
+}
+
+test "a swap that would leave the frame is declined for that reason" {
+  outlines = [
+    shape([(0.0, 0.0), (2.0, 0.0), (2.4, 0.2), (2.0, 2.0), (0.0, 2.0)]),
+    shape([(2.0, 0.0), (5.0, 0.0), (5.0, 1.0), (2.4, 0.2)]),
+    shape([(2.4, 0.2), (5.0, 1.0), (2.0, 2.0)]),
+  ]
+
+  var sheet = framed(outlines, rectangle(0.0, 0.0, 5.0, 2.0))
+  walls = sheet.walls()
+  expect sheet.swap(0, 1) fails :would_leave_frame
+  expect sheet.walls() == walls
+  sheet.set_frame(rectangle(0.0, -1.0, 5.0, 3.0))
+  sheet.swap(0, 1)
+  audit(sheet)
+}
+
+test "a removed cell leaves a gap if closing in would cross the frame, and its walls say so" {
+  squares = [(0.0, 0.0), (2.0, 0.0), (0.0, 2.0)].map(((x, y)) => rectangle(x, y, 2.0, 2.0))
+  var sheet = framed(squares, small_l())
+  expect sheet.walls().size == 10 and sheet.walls().count(wall => wall.is_along_frame) == 8
+  sheet.remove(1)
+  expect sheet.cell(0)?.outline == squares[0] and sheet.cell(2)?.outline == squares[2]
+  expect sheet.walls().size == 7 and sheet.walls().count(wall => wall.is_along_frame) == 5
+  bared = sheet.walls().filter(wall => wall.start == vec2(2.0, 0.0) and wall.end == vec2(2.0, 2.0))
+  expect bared is [wall] and wall.right is none and not wall.is_along_frame
+}
+
+test "a wall is along the frame only if all of it is, however many sides that takes" {
+  depth = each(0.0, -0.1)
+  floor = shape([(0.0, 0.0), (0.1, 0.0), (0.2, depth), (0.3, 0.0), (2.0, 0.0)])
+  sheet = framed(grid(1, 1), floor + shape([(2.0, 2.0), (-1.0, 2.0)]))
+  expect sheet.walls().map(wall => wall.is_along_frame) == [depth == 0.0, false, false, false]
+}
