@@ -5,6 +5,7 @@
 
 import ./polygon { Point, after, before }
 import ./sheet { Corner, Sheet }
+import ./sliding { RimCorner }
 
 pub data TautWall { start: Corner, end: Corner, tension: F64 }
 
@@ -24,6 +25,7 @@ pub fn relax(
   claim sheet.rings == old sheet.rings
 
   cells = sheet.cells()
+  rim = if sheet.frame is none { [] } else { sliding.rim_corners(sheet) }
   var declined: Size = 0
   var velocities = List.filled(sheet.points.size, Point.zero())
   for sweep in 0..sweeps {
@@ -43,6 +45,7 @@ pub fn relax(
       goals[corner] += velocities[corner] * momentum + step
     }
 
+    slide_rim(sheet, rim, short_length, edit goals, edit velocities)
     declined += sheet.move_corners(goals)
     for corner, goal in goals {
       if sheet.points[corner] != goal { velocities[corner] = Point.zero() }
@@ -50,6 +53,27 @@ pub fn relax(
   }
 
   declined
+}
+
+// Turns aside the moves that run into the frame. The corners take turns, so that each can tell just
+// where its walls will be.
+fn slide_rim(
+  sheet: Sheet,
+  rim: [RimCorner],
+  short_length: F64,
+  edit goals: [Point],
+  edit velocities: [Point],
+) {
+  frame = sheet.frame else return
+  var points = copy sheet.points
+  for place in rim {
+    corner = place.corner
+    points[corner] = sliding.slide(frame, points, place, goals[corner], short_length)
+    if points[corner] == goals[corner] { continue }
+    goals[corner] = points[corner]
+    heading = (points[corner] - sheet.points[corner]).normalize_or_zero()
+    velocities[corner] = heading * heading.dot(velocities[corner])
+  }
 }
 
 fn add_pressure(edit loads: [Load], ring: [Corner], outline: [Point], target: F64) {

@@ -1,7 +1,7 @@
 // A rigid outline, and what counts as being inside it.
 
 import ./nearby { Bounds }
-import ./polygon { Point, after }
+import ./polygon { Point, after, before }
 
 // The allowance for rounding, as a share of the frame's length.
 const allowed_share = 1e-7
@@ -25,6 +25,7 @@ pub type Frame {
   pub readonly outline: List<Point>,  // just as it was given
   pub readonly sides: List<Side>,
   pub readonly allowance: F64,  // Anything that's this close to a side is touching it.
+  pub readonly rounding: F64,   // how far off a point may be, if it's worked out to be on a side
   runs: List<Run>,
 }
 
@@ -34,11 +35,19 @@ pub fn Frame.around(outline: [Point]) -> Frame? {
   claim if result is some(frame) { identical(frame.outline, outline) }
 
   if not polygon.is_sound(outline) { return none }
-  length = Bounds.around(outline).longer_side()
+  bounds = Bounds.around(outline)
+  length = bounds.longer_side()
+  farthest = max(bounds.low.max_abs_component(), bounds.high.max_abs_component())
   sides = sides_of(polygon.counterclockwise(copy outline), 16.0 * F64.epsilon() * length)
   var runs = List<Run>()
   add_runs(edit runs, sides, 0, sides.size)
-  Frame { outline: copy outline, sides, allowance: allowed_share * length, runs }
+  Frame {
+    outline: copy outline,
+    sides,
+    allowance: allowed_share * length,
+    rounding: 8.0 * F64.epsilon() * farthest,
+    runs,
+  }
 }
 
 // Corners that only differ by `rounding` count as one, since the side between them could point in
@@ -66,6 +75,11 @@ fn add_runs(edit runs: List<Run>, sides: [Side], first: Size, end: Size) {
     add_runs(edit runs, sides, first, (first + end) / 2)
     add_runs(edit runs, sides, (first + end) / 2, end)
   }
+}
+
+// Whether the corner at the start of this side points into the frame.
+pub fn Frame.is_dent(self, at: Size) -> Bool {
+  before(@sides, at).direction.cross(@sides[at].direction) < 0.0
 }
 
 // The position of each side that anything in these bounds could be touching, in order.

@@ -26,6 +26,10 @@ pub fn Bounds.widened(self, margin: F64) -> Bounds {
   Bounds { low: @low - vec2(margin, margin), high: @high + vec2(margin, margin) }
 }
 
+pub fn Bounds.including(self, point: Point) -> Bounds {
+  Bounds { low: @low.min(point), high: @high.max(point) }
+}
+
 pub fn Bounds.touches(self, other: Bounds) -> Bool {
   @low.x <= other.high.x
     and other.low.x <= @high.x

@@ -334,6 +334,8 @@ pub fn Sheet.short_walls(self, limit: F64) -> List<(Corner, Corner)> {
     .map(wall => (wall.start, wall.end))
 }
 
+pub fn Sheet.rim_walls(self) -> List<Wall> { @walls().filter(wall => wall.right is none) }
+
 // Makes a corner that no cell has yet.
 pub fn Sheet.add_corner(edit self, point: Point) -> Corner {
   claim @looks_like(old self) and @rings == old @rings
