@@ -85,6 +85,7 @@ pub fn Tissue.step(
 
   // This comes first, as the short walls of a finely drawn seed would push apart and crumple it.
   vanishing.drop_close_bends(edit @sheet, rules.swap_length)
+  following.add_bends(edit @sheet, rules.swap_length, id => @targets[id])
   dying = @areas_of_dying_cells(rules)
   declined_moves = @relax(rules, tension)
   vanished = @remove_spent_cells(rules.vanish_area, @stuck_cells(dying))

@@ -10,6 +10,7 @@ import vectors { vec2 }
 import ./core/polygon
 import ./core/sheet { Sheet, has_no_repeats, has_no_wall_twice, is_oldest_first }
 import ./core/split
+import ./core/following
 import ./core/forces { TautWall }
 import ./core/patch
 import ./core/swapping

@@ -96,6 +96,12 @@ pub fn Frame.sides_near(self, bounds: Bounds) -> List<Size> {
   near
 }
 
+pub fn Frame.corners_near(self, point: Point, distance: F64) -> List<Point> {
+  @sides_near(Bounds { low: point, high: point }.widened(distance))
+    .map(at => @sides[at].start)
+    .filter(corner => (corner - point).length() <= distance)
+}
+
 // Whether all of a simple outline, and all that it goes around, is inside or touching.
 pub fn Frame.holds(self, outline: [Point]) -> Bool {
   near = @sides_near(Bounds.around(outline))
@@ -122,6 +128,8 @@ pub fn Frame.holds_point(self, point: Point) -> Bool { @holds_wall(point, point)
 pub fn Frame.runs_along(self, start: Point, end: Point) -> Bool {
   @loose_middles(@sides_near(Bounds.around([start, end])), start, end).is_empty()
 }
+
+pub fn Frame.touches(self, point: Point) -> Bool { @runs_along(point, point) }
 
 // A stretch that touches no side is all inside or all outside, so its middle tells which.
 fn Frame.holds_among(self, near: [Size], start: Point, end: Point) -> Bool {

@@ -1,0 +1,65 @@
+// Growing until a frame is full.
+
+import tissue { Cell, Point, Rules, Tissue, honeycomb }
+import vectors { vec2 }
+
+import ./audit { audit, audit_frame, framed, grid, rectangle, shape, small_l, total_area }
+
+const rules = Rules.for_cells(1.0)
+const unsplit = Rules { ..rules, split_area: none }
+
+// Multiplies every target by `growth` before each step. Returns the cells that vanished.
+fn grow(edit sheet: Tissue<Int>, paced: Rules, steps: Size, growth: F64 = 1.0) -> List<Size> {
+  var vanished = List<Size>()
+  for _ in 0..steps {
+    sheet.set_targets(cell => cell.target_area * growth)
+    vanished.append(sheet.step(paced, (_, _) => 0.1, (n, _) => (n, n)).vanished)
+    audit_frame(sheet)
+  }
+
+  audit(sheet)
+  vanished
+}
+
+fn is_compact(cell: Cell<Int>) -> Bool {
+  var perimeter = 0.0
+  for i, point in cell.outline {
+    perimeter += (cell.outline[(i + 1) % cell.outline.size] - point).length()
+  }
+
+  perimeter <= 6.0 * cell.area.sqrt()
+}
+
+fn fill_from(center: Point, frame: [Point], frame_area: F64) {
+  var sheet = framed(honeycomb(1).map(outline => outline.map(p => p + center)), frame)
+  expect grow(edit sheet, rules, 420, 1.01) == [] and grow(edit sheet, rules, 100) == []
+  expect total_area(sheet) >= 0.99 * frame_area
+  expect sheet.cells().all(cell => is_compact(cell) and cell.area < min(cell.target_area, 1.4))
+}
+
+test "seven hexagons fill a leaf" {
+  set_time_limit(120s)
+  half = List.filled_by(30, i => vec2(F64(i - 15), 6.0 * (1.0 - (F64(i - 15) / 15.0).powi(2))))
+  fill_from(vec2(0.0, 0.0), half + half.map(point => -point), 239.73)
+}
+
+test "a triangle gains a corner to fill a square" {
+  triangle = shape([(0.0, 0.0), (1.0, 0.0), (0.0, 1.0)])
+  var sheet = framed([triangle], rectangle(0.0, 0.0, 1.0, 1.0))
+  sheet.set_targets(_ => 3.0)
+  _ = grow(edit sheet, rules, 100)
+  expect sheet.cells() is [cell] and cell.id == 0 and cell.area >= 0.99
+}
+
+test "one cell fills a frame with a dent" {
+  var sheet = framed([rectangle(each(0.5, 2.5), 0.5, 1.0, 1.0)], small_l())
+  _ = grow(edit sheet, unsplit, 70, 1.05)
+  expect total_area(sheet) >= 0.999 * 12.0
+}
+
+test "a foam closes over its dead bottom row" {
+  var foam = framed(grid(6, 6), rectangle(0.0, 0.0, 6.0, 6.0))
+  foam.set_targets(cell => if cell.id < 6 { 0.0 } else { 2.0 })
+  expect grow(edit foam, unsplit, 200).sorted() == [0, 1, 2, 3, 4, 5]
+  expect total_area(foam) >= 0.99 * 36.0
+}
