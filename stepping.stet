@@ -83,6 +83,13 @@ pub fn Tissue.step(
 
   @sheet.recycle_corners()
 
+  slipping.slip_junctions(
+    edit @sheet,
+    rules.swap_length,
+    id => @targets[id],
+    (one, other) => { tension_between(@contents, one, other, tension) },
+  )
+
   // This comes first, as the short walls of a finely drawn seed would push apart and crumple it.
   vanishing.drop_close_bends(edit @sheet, rules.swap_length)
   following.add_bends(edit @sheet, rules.swap_length, id => @targets[id])

@@ -13,6 +13,7 @@ import ./core/split
 import ./core/following
 import ./core/forces { TautWall }
 import ./core/patch
+import ./core/slipping
 import ./core/swapping
 import ./core/vanishing
 import ./core/weld
@@ -426,8 +427,9 @@ pub fn Tissue.swap(edit self, one: Int, other: Int) fails Declined {
   walls = @sheet.walls_between(one, other)
   [(start, end)] = walls else fail :no_single_wall
   @sheet.recycle_corners_if_due()
-  changes =
-    swapping.plan(edit @sheet, start, end, @sheet.distance(start, end)) else fail :would_tear
+  parting =
+    swapping.quarter_turn(@sheet, start, end, @sheet.distance(start, end)) else fail :would_tear
+  changes = swapping.plan(edit @sheet, parting)
   patch.apply(edit @sheet, changes) catch misfit { fail reason_for(misfit) }
 }
 

@@ -3,10 +3,14 @@
 import ../family { CellId }
 import ./patch { Patch }
 import ./polygon { Point, after, before }
-import ./sheet { Corner, Ring, Sheet, without_repeats }
+import ./sheet { Corner, Misfit, Ring, Sheet, without_repeats }
 
 // A new wall is this much longer than a short one, so that it doesn't swap straight back.
 const head_start = 1.5
+
+// Replaces the corners of `hub` with a new wall. The walls that led from the hub to `pulled` go to
+// its `near` end, and the rest to its `far` one.
+pub data Parting { hub: List<Corner>, pulled: List<Corner>, near: Point, far: Point }
 
 // Swaps each short wall that can be swapped, and returns how many were.
 pub fn swap_short_walls(edit sheet: Sheet, short_length: F64) -> Size {
@@ -15,8 +19,8 @@ pub fn swap_short_walls(edit sheet: Sheet, short_length: F64) -> Size {
   var swaps: Size = 0
   for (start, end) in sheet.short_walls(short_length) {
     if sheet.left_of(start, end) is none { continue }  // The swap of an adjoining wall replaced it.
-    changes = plan(edit sheet, start, end, head_start * short_length) else continue
-    patch.apply(edit sheet, changes) catch _ { continue }
+    parting = quarter_turn(sheet, start, end, head_start * short_length) else continue
+    part_inside_frame(edit sheet, parting) catch _ { continue }
     swaps += 1
   }
 
@@ -26,10 +30,7 @@ pub fn swap_short_walls(edit sheet: Sheet, short_length: F64) -> Size {
 // Turns a wall a quarter turn and gives it a new length, so that the cells beside it part and the
 // cells at its ends meet. The outside may be one of the four. Returns none if the cells at its
 // ends wouldn't hold the sheet together, or if an end is only a bend.
-pub fn plan(edit sheet: Sheet, start: Corner, end: Corner, length: F64) -> Patch? {
-  claim sheet.looks_like(old sheet)
-  claim if result is some(changes) { patch.only_reshapes(changes, sheet) }
-
+pub fn quarter_turn(sheet: Sheet, start: Corner, end: Corner, length: F64) -> Parting? {
   (behind, ahead) = (spokes_after(sheet, start, end), spokes_after(sheet, end, start))
   if behind.size < 2 or ahead.size < 2 { return none }
 
@@ -45,7 +46,13 @@ pub fn plan(edit sheet: Sheet, start: Corner, end: Corner, length: F64) -> Patch
 
   (from, to) = (sheet.points[start], sheet.points[end])
   leftward = (to - from).perpendicular().normalize_or_zero() * (length / 2.0)
-  pull_apart(edit sheet, [start, end], behind[..i] + ahead[j..], from.mix(to, 0.5), leftward)
+  middle = from.mix(to, 0.5)
+  Parting {
+    hub: [start, end],
+    pulled: behind[..i] + ahead[j..],
+    near: middle + leftward,
+    far: middle - leftward,
+  }
 }
 
 // A corner where four or more walls meet is a swap that's half done. This opens a new wall in each
@@ -62,8 +69,15 @@ pub fn open_crowded_corners(
     if sheet.wedges[corner].size < 2 or sheet.spokes(corner).size < 4 { continue }
     opening = best_opening(sheet, corner, tension) else continue
     offset = opening.direction * (head_start * short_length / 2.0)
-    changes = pull_apart(edit sheet, [corner], opening.pulled, sheet.points[corner], offset)
-    patch.apply(edit sheet, changes) catch _ { continue }
+    middle = sheet.points[corner]
+    parting = Parting {
+      hub: [corner],
+      pulled: opening.pulled,
+      near: middle + offset,
+      far: middle - offset,
+    }
+
+    part_inside_frame(edit sheet, parting) catch _ { continue }
     opened += 1
   }
 
@@ -117,20 +131,41 @@ fn spokes_after(sheet: Sheet, corner: Corner, first: Corner) -> List<Corner> {
   spokes
 }
 
-// Replaces the corners of `hub` with a new wall, whose ends are `offset` to either side of
-// `middle`. The walls that led from the hub to `pulled` go to the end at middle + offset, and the
-// rest to the other.
-fn pull_apart(
-  edit sheet: Sheet,
-  hub: [Corner],
-  pulled: [Corner],
-  middle: Point,
-  offset: Point,
-) -> Patch {
+// A wall that's turned at the frame usually sticks out of it, so it's then moved to where it fits.
+fn part_inside_frame(edit sheet: Sheet, parting: Parting) fails Misfit {
+  claim sheet.has_same_cells(old sheet)
+
+  changes = plan(edit sheet, parting)
+  patch.apply(edit sheet, changes) catch :outside {
+    for shift in shifts_to_try(sheet, parting) {
+      moved = plan(edit sheet, Parting {
+        ..parting,
+        near: parting.near + shift,
+        far: parting.far + shift,
+      })
+
+      patch.apply(edit sheet, moved) catch _ { continue }
+      return
+    }
+
+    fail :outside
+  }
+}
+
+// These put either end of the new wall in the middle of the hub, or at one of its corners. The last
+// ones leave a notch in the rim, so that it can clear a dent.
+fn shifts_to_try(sheet: Sheet, parting: Parting) -> List<Point> {
+  anchors = [parting.near.mix(parting.far, 0.5)] + parting.hub.map(corner => sheet.points[corner])
+  anchors.flat_map(anchor => [anchor - parting.near, anchor - parting.far])
+    + [parting.near - parting.far, parting.far - parting.near]
+}
+
+pub fn plan(edit sheet: Sheet, parting: Parting) -> Patch {
   claim sheet.looks_like(old sheet) and patch.only_reshapes(result, sheet)
 
-  near = sheet.add_corner(middle + offset)
-  far = sheet.add_corner(middle - offset)
+  (hub, pulled) = (parting.hub, parting.pulled)
+  near = sheet.add_corner(parting.near)
+  far = sheet.add_corner(parting.far)
   var changes = Patch()
   for cell in sheet.cells_at(hub) {
     ring = sheet.rings[cell]

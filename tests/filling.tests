@@ -43,6 +43,12 @@ test "seven hexagons fill a leaf" {
   fill_from(vec2(0.0, 0.0), half + half.map(point => -point), 239.73)
 }
 
+test "seven hexagons flow around a dent, and fill the other arm" {
+  set_time_limit(120s)
+  frame = shape([(0.0, 0.0), (20.0, 0.0), (20.0, 8.0), (8.0, 8.0), (8.0, 20.0), (0.0, 20.0)])
+  fill_from(vec2(14.0, 4.0), frame, 256.0)
+}
+
 test "a triangle gains a corner to fill a square" {
   triangle = shape([(0.0, 0.0), (1.0, 0.0), (0.0, 1.0)])
   var sheet = framed([triangle], rectangle(0.0, 0.0, 1.0, 1.0))
