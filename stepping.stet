@@ -83,16 +83,9 @@ pub fn Tissue.step(
 
   @sheet.recycle_corners()
 
-  slipping.slip_junctions(
-    edit @sheet,
-    rules.swap_length,
-    id => @targets[id],
-    (one, other) => { tension_between(@contents, one, other, tension) },
-  )
-
   // This comes first, as the short walls of a finely drawn seed would push apart and crumple it.
   vanishing.drop_close_bends(edit @sheet, rules.swap_length)
-  following.add_bends(edit @sheet, rules.swap_length, id => @targets[id])
+  if @sheet.frame is not none and rules.sweeps > 0 { @follow_frame(rules.swap_length, tension) }
   dying = @areas_of_dying_cells(rules)
   declined_moves = @relax(rules, tension)
   vanished = @remove_spent_cells(rules.vanish_area, @stuck_cells(dying))
@@ -100,6 +93,22 @@ pub fn Tissue.step(
   swaps = @trade_neighbors(rules.swap_length, tension)
   divided = @divide_large_cells(rules.split_area, inherit)
   Report { divided, vanished, swaps, declined_moves }
+}
+
+// Frees the rim wherever the frame would keep the sweeps from moving it.
+fn Tissue.follow_frame(edit self, short_length: Amount, tension: fn(T, read T?) -> Amount) {
+  claim @is_only_reshaped_from(old self)
+
+  slipping.slip_junctions(
+    edit @sheet,
+    short_length,
+    id => @targets[id],
+    (one, other) => tension_between(@contents, one, other, tension),
+  )
+
+  // A junction that slips leaves a bend, which may be close to another.
+  vanishing.drop_close_bends(edit @sheet, short_length)
+  following.add_bends(edit @sheet, short_length, id => @targets[id])
 }
 
 // The cells that the sweeps ought to shrink away, with their areas. With no sweeps, there are none.

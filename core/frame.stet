@@ -6,8 +6,13 @@ import ./polygon { Point, after, before }
 // The allowance for rounding, as a share of the frame's length.
 const allowed_share = 1e-7
 
-// Sides run counterclockwise, so the inside is on their left. `direction` has a length of 1.
-pub data Side { start: Point, end: Point, direction: Point }
+// Sides run counterclockwise, so the inside is on their left.
+pub data Side {
+  start: Point,
+  end: Point,
+  direction: Point,  // of length 1
+  starts_at_dent: Bool,
+}
 
 // How far a point is on the inner side of this side's line.
 pub fn Side.height_of(self, point: Point) -> F64 { @direction.cross(point - @start) }
@@ -27,6 +32,8 @@ pub type Frame {
   pub readonly allowance: F64,  // Anything that's this close to a side is touching it.
   pub readonly rounding: F64,   // how far off a point may be, if it's worked out to be on a side
   runs: List<Run>,
+  columns: Size,          // of a square grid over the frame, which answers quickly for most cells
+  is_inland: List<Bool>,  // by square, row by row
 }
 
 // Returns none if the outline crosses or touches itself, has no area, or is out of range.
@@ -41,13 +48,45 @@ pub fn Frame.around(outline: [Point]) -> Frame? {
   sides = sides_of(polygon.counterclockwise(copy outline), 16.0 * F64.epsilon() * length)
   var runs = List<Run>()
   add_runs(edit runs, sides, 0, sides.size)
-  Frame {
+  var frame = Frame {
     outline: copy outline,
     sides,
     allowance: allowed_share * length,
     rounding: 8.0 * F64.epsilon() * farthest,
     runs,
+    columns: 3 * sides.size.isqrt(),
+    is_inland: [],
   }
+
+  frame.is_inland = frame.inland_squares()
+  frame
+}
+
+fn Frame.square_side(self) -> F64 { @runs[0].bounds.longer_side() / F64(@columns) }
+
+fn Frame.inland_squares(self) -> List<Bool> {
+  List.filled_by(@columns * @columns, at => {
+    place = Point { x: F64(at % @columns) + 0.5, y: F64(at / @columns) + 0.5 }
+    middle = @runs[0].bounds.low + place * @square_side()
+    square = Bounds { low: middle, high: middle }.widened(@square_side() / 2.0 + @rounding)
+    @sides_near(square).is_empty() and @encloses(middle, Point.zero())
+  })
+}
+
+// Whether these bounds only reach squares that are well inside.
+fn Frame.is_all_inland(self, bounds: Bounds) -> Bool {
+  whole = @runs[0].bounds
+  if not whole.has(bounds.low) or not whole.has(bounds.high) { return false }
+  (low, high) =
+    ((bounds.low - whole.low) / @square_side(), (bounds.high - whole.low) / @square_side())
+  last = @columns - 1
+  for row in low.y.to_int_clamped(0, last)..=high.y.to_int_clamped(0, last) {
+    for column in low.x.to_int_clamped(0, last)..=high.x.to_int_clamped(0, last) {
+      if not @is_inland[row * @columns + column] { return false }
+    }
+  }
+
+  true
 }
 
 // Corners that only differ by `rounding` count as one, since the side between them could point in
@@ -59,10 +98,17 @@ fn sides_of(corners: [Point], rounding: F64) -> List<Side> {
   }
 
   while (kept[0] - kept[kept.size - 1]).max_abs_component() <= rounding { _ = kept.pop() }
-  List.filled_by(kept.size, at => {
+  directions = List.filled_by(kept.size, at => {
     along = after(kept, at) - kept[at]
     scaled = along / along.max_abs_component()  // A tiny side's square would underflow.
-    Side { start: kept[at], end: after(kept, at), direction: scaled / scaled.length() }
+    scaled / scaled.length()
+  })
+
+  List.filled_by(kept.size, at => Side {
+    start: kept[at],
+    end: after(kept, at),
+    direction: directions[at],
+    starts_at_dent: before(directions, at).cross(directions[at]) < 0.0,
   })
 }
 
@@ -75,11 +121,6 @@ fn add_runs(edit runs: List<Run>, sides: [Side], first: Size, end: Size) {
     add_runs(edit runs, sides, first, (first + end) / 2)
     add_runs(edit runs, sides, (first + end) / 2, end)
   }
-}
-
-// Whether the corner at the start of this side points into the frame.
-pub fn Frame.is_dent(self, at: Size) -> Bool {
-  before(@sides, at).direction.cross(@sides[at].direction) < 0.0
 }
 
 // The position of each side that anything in these bounds could be touching, in order.
@@ -104,7 +145,9 @@ pub fn Frame.corners_near(self, point: Point, distance: F64) -> List<Point> {
 
 // Whether all of a simple outline, and all that it goes around, is inside or touching.
 pub fn Frame.holds(self, outline: [Point]) -> Bool {
-  near = @sides_near(Bounds.around(outline))
+  bounds = Bounds.around(outline)
+  if @is_all_inland(bounds) { return true }
+  near = @sides_near(bounds)
   if near.is_empty() { return @encloses(outline[0], Point.zero()) }
   for at, start in outline {
     if not @holds_among(near, start, after(outline, at)) { return false }
@@ -119,26 +162,39 @@ pub fn Frame.holds(self, outline: [Point]) -> Bool {
 }
 
 pub fn Frame.holds_wall(self, start: Point, end: Point) -> Bool {
-  @holds_among(@sides_near(Bounds.around([start, end])), start, end)
+  @holds_among(@sides_near(Bounds.between(start, end)), start, end)
 }
 
 pub fn Frame.holds_point(self, point: Point) -> Bool { @holds_wall(point, point) }
 
 // Whether a wall is touching for its whole length.
 pub fn Frame.runs_along(self, start: Point, end: Point) -> Bool {
-  @loose_middles(@sides_near(Bounds.around([start, end])), start, end).is_empty()
+  @runs_within(@allowance, start, end)
 }
 
-pub fn Frame.touches(self, point: Point) -> Bool { @runs_along(point, point) }
+pub fn Frame.runs_within(self, margin: F64, start: Point, end: Point) -> Bool {
+  near = @sides_near(Bounds.between(start, end).widened(margin))
+  @loose_middles(near, margin, start, end).is_empty()
+}
 
 // A stretch that touches no side is all inside or all outside, so its middle tells which.
 fn Frame.holds_among(self, near: [Size], start: Point, end: Point) -> Bool {
-  @loose_middles(near, start, end).all(share => @encloses(start, (end - start) * share))
+  @loose_middles(near, @allowance, start, end).all(share => @encloses(start, (end - start) * share))
 }
 
-// The middle of each stretch of a wall that touches none of these sides, as a share of its length.
-fn Frame.loose_middles(self, near: [Size], start: Point, end: Point) -> List<F64> {
-  var touching = near.filter_map(at => @sides[at].stretch_within(@allowance, start, end))
+// The middle of each stretch of a wall that's over `margin` from all of these sides, as a share of
+// its length.
+fn Frame.loose_middles(self, near: [Size], margin: F64, start: Point, end: Point) -> List<F64> {
+  reach = Bounds.between(start, end).widened(2.0 * margin)
+  var touching = List<(F64, F64)>()
+  for at in near {
+    side = @sides[at]
+    if not Bounds.between(side.start, side.end).touches(reach) { continue }
+    stretch = side.stretch_within(margin, start, end) else continue
+    if stretch == (0.0, 1.0) { return [] }
+    touching.push(stretch)
+  }
+
   touching.sort_by(((from, _)) => from)
   var middles = List<F64>(), reached = 0.0
   for (from, to) in touching {

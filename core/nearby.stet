@@ -16,6 +16,8 @@ pub fn Bounds.around(points: [Point]) -> Bounds {
   Bounds { low, high }
 }
 
+pub fn Bounds.between(a: Point, b: Point) -> Bounds { Bounds { low: a.min(b), high: a.max(b) } }
+
 pub spec fn Bounds.is_proper(self) -> Bool {
   is_in_range(@low) and is_in_range(@high) and @low.x <= @high.x and @low.y <= @high.y
 }

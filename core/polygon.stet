@@ -163,9 +163,13 @@ fn is_untangled(outline: [Point]) -> Bool {
 
 // Whether two simple outlines have anything in common besides whole sides and corners.
 pub fn overlap(first: [Point], second: [Point]) -> Bool {
+  var low = second[0], high = second[0]
+  for point in second { (low, high) = (low.min(point), high.max(point)) }
+
   var share_a_corner = false
   for i, a in first {
     b = after(first, i)
+    if are_apart(a.x, b.x, low.x, high.x) | are_apart(a.y, b.y, low.y, high.y) { continue }
     for j, c in second {
       d = after(second, j)
       if segments_cross(a, b, c, d) { return true }

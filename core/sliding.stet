@@ -75,7 +75,7 @@ fn first_block(frame: Frame, near: [Size], points: [Point], rim: RimCorner, leg:
   var first: Block? = none
   for at in near {
     first = earlier(first, block_by_side(frame, at, leg))
-    if not frame.is_dent(at) { continue }
+    if not frame.sides[at].starts_at_dent { continue }
     for far_end in rim.behind {
       first = earlier(first, block_by_dent(frame, at, points[far_end], true, leg))
     }
@@ -112,7 +112,9 @@ fn block_by_side(frame: Frame, at: Size, leg: Leg) -> Block? {
       (next, frame.sides[next])
     }
 
-    if frame.is_dent(end) and adjoining.height_of(leg.end) >= -frame.rounding { return none }
+    if frame.sides[end].starts_at_dent and adjoining.height_of(leg.end) >= -frame.rounding {
+      return none
+    }
   }
 
   Block { share, onward: leg.goal - side.direction.perpendicular() * side.height_of(leg.goal) }

@@ -22,7 +22,7 @@ data Part { cell: CellId, ring: Ring, is_clockwise: Bool, target: F64, rim_tensi
 // The junction goes to the giver's corner number `at`, or else to a point on the wall after that.
 data Slip { at: Size, beyond: Point?, energy: F64 }
 
-// Moves each junction that's at a corner of the frame along the rim, if the forces favor that.
+// Moves each junction that's snagged along the rim, if the forces favor that.
 pub fn slip_junctions(
   edit sheet: Sheet,
   short_length: F64,
@@ -31,26 +31,11 @@ pub fn slip_junctions(
 ) {
   claim sheet.has_same_cells(old sheet)
 
-  if sheet.frame is none { return }
   for wall in sheet.rim_walls() {
     junction = wall.start
     if not is_snagged(sheet, junction, short_length) { continue }
     parts = sheet.wedges[junction].map(wedge => {
-      is_clockwise = not sheet.is_rim_wall(junction, wedge.next)
-      ring = if is_clockwise {
-        sheet.rings[wedge.cell].reversed()
-      } else {
-        copy sheet.rings[wedge.cell]
-      }
-
-      at = ring.find(junction) else panic("a wedge's cell has its corner")
-      Part {
-        cell: wedge.cell,
-        ring: ring[at..] + ring[..at],
-        is_clockwise,
-        target: target_of(wedge.cell),
-        rim_tension: tension(wedge.cell, none),
-      }
+      part_at(sheet, junction, wedge.cell, target_of(wedge.cell), tension(wedge.cell, none))
     })
 
     between = tension(parts[0].cell, parts[1].cell)
@@ -64,31 +49,49 @@ pub fn slip_junctions(
   }
 }
 
+// Whether a junction is at a corner of the frame, or just where the rim leaves the frame.
 fn is_snagged(sheet: Sheet, corner: Corner, short_length: F64) -> Bool {
   frame = sheet.frame else return false
-  sheet.wedges[corner].size == 2
-    and sheet.spokes(corner).size == 3
-    and not frame.corners_near(sheet.points[corner], short_length + frame.allowance).is_empty()
+  spokes = sheet.spokes(corner)
+  if sheet.wedges[corner].size != 2 or spokes.size != 3 { return false }
+  not frame.corners_near(sheet.points[corner], short_length + frame.allowance).is_empty()
+    or spokes.count(spoke => sheet.is_along_frame(corner, spoke)) == 1
 }
 
+fn part_at(sheet: Sheet, junction: Corner, cell: CellId, target: F64, rim_tension: F64) -> Part {
+  claim result.cell == cell
+
+  ring = sheet.rings[cell]
+  at = ring.find(junction) else panic("a junction's cells have it")
+  others = ring[at + 1..] + ring[..at]
+  is_clockwise = not sheet.is_rim_wall(junction, others[0])
+  onward = if is_clockwise { others.reversed() } else { others }
+  Part { cell, ring: [junction] + onward, is_clockwise, target, rim_tension }
+}
+
+// Goes along the giver's part of the rim until it's clear of the snag, and then while that pays.
 fn best_slip(sheet: Sheet, way: Way, short_length: F64) -> Slip? {
   ring = way.giver.ring
-  var slips: List<Slip> = [slip_to(sheet, way, 0, none)], at = 0
-  while at + 2 < ring.size {
-    length = sheet.distance(ring[at], ring[at + 1])
+  stay = slip_to(sheet, way, 0, none)
+  var best = stay
+  for at in 0..ring.size - 2 {
+    (from, to) = (sheet.points[ring[at]], sheet.points[ring[at + 1]])
+    length = (to - from).length()
     if length > (head_start + 1.0) * short_length {
-      point =
-        sheet.points[ring[at]].mix(sheet.points[ring[at + 1]], head_start * short_length / length)
-      slips.push(slip_to(sheet, way, at, point))
+      landing = from.mix(to, head_start * short_length / length)
+      best = better(best, slip_to(sheet, way, at, landing))
     }
 
-    at += 1
-    if sheet.wedges[ring[at]].size > 1 { break }
-    slips.push(slip_to(sheet, way, at, none))
+    if sheet.wedges[ring[at + 1]].size > 1 { break }
+    best = better(best, slip_to(sheet, way, at + 1, none))
+    if best.at <= at and sheet.distance(ring[0], ring[at + 1]) > head_start * short_length { break }
   }
 
-  best = try slips.find_min_by(slip => slip.energy)
-  if best > 0 { slips[best] } else { none }
+  if best.energy < stay.energy { best } else { none }
+}
+
+fn better(one: Slip, other: Slip) -> Slip {
+  if other.energy < one.energy { other } else { one }
 }
 
 // The energy is what the forces descend, less whatever the slip doesn't change.

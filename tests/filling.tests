@@ -1,5 +1,6 @@
 // Growing until a frame is full.
 
+import math { tau }
 import tissue { Cell, Point, Rules, Tissue, honeycomb }
 import vectors { vec2 }
 
@@ -61,6 +62,42 @@ test "one cell fills a frame with a dent" {
   var sheet = framed([rectangle(each(0.5, 2.5), 0.5, 1.0, 1.0)], small_l())
   _ = grow(edit sheet, unsplit, 70, 1.05)
   expect total_area(sheet) >= 0.999 * 12.0
+}
+
+test "a squeezed cell reaches the very tips of a box" {
+  box = rectangle(-1.0, -1.0, 3.0, 2.0)
+  var sheet = framed(honeycomb(0), box)
+  _ = grow(edit sheet, unsplit, 55, 1.05)
+  expect sheet.walls().all(wall => wall.is_along_frame)
+}
+
+test "a cell fills a channel that's not much wider than the swap length" {
+  (width, floor) = (each(0.1, 0.13, 0.17, 0.3), each(0.0, 0.21, 0.37))
+  channel = shape([(1.0, floor), (2.0, floor), (2.0, floor + width), (1.0, floor + width)])
+  box = rectangle(-1.0, -1.0, 2.0, 2.0)
+  var sheet = framed(honeycomb(0), box[..2] + channel + box[2..])
+  _ = grow(edit sheet, unsplit, 80, 1.05)
+  expect total_area(sheet) > 4.0 + 0.9 * width
+}
+
+test "cells in a sharp tip aren't drawn out into slivers" {
+  shift = vec2(0.0, each(0.0, 0.1, 0.2))
+  tip = shape([(-2.0, -2.6), (10.0, 0.0), (-2.0, 2.6)]).map(point => point + shift)
+  var sheet = framed(honeycomb(1), tip)
+  _ = grow(edit sheet, rules, 110, 1.02)
+  expect total_area(sheet) >= 0.99 * 31.2 and sheet.cells().all(is_compact)
+}
+
+test "a finely drawn curve is followed with only a few corners for each cell" {
+  circle = List.filled_by(1000, i => {
+    angle = tau * F64(i) / 1000.0
+    vec2(angle.cos(), angle.sin()) * 5.0
+  })
+
+  var sheet = framed(honeycomb(4), circle)
+  _ = grow(edit sheet, unsplit, 30, 1.03)
+  expect total_area(sheet) >= 0.995 * 12.5 * tau
+  expect sheet.walls().count(wall => wall.right is none) <= 6 * 24
 }
 
 test "a foam closes over its dead bottom row" {
