@@ -36,6 +36,14 @@ pub fn small_l() -> List<Point> {
   shape([(0.0, 0.0), (4.0, 0.0), (4.0, 2.0), (2.0, 2.0), (2.0, 4.0), (0.0, 4.0)])
 }
 
+// Corners at even angles around the origin, each at the distance that `radius` gives for its angle.
+pub fn round_shape(count: Size, radius: fn(F64) -> F64) -> List<Point> {
+  List.filled_by(count, i => {
+    angle = math.tau * F64(i) / F64(count)
+    Point { x: angle.cos(), y: angle.sin() } * radius(angle)
+  })
+}
+
 // What the user is told, if these outlines are refused.
 pub fn refusal(outlines: [List<Point>], snap: Amount? = none) -> Text? {
   _ = numbered(outlines, snap) catch e { return "{e}" }
@@ -108,7 +116,10 @@ fn is_inside(point: Point, outline: [Point]) -> Bool {
   for i, a in outline {
     b = outline[(i + 1) % outline.size]
     if (a.y > point.y) == (b.y > point.y) { continue }
-    if point.x < a.x + (b.x - a.x) * (point.y - a.y) / (b.y - a.y) { crossings += 1 }
+
+    // A jammed corner can be nearer to a wall than rounding could tell.
+    (xs, ys) = ([a.x, b.x, point.x, -b.x, -point.x, -a.x], [b.y, point.y, a.y, a.y, b.y, point.y])
+    if (math.exact_dot(xs, ys) > 0.0) == (b.y > a.y) { crossings += 1 }
   }
 
   crossings % 2 == 1

@@ -1,10 +1,13 @@
 // Growing until a frame is full.
 
 import math { tau }
+import random
 import tissue { Cell, Point, Rules, Tissue, honeycomb }
 import vectors { vec2 }
 
-import ./audit { audit, audit_frame, framed, grid, rectangle, shape, small_l, total_area }
+import ./audit {
+  audit, audit_frame, framed, grid, rectangle, round_shape, shape, small_l, total_area,
+}
 
 const rules = Rules.for_cells(1.0)
 const unsplit = Rules { ..rules, split_area: none }
@@ -89,12 +92,7 @@ test "cells in a sharp tip aren't drawn out into slivers" {
 }
 
 test "a finely drawn curve is followed with only a few corners for each cell" {
-  circle = List.filled_by(1000, i => {
-    angle = tau * F64(i) / 1000.0
-    vec2(angle.cos(), angle.sin()) * 5.0
-  })
-
-  var sheet = framed(honeycomb(4), circle)
+  var sheet = framed(honeycomb(4), round_shape(1000, _ => 5.0))
   _ = grow(edit sheet, unsplit, 30, 1.03)
   expect total_area(sheet) >= 0.995 * 12.5 * tau
   expect sheet.walls().count(wall => wall.right is none) <= 6 * 24
@@ -105,4 +103,60 @@ test "a foam closes over its dead bottom row" {
   foam.set_targets(cell => if cell.id < 6 { 0.0 } else { 2.0 })
   expect grow(edit foam, unsplit, 200).sorted() == [0, 1, 2, 3, 4, 5]
   expect total_area(foam) >= 0.99 * 36.0
+}
+
+test "a finely drawn seed that's framed by its own outline goes on filling it as it divides" {
+  set_time_limit(120s)
+  outline = round_shape(400, angle => 2.0 + 0.5 * (3.0 * angle).cos())
+  var sheet = framed([copy outline], outline)
+  area = total_area(sheet)
+  sheet.set_targets(_ => 2.0 * area)
+  expect grow(edit sheet, rules, 40) == []
+  expect total_area(sheet) >= 0.99 * area and sheet.cells().all(is_compact)
+}
+
+test "a frame is filled in any units, and far from the origin" {
+  (scale, shift) = each((1e-100, 0.0), (1e100, 0.0), (1.0, 1e7))
+  outlines = [rectangle(2.5, 0.5, 1.0, 1.0), small_l()].map(outline => {
+    outline.map(point => point.rotate(vec2(0.6, 0.8)) * scale + vec2(shift, shift))
+  })
+
+  area = scale * scale
+  var sheet = framed(outlines[..1], outlines[1])
+  sheet.set_targets(_ => area)
+  for _ in 0..110 {
+    sheet.set_targets(cell => cell.target_area * 1.03)
+    _ = sheet.step(Rules.for_cells(area), (_, _) => 0.1 * scale, (n, _) => (n, n))
+  }
+
+  expect total_area(sheet) / area >= 0.99 * 12.0 and sheet.cells().all(is_compact)
+}
+
+test "the rules hold in any frame, through uneven growth, death and shaking" (draw: u32) {
+  set_time_limit(120s)
+  var rng = random.new(draw)
+  count = rng.between(8, 80)
+  frame = round_shape(count, _ => 1.9 + rng.float().powi(2))
+  var sheet = framed(honeycomb(1).filter(_ => rng.chance(0.7)), frame)
+  tensions = List.filled_by(7, _ => rng.float().powi(3) * 0.5)
+  paced = Rules {
+    ..rules,
+    swap_length: [0.0, 0.08, 0.08, 0.3][rng.below(4)],
+    sweeps: rng.below(12),
+  }
+
+  for _ in 0..15 {
+    sheet.set_targets(cell => if rng.chance(0.03) {
+      0.0
+    } else {
+      cell.target_area * (1.0 + 0.5 * rng.float())
+    })
+
+    _ = sheet.step(paced, (a, b) => tensions[(a + (b else 3)) % 7], (n, _) => (n, n + 1))
+    if rng.chance(0.2) {
+      _ = sheet.move_corners(p => p + vec2(rng.normal(), rng.normal()) * 0.1)
+    }
+
+    audit(sheet)
+  }
 }

@@ -57,3 +57,11 @@ test "a wall slips past a dent or a tip, in either direction, and comes to rest"
     and wall.end.y.is_near(3.0, 0.01)
   audit(sheet)
 }
+
+test "with no sweeps, a step leaves the rim as it is" {
+  var sheet = framed([shape([(0.0, 0.0), (4.0, 0.0), (0.0, 4.0)])], small_l())
+  sheet.set_targets(_ => 20.0)
+  walls = sheet.walls()
+  _ = sheet.step(still, (_, _) => 0.1, (n, _) => (n, n))
+  expect sheet.walls() == walls
+}

@@ -5,7 +5,7 @@ import random
 import tissue { Point, Rules, Tissue, honeycomb }
 import vectors { vec2 }
 
-import ./audit { audit, framed, grid, numbered, rectangle, shape, small_l }
+import ./audit { audit, framed, grid, numbered, rectangle, round_shape, shape, small_l }
 
 const unsplit = Rules { ..Rules.for_cells(1.0), split_area: none }
 
@@ -56,11 +56,7 @@ test "a wall that's pushed against a dent stops there, and relaxing adds no corn
 test "a lone triangle that swells in any frame has no move declined" (draw: u32) {
   var rng = random.new(draw)
   count = rng.between(5, 40)
-  star = List.filled_by(count, i => {
-    angle = tau * F64(i) / F64(count)
-    vec2(angle.cos(), angle.sin()) * (1.0 + 2.0 * rng.float())
-  })
-
+  star = round_shape(count, _ => 1.0 + 2.0 * rng.float())
   triangle = turned(shape([(0.7, 0.0), (-0.4, 0.6), (-0.4, -0.6)]), tau * rng.float())
   var sheet = framed([triangle], star)
   for _ in 0..8 {
