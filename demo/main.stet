@@ -1,14 +1,26 @@
-// Grows a leaf and ages a foam, and prints both as one SVG picture.
+// Grows a leaf in a frame and ages a foam, and prints both as one SVG picture.
 
 import markup
+import math
 import random
-import tissue { Rules, Seed, Tissue, honeycomb }
+import tissue { Point, Rules, Seed, Tissue, honeycomb }
 
 data Pigment { hue: F64, lightness: F64 }
 
+// A heart-shaped blade that's 36 long, with an area of about 620.
+fn leaf_outline() -> List<Point> {
+  half = List.filled_by(61, i => {
+    share = F64(i) / 60.0
+    width = 14.5 * (math.pi * share.pow(0.8)).sin() * (1.0 - 0.4 * share * share)
+    Point { x: width, y: 48.0 * share - 30.0 + 14.0 * (-7.0 * share).exp() }
+  })
+
+  half + half[1..60].reversed().map(point => Point { x: -point.x, y: point.y })
+}
+
 // Seven cells grow into seven patches. Each division makes one daughter a little lighter and the
 // other a little darker, so close relatives look alike.
-fn grow_leaf(cell_count: Size) -> Tissue<Pigment> {
+fn grow_leaf(steps: Size) -> Tissue<Pigment> {
   var rng = random.new(1), seeds = List<Seed<Pigment>>()
   hues = [95.0, 165.0, 50.0, 20.0, 75.0, 140.0, 190.0]
   for i, outline in honeycomb(1) {
@@ -16,8 +28,9 @@ fn grow_leaf(cell_count: Size) -> Tissue<Pigment> {
   }
 
   var leaf = Tissue.new(seeds)
-  while leaf.cells().size < cell_count {
-    leaf.set_targets(cell => cell.target_area * (1.0 + 0.04 * rng.float()))
+  leaf.set_frame(leaf_outline())
+  for _ in 0..steps {
+    leaf.set_targets(cell => cell.target_area * (1.0 + 0.02 * rng.float()))
     _ = leaf.step(
       Rules.for_cells(1.0),
       (_, _) => 0.1,
@@ -69,7 +82,7 @@ fn panel(sheet: Tissue<Pigment>, left: Int) -> Html {
 }
 
 fn main() {
-  panels = [panel(grow_leaf(700), 0), panel(age_foam(14, 100), 700)]
+  panels = [panel(grow_leaf(560), 0), panel(age_foam(14, 100), 700)]
   picture: Html = "<svg xmlns='http://www.w3.org/2000/svg' viewBox='0 0 1400 700'>{panels}</svg>"
   Console.print(picture.text())
 }
