@@ -137,14 +137,11 @@ fn part_inside_frame(edit sheet: Sheet, parting: Parting) fails Misfit {
 
   changes = plan(edit sheet, parting)
   patch.apply(edit sheet, changes) catch :outside {
+    var shifted = copy parting
     for shift in shifts_to_try(sheet, parting) {
-      moved = plan(edit sheet, Parting {
-        ..parting,
-        near: parting.near + shift,
-        far: parting.far + shift,
-      })
-
-      patch.apply(edit sheet, moved) catch _ { continue }
+      (shifted.near, shifted.far) = (parting.near + shift, parting.far + shift)
+      retry = plan(edit sheet, shifted)
+      patch.apply(edit sheet, retry) catch _ { continue }
       return
     }
 
