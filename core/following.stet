@@ -89,12 +89,15 @@ fn bend_for(sheet: Sheet, wall: Wall, spacing: F64) -> Point? {
   middle - (end - start).perpendicular() * (spacing / length)
 }
 
-// Whether a wall is caught on a dent, or bridges a tip or a bay. One that only spans a straight
-// channel can slide on as it is.
+// Whether a wall is caught on a dent, or bridges a tip or a bay, with at most `slack` to go at one
+// end. One that only spans a straight channel can slide on as it is.
 fn is_held_back(frame: Frame, start: Point, end: Point, slack: F64) -> Bool {
   corners = frame.corners_near(start.mix(end, 0.5), (end - start).length())
   if corners.is_empty() or frame.runs_along(start, end) { return false }
-  is_bridge = frame.runs_within(slack, start, start) and frame.runs_within(slack, end, end)
+  is_bridge = [(start, end), (end, start)].any(((one, other)) => {
+    frame.runs_along(one, one) and frame.runs_within(slack, other, other)
+  })
+
   is_bridge or corners.any(corner => {
     polygon.distance_to_segment(corner, start, end) <= frame.allowance
       and min((corner - start).length(), (corner - end).length()) > 2.0 * frame.allowance

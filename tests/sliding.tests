@@ -45,6 +45,16 @@ test "a cell that shrinks pulls away from its frame" {
   expect not sheet.walls().any(wall => wall.is_along_frame)
 }
 
+test "a cell that shrinks slowly leaves its frame with the corners that it had" {
+  var sheet = framed(grid(1, 1), rectangle(0.0, 0.0, 1.0, 1.0))
+  for step in 0..100 {
+    sheet.set_targets(_ => 1.5 - 0.01 * F64(step))
+    expect take_steps(edit sheet, 1) == 0 and sheet.walls().size == 4
+  }
+
+  expect not sheet.walls().any(wall => wall.is_along_frame)
+}
+
 test "a wall that's pushed against a dent stops there, and relaxing adds no corner" {
   var sheet = framed([shape([(1.0, 1.0), (2.5, 1.0), (1.0, 2.7)])], small_l())
   sheet.set_targets(_ => 12.0)
