@@ -6,7 +6,7 @@
 
 import ../family { CellId }
 import ./patch { Patch }
-import ./polygon { Point, after }
+import ./polygon { Point }
 import ./sheet { Corner, Ring, Sheet }
 
 // A junction that slips onto a wall lands this many short lengths along it, so that the bend that
@@ -32,14 +32,20 @@ pub fn slip_junctions(
   claim sheet.has_same_cells(old sheet)
 
   for wall in sheet.rim_walls() {
+    invariant sheet.has_same_cells(old sheet)
+
     junction = wall.start
     if not is_snagged(sheet, junction, short_length) { continue }
-    parts = sheet.wedges[junction].map(wedge => {
-      part_at(sheet, junction, wedge.cell, target_of(wedge.cell), tension(wedge.cell, none))
-    })
+    (one, other) = (sheet.wedges[junction][0].cell, sheet.wedges[junction][1].cell)
+    parts = [
+      part_at(sheet, junction, one, target_of(one), tension(one, none)),
+      part_at(sheet, junction, other, target_of(other), tension(other, none)),
+    ]
 
-    between = tension(parts[0].cell, parts[1].cell)
+    between = tension(one, other)
     for i in 0..2 {
+      invariant sheet.has_same_cells(old sheet) and sheet.has(one) and sheet.has(other)
+
       way = Way { giver: parts[i], taker: parts[1 - i], tension: between }
       slip = best_slip(sheet, way, short_length) else continue
       changes = plan(edit sheet, way, slip)
@@ -125,6 +131,9 @@ fn cut<T: Copy + Owned>(items: [T], at: Size, beyond: T?) -> (List<T>, List<T>) 
 
 fn plan(edit sheet: Sheet, way: Way, slip: Slip) -> Patch {
   claim sheet.looks_like(old sheet)
+  claim if sheet.has(way.giver.cell) and sheet.has(way.taker.cell) {
+    patch.only_reshapes(result, sheet)
+  }
 
   beyond: Corner? = if slip.beyond is some(point) { sheet.add_corner(point) } else { none }
   (passed, kept) = cut(way.giver.ring, slip.at, beyond)
