@@ -200,6 +200,7 @@ fn Tissue.divide_large_cells(
       every i in at..cells.size { gone < cells[i] }
     }
 
+    // A later division doesn't disturb what an earlier one passed on.
     invariant ask_inherit<T>.calls.size == divided.size
     invariant every gone in divided {
       any ask_inherit<T>(mother, _, _) returned daughters {

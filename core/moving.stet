@@ -24,12 +24,10 @@ pub fn Sheet.move_corners(edit self, goals: [Point]) -> Size {
   var changed = @undo_misfits(edit moved, @cells())
   var suspects = changed.filter(cell => @is_on_rim(cell))
   spec inner = range_list(0, @rings.size).filter(cell => @has(cell) and not suspects.has(cell))
-  prove every cell in inner { @is_surrounded(cell) }
   prove are_all_apart(@rings, moved, inner, suspects)
   while not changed.is_empty() {
     // Each pair that's left to check has a suspect in it, and the loop only ends when there's none.
     invariant are_all_apart(@rings, moved, inner, suspects)
-    invariant every cell in suspects { changed.has(cell) }
 
     @refile(edit index, changed, moved)
     spec checked = moved
@@ -39,7 +37,6 @@ pub fn Sheet.move_corners(edit self, goals: [Point]) -> Size {
     spec were_held = held
     changed = @undo_misfits(edit moved, held)
     suspects = Set.of(changed).keys()
-    prove every cell, ring in @rings { changed.has(cell) or has_stayed(ring, checked, moved) }
     prove every cell, ring in @rings {
       changed.has(cell) or is_filed(index, cell, ring, moved)
     } by {
@@ -97,6 +94,7 @@ fn Sheet.undo_misfits(self, edit moved: List<Point>, take cells: List<CellId>) -
 
   var done = 0
   while done < cells.size {
+    // Corners only go back to their starts, and their cells then join the list to be checked again.
     invariant every cell in old cells { cells.has(cell) }
     invariant every cell, ring in @rings { cells.has(cell) or has_stayed(ring, old moved, moved) }
     invariant is_goal_or_start(moved, old moved, @points)
