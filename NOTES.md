@@ -1,7 +1,7 @@
 # Notes
 
 ## Open questions
-None.
+- **Should a cell that's wrapped around a sharp dent be cut there?** The dent can poke through to the cell's far wall. Today that's a jam like any other corner that runs into a wall, as in 2 of 40 random star-shaped frames, and none of 60 with one right-angled dent. The alternative is to divide that cell at the dent, though it's under `split_area`.
 
 ## Rules that must always hold
 1. Every interior wall belongs to exactly two cells, and every wall on the rim to one.
@@ -32,8 +32,11 @@ None.
 - A cell whose target is under `vanish_area` also vanishes if a step's sweeps shrink it by under 1%, as it's stuck. A step with no sweeps goes by areas alone.
 - Vanishing is never declined. If closing in would fold a neighbor, take it outside the frame, or leave it under a tenth of both its area and its target, the cell leaves a gap, which may cut the sheet in two.
 - Nothing pins the rim, so the sheet may drift. A frame is slippery and isn't sticky: corners that the forces push against it slide, which isn't a declined move, and may pull away again.
-- A move by hand that would put any part of a cell outside the frame is declined, and doesn't slide.
-- In a step, the rim gains corners where it needs them to follow the frame, down to `swap_length`.
+- A move by hand that would put any part of a cell outside the frame is declined, and doesn't slide. If a corner would itself be outside, just that one stays. If only the middle of a wall would, both of its ends do.
+- A swap by hand that would both fold a cell and leave the frame may give either reason. In a step, a new wall that would stick out is moved inside.
+- A frame may repeat a corner straight away, or end where it began, as a seed may.
+- In a step, the rim gains corners where it needs them to follow the frame, down to `swap_length`. Only a cell that's under its target gains one, and a straight bend beside it may then go. A gap that's under 1% of its wall's length deep, and a quarter of `swap_length`, may be left.
+- In a step, a wall between two cells slips past a corner of the frame if the forces favor that. A step with no sweeps neither does this nor adds corners.
 - Corners that are joined take the place of the earliest seed's.
 - A tip or whisker that's thinner than the snap may be trimmed. The seed is refused instead if that would lose more than about five snaps of rim, or of its only border with a neighbor.
 - An outline that crosses itself by no more than about the snap is untangled, and not refused, unless it's under five snaps across and has over ten crossings for each corner.

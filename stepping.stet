@@ -37,7 +37,7 @@ spec fn is_account_of(
 
 // Relaxes the corners, removes small cells, swaps short walls, and divides large cells. Whatever is
 // declined is tried again in the next step, if it's still called for. The two functions are those
-// that `relax` and `divide` take.
+// that `relax` and `divide` take. In a frame, the rim first gains the corners that it needs.
 pub fn Tissue.step(
   edit self,
   rules: Rules,

@@ -460,7 +460,7 @@ fn Tissue.vanish(edit self, id: CellId) {
 
 // Moves the corners toward a balance of forces, without changing who borders whom. `tension` gets
 // the data of the cells on either side of a wall, older first, with none for the outside. Returns
-// the number of moves that were declined.
+// the number of moves that were declined. A corner that slides along the frame isn't one of them.
 pub fn Tissue.relax(edit self, rules: Rules, tension: fn(T, read T?) -> Amount) -> Size {
   claim @is_only_reshaped_from(old self) and @sheet.rings == old @sheet.rings
 
