@@ -32,7 +32,7 @@
 - A cell whose target is under `vanish_area` also vanishes if a step's sweeps shrink it by under 1%, as it's stuck. A step with no sweeps goes by areas alone.
 - Vanishing is never declined. If closing in would fold a neighbor, take it outside the frame, or leave it under a tenth of both its area and its target, the cell leaves a gap, which may cut the sheet in two.
 - Nothing pins the rim, so the sheet may drift. A frame is slippery and isn't sticky: corners that the forces push against it slide, which isn't a declined move, and may pull away again.
-- A move by hand that would put any part of a cell outside the frame is declined, and doesn't slide. If a corner would itself be outside, just that one stays. If only the middle of a wall would, both of its ends do.
+- A move by hand that would put any part of a cell outside the frame is declined, and doesn't slide. If a corner would itself be outside, it stays, and the others still go if they then fit. If only the middle of a wall would, both of its ends do.
 - A swap by hand that would both fold a cell and leave the frame may give either reason. In a step, a new wall that would stick out is moved inside.
 - A frame may repeat a corner straight away, or end where it began, as a seed may.
 - In a step, the rim gains corners where it needs them to follow the frame, down to `swap_length`. Only a cell that's under its target gains one, and a straight bend beside it may then go. A gap that's under 1% of its wall's length deep, and a quarter of `swap_length`, may be left.

@@ -116,7 +116,7 @@ test "a finely drawn seed that's framed by its own outline goes on filling it as
 }
 
 test "a frame is filled in any units, and far from the origin" {
-  (scale, shift) = each((1e-100, 0.0), (1e100, 0.0), (1.0, 1e7))
+  (scale, shift) = each((1e-100, 0.0), (1e100, 0.0), (1.0, 1e7), (1.0, 5e7))
   outlines = [rectangle(2.5, 0.5, 1.0, 1.0), small_l()].map(outline => {
     outline.map(point => point.rotate(vec2(0.6, 0.8)) * scale + vec2(shift, shift))
   })
