@@ -1,24 +1,26 @@
 # Notes
 
 ## Open questions
-- **Should a cell that's wrapped around a sharp dent be cut there?** The dent can poke through to the cell's far wall. Today that's a jam like any other corner that runs into a wall, as in 2 of 40 random star-shaped frames, and none of 60 with one right-angled dent. The alternative is to divide that cell at the dent, though it's under `split_area`.
+- **Should `family.founder_count` count planted cells?** It does, as they're starting cells like the first ones. So after a planting, the starting cells may no longer be `0..founder_count`. The alternative is to leave it at the number of seeds that `Tissue.new` was given.
 
 ## Rules that must always hold
 1. Every interior wall belongs to exactly two cells, and every wall on the rim to one.
 2. A division replaces one cell with exactly two, which get the data that my function gave them.
 3. No cell is ever folded over itself, or over another cell.
 4. A swap or split that's declined leaves the tissue as it was, and a corner whose move is declined stays where it was.
-5. Every living cell traces back to exactly one starting cell.
+5. Every living cell traces back to exactly one starting cell, which was given at the start or planted later.
 6. The cells in the mosaic are exactly those that the family tree calls living.
 7. Within README.md's limit, a tracing of a mosaic that fits is accepted, in any order of seeds, and has no crack that the mosaic didn't have.
-8. Seed n is cell n, and a sound outline is never said to cross itself.
+8. Seed n is cell n, and a planted seed gets the next number that no cell has had. A sound outline is never said to cross itself.
 9. A step's report lists exactly the cells that divided or vanished in it.
 10. A step only removes a cell that isn't under `vanish_area` if its target is, and that step's sweeps shrank it by under 1%.
 11. No part of any living cell is ever outside the frame, beyond README.md's allowance. That includes the middle of a wall.
 12. A frame that's refused, or a swap that it declines, leaves the tissue as it was. Setting, replacing or removing a frame changes no cell.
+13. Planting moves no corner, and changes no other cell's target, data or ancestry. A cell that it touches may gain corners.
+14. A seed that's refused leaves the tissue as it was, and uses up no number.
 
 ## Other rules
-- Parts of the rim that meet stop there, and don't fuse. A corner that runs into another cell's wall is declined, and doesn't trade neighbors there.
+- Parts of the rim that meet stop there, and don't fuse. A corner that runs into another cell's wall is declined, and doesn't trade neighbors there. A cell that's wrapped around a sharp dent of the frame stays jammed, and isn't cut.
 - A cell's short width is the shortest straight cut through its center.
 - Cuts are tried every five degrees through a cell's center. The best is short and even, and folds neither daughter. It stays a tenth of a wall's length from any corner, by moving one end or the whole cut aside, so it may miss the center slightly.
 - A cell divides at most once in a step, by its actual area and not its target.
@@ -37,7 +39,7 @@
 - A frame may repeat a corner straight away, or end where it began, as a seed may.
 - In a step, the rim gains corners where it needs them to follow the frame, down to `swap_length`. Only a cell that's under its target gains one, and a straight bend beside it may then go. A gap that's under 1% of its wall's length deep, and a quarter of `swap_length`, may be left.
 - In a step, a wall between two cells slips past a corner of the frame if the forces favor that. A step with no sweeps neither does this nor adds corners.
-- Corners that are joined take the place of the earliest seed's.
+- Corners that are joined take the place of the earliest seed's. A planted seed's go to the corners and walls that are already there.
 - A tip or whisker that's thinner than the snap may be trimmed. The seed is refused instead if that would lose more than about five snaps of rim, or of its only border with a neighbor.
 - An outline that crosses itself by no more than about the snap is untangled, and not refused, unless it's under five snaps across and has over ten crossings for each corner.
 - A hole between traced seeds may be closed if it's under about two snaps across, or three for a triangle.
