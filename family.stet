@@ -1,6 +1,6 @@
 // The family tree of every cell that has ever lived.
 
-// Cells are numbered in order of birth, and the starting cells come first. No number is reused.
+// Cells are numbered in the order that they were born or planted. No number is reused.
 pub type CellId = Size
 
 pub type Fate = living | divided(CellId, CellId) | vanished
@@ -12,20 +12,19 @@ pub data Life {
   fate: Fate,
 }
 
-// `lives` is indexed by CellId.
+// `lives` is indexed by CellId. `founder_count` is the number of starting cells, planted ones too.
 pub type FamilyTree { pub readonly founder_count: Size, pub readonly lives: List<Life> }
-  claim @founder_count <= @lives.size
+  claim @founder_count == @lives.count(life => life.parent is none)
   // Every cell is a starting cell, or a daughter of an older cell with the same founder.
   claim every id, life in @lives {
     if life.parent is some(parent) {
       parent < id
-        and id >= @founder_count
         and life.founder == @lives[parent].founder
         and life.generation == @lives[parent].generation + 1
         and @lives[parent].fate is :divided(first, second)
         and (id == first or id == second)
     } else {
-      id < @founder_count and life.founder == id and life.generation == 0
+      life.founder == id and life.generation == 0
     }
   }
   // A cell that divided has two different daughters, which both name it as their parent.
@@ -37,16 +36,13 @@ pub type FamilyTree { pub readonly founder_count: Size, pub readonly lives: List
 
 internal fn FamilyTree.new(founder_count: Size) -> FamilyTree {
   claim result.founder_count == founder_count and result.lives.size == founder_count
-  claim every life in result.lives { life.fate == :living }
+  claim every life in result.lives { life.fate == :living and life.parent is none }
 
-  lives = List.filled_by(founder_count, id => Life {
-    parent: none,
-    founder: id,
-    generation: 0,
-    fate: :living,
-  })
+  FamilyTree { founder_count, lives: List.filled_by(founder_count, id => starting_life(id)) }
+}
 
-  FamilyTree { founder_count, lives }
+fn starting_life(id: CellId) -> Life {
+  Life { parent: none, founder: id, generation: 0, fate: :living }
 }
 
 pub fn FamilyTree.is_living(self, id: Int) -> Bool {
@@ -67,7 +63,7 @@ pub fn FamilyTree.lineage(self, id: CellId) -> List<CellId> {
   claim every i in 1..result.size { @lives[result[i - 1]].parent == result[i] }
 
   // The last is a starting cell, and no other is.
-  claim every i, cell in result { (cell < @founder_count) == (i == result.size - 1) }
+  claim every i, cell in result { (@lives[cell].parent is none) == (i == result.size - 1) }
   claim terminates
 
   var line: List<CellId> = [id], oldest = id
@@ -79,6 +75,13 @@ pub fn FamilyTree.lineage(self, id: CellId) -> List<CellId> {
   }
 
   line
+}
+
+internal fn FamilyTree.record_planting(edit self) {
+  claim @lives == old @lives + [starting_life(old @lives.size)]
+
+  @lives.push(starting_life(@lives.size))
+  @founder_count += 1
 }
 
 // The ids that the next division will give out.

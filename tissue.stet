@@ -108,6 +108,7 @@ pub type Tissue<T: Owned> {
 // seed that's under five snaps wide may be refused, as README.md explains.
 pub fn Tissue.new(take seeds: List<Seed<T>>, snap: Amount? = none) -> Tissue<T> fails BadSeed {
   claim if succeeds { result.family.founder_count == old seeds.size }
+  claim if succeeds { result.family.lives.all(life => life.parent is none) }
   claim if succeeds {
     every id: CellId { result.family.is_living(id) == (id < old seeds.size) }
   }

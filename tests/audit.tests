@@ -159,10 +159,11 @@ pub fn distance_to(point: Point, start: Point, end: Point) -> F64 {
 fn audit_family(sheet: Tissue<Int>) {
   tree = sheet.family
   expect sheet.cells().size == tree.lives.count(life => life.fate == :living)
+  expect tree.founder_count == tree.lives.count(life => life.parent is none)
   for cell in sheet.cells() {
     expect tree.lives[cell.id].fate == :living
     var oldest = cell.id
     while tree.lives[oldest].parent is some(parent) { oldest = parent }
-    expect oldest < tree.founder_count and oldest == tree.lives[cell.id].founder
+    expect tree.lives[oldest].generation == 0 and oldest == tree.lives[cell.id].founder
   }
 }
