@@ -13,6 +13,7 @@ import ./core/split
 import ./core/following
 import ./core/forces { TautWall }
 import ./core/patch
+import ./core/planting
 import ./core/slipping
 import ./core/swapping
 import ./core/vanishing
@@ -21,6 +22,7 @@ import ./family
 
 pub type Point = polygon.Point
 pub type BadSeed = weld.BadSeed
+pub type BadPlanting = planting.BadPlanting
 pub type BadFrame = sheet.BadFrame
 pub type CellId = family.CellId
 pub type FamilyTree = family.FamilyTree
@@ -124,6 +126,18 @@ pub fn Tissue.new(take seeds: List<Seed<T>>, snap: Amount? = none) -> Tissue<T> 
   var contents = List<T>()
   for seed in take seeds { contents.push(take seed.data) }
   Tissue { family: FamilyTree.new(contents.size), sheet, targets, contents }
+}
+
+// Adds one more starting cell, and returns its number. It's joined wherever it touches the rim or a
+// gap's edge, to within a millionth of its length or of the smallest nearby cell's. No corner
+// moves, though a cell that it touches may gain some.
+pub fn Tissue.plant(edit self, take seed: Seed<T>) -> CellId fails BadPlanting {
+  id = @family.lives.size
+  planting.plant(edit @sheet, id, seed.outline)
+  @targets.push(seed.target_area)
+  @contents.push(take seed.data)
+  @family.record_planting()
+  id
 }
 
 // Outlines to start from: a hexagon at the origin, inside that many rings of others.

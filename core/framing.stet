@@ -45,7 +45,7 @@ pub fn Sheet.is_along_frame(self, start: Corner, end: Corner) -> Bool {
   @frame?.runs_along(@points[start], @points[end]) else false
 }
 
-fn Sheet.is_in_frame(self, outline: [Point]) -> Bool { @frame?.holds(outline) else true }
+pub fn Sheet.is_in_frame(self, outline: [Point]) -> Bool { @frame?.holds(outline) else true }
 
 // Whether a cell passes the frame check, if there's a frame.
 spec fn is_framed(ring: [Corner], points: [Point], around: Frame?) -> Bool {

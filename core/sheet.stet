@@ -145,6 +145,12 @@ pub fn Sheet.cells(self) -> List<CellId> {
   cells
 }
 
+// The cells whose bounds touch these, oldest first.
+pub fn Sheet.cells_near(self, bounds: Bounds) -> List<CellId> {
+  index = @index else panic("no move is under way")
+  index.near(bounds).filter(cell => Bounds.around(@outline(cell)).touches(bounds)).sorted()
+}
+
 pub fn Sheet.outline(self, cell: CellId) -> List<Point> { outline_of(@rings[cell], @points) }
 
 fn outline_of(ring: [Corner], points: [Point]) -> List<Point> { ring.map(corner => points[corner]) }

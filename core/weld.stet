@@ -23,7 +23,7 @@ pub BadSeed is Shown {
 }
 
 // As a share of the smallest outline's size. It's enough to hide the rounding in sines and cosines.
-const default_snap = 1e-6
+pub const default_snap = 1e-6
 
 // Makes a sheet whose cell n has outline n. Outlines are joined where they come within `snap`.
 pub fn weld(outlines: [List<Point>], snap: F64?) -> Sheet fails BadSeed {
@@ -112,7 +112,7 @@ fn pokes_into(guest: [Point], host: [Point], depth: F64) -> Bool {
   false
 }
 
-fn is_deep_in(point: Point, outline: [Point], depth: F64) -> Bool {
+pub fn is_deep_in(point: Point, outline: [Point], depth: F64) -> Bool {
   if not polygon.encloses(outline, point) { return false }
 
   // The middle of a shared side is rounded to one side of it, which mustn't count at any depth.

@@ -26,6 +26,11 @@ pub fn numbered(outlines: [List<Point>], snap: Amount? = none) -> Tissue<Int> {
   Tissue.new(seeds, snap)
 }
 
+// The new cell's data is its number.
+pub fn plant(edit sheet: Tissue<Int>, outline: [Point]) -> Size {
+  sheet.plant(Seed<Int> { outline: copy outline, target_area: 1.0, data: sheet.family.lives.size })
+}
+
 pub fn framed(outlines: [List<Point>], frame: [Point]) -> Tissue<Int> {
   var sheet = numbered(outlines)
   sheet.set_frame(frame)

@@ -1,0 +1,140 @@
+// Planting a seed in a living tissue, and the reasons for refusing one.
+
+import math { tau }
+import tissue { BadPlanting, Life, Point, Rules, Seed, Tissue, honeycomb }
+import vectors { vec2 }
+import ./audit { audit, framed, grid, numbered, plant, rectangle, shape, small_l }
+
+test "a seed may stand alone" {
+  var sheet = Tissue.new([Seed<Text> { outline: grid(1, 1)[0], target_area: 1.0, data: "A" }])
+  outline = shape([(3.0, 0.0), (3.0, 1.0), (4.0, 1.0), (4.0, 0.0)])
+  expect sheet.plant(Seed<Text> { outline, target_area: 2.0, data: "B" }) == 1
+  cell = sheet.cell(1) else panic("it was planted")
+  expect cell.area == 1.0 and cell.target_area == 2.0 and cell.data == "B"
+  expect cell.neighbors.is_empty()
+  expect sheet.family.lives[1] == Life { parent: none, founder: 1, generation: 0, fate: :living }
+  expect sheet.walls().size == 8 and sheet.walls().all(wall => wall.right is none)
+}
+
+test "a planted cell's descendants trace back to it" {
+  var sheet = numbered(grid(1, 1))
+  expect sheet.divide(0, (n, _) => (n, n)) == (1, 2)
+  expect plant(edit sheet, rectangle(5.0, 0.0, 2.0, 1.0)) == 3
+  expect sheet.divide(3, (n, _) => (n, n)) == (4, 5)
+  expect sheet.family.lives[5].generation == 1 and sheet.family.lives[5].founder == 3
+  expect sheet.family.lineage(5) == [5, 3] and sheet.family.lineage(2) == [2, 0]
+  audit(sheet)
+}
+
+test "a tissue that has died out can start over" {
+  var sheet = numbered(grid(1, 1))
+  sheet.remove(0)
+  expect sheet.plant(Seed<Int> { outline: grid(1, 1)[0], target_area: 3.0, data: 1 }) == 1
+  expect sheet.family.lives[0].fate == :vanished
+  for _ in 0..100 {
+    _ = sheet.step(Rules.for_cells(1.0), (_, _) => 0.1, (n, _) => (n, n))
+  }
+
+  expect sheet.cells().size >= 2
+  expect sheet.cells().all(cell => sheet.family.lives[cell.id].founder == 1)
+  audit(sheet)
+}
+
+test "an outline may have dents, repeat a corner, or end about where it began" {
+  var sheet = numbered([])
+  ending = shape([each((0.0, 4.0), (0.0, 0.0), (1e-9, -1e-9))])
+  outline = small_l()[..2] + small_l()[1..] + ending
+  expect plant(edit sheet, each(copy outline, outline.reversed())) == 0
+  expect sheet.walls().size == 6 and sheet.cells()[0].area.is_near(12.0, 1e-7)
+  audit(sheet)
+}
+
+// Also checks that nothing has changed.
+fn why_refused(sheet: Tissue<Int>, outline: [Point]) -> BadPlanting? {
+  var tried = copy sheet
+  _ = plant(edit tried, outline) catch reason {
+    expect tried.walls() == sheet.walls() and tried.family.lives == sheet.family.lives
+    expect tried.data(sheet.family.lives.size) is none
+    return reason
+  }
+
+  none
+}
+
+test "a bad outline is refused as that, and uses up no number" {
+  var sheet = numbered(grid(1, 1))
+  outline = each(
+    shape([(3.0, 0.0), (4.0, 1.0), (4.0, 0.0), (3.0, 1.0)]),
+    shape([(3.0, 0.0), (4.0, 0.0), (5.0, 0.0)]),
+    shape([(0.0, 0.0), (9.0, 0.0), (3.0, 4.0), (5.0, 4.0)]),
+    shape([(0.0, 0.0), (4.0, 0.0), (4.0, 4.0), (2.0, 0.0), (0.0, 4.0)]),
+    shape([]),
+    rectangle(3.0, 0.0, each(2e150, F64.nan()), 1.0),
+  )
+
+  expect why_refused(sheet, outline) == :not_simple
+  expect plant(edit sheet, outline) fails :not_simple
+  expect plant(edit sheet, rectangle(3.0, 0.0, 1.0, 1.0)) == 1
+}
+
+test "an overlap names the oldest cell that's overlapped, and not one that's only touched" {
+  outline = each(
+    rectangle(1.0, 1.0, 1.0, 1.0),
+    rectangle(1.0 - 1e-9, 1.0 - 1e-9, 1.0, 1.0),
+    rectangle(1.0, 1.0, 0.5, 0.5),
+    rectangle(1.2, 1.2, 0.5, 0.5),
+    rectangle(1.0, 1.0, 9.0, 9.0),
+    rectangle(1.5, 1.5, 9.0, 1e-8),
+    rectangle(2.0 - 1e-5, 1.0, 9.0, 1.0),
+  )
+
+  expect why_refused(numbered(grid(3, 3)), outline) == :overlapping(4)
+}
+
+test "a seed overlaps a cell that it surrounds, or crosses far from any corner" {
+  sheet = numbered([rectangle(0.0, 0.0, 9.0, 1.0)])
+  outline = each(rectangle(-1.0, -1.0, 99.0, 99.0), rectangle(1.0, -1.0, 1.0, 9.0))
+  expect why_refused(sheet, outline) == :overlapping(0)
+}
+
+test "a copy of a cell overlaps that cell, whatever its shape" {
+  hook = shape([(0.0, 0.0), (9.0, 0.0), (9.0, 1.0), (1.0, 1.0), (1.0, 9.0), (0.0, 9.0)])
+  sheet = numbered([rectangle(1.0, 1.0, 8.0, 8.0), copy hook])
+  angle = tau * F64(each(0..8)) / 8.0
+  shift = vec2(angle.cos(), angle.sin()) * each(0.0, 1e-7)
+  expect why_refused(sheet, hook.map(point => point + shift)) == :overlapping(1)
+}
+
+test "a seed has to be inside the frame, even in the middle of a side" {
+  var sheet = framed(grid(1, 1), small_l())
+  outline = each(
+    rectangle(5.0, 5.0, 1.0, 1.0),
+    rectangle(3.0, 0.0, 1.00001, 1.0),
+    shape([(1.5, 1.5), (3.5, 1.5), (1.5, 3.5)]),
+  )
+
+  expect why_refused(sheet, outline) == :outside_frame
+  expect plant(edit sheet, rectangle(2.0, 0.0, 2.0, 2.0)) == 1
+  expect sheet.walls().count(wall => wall.left == 1 and wall.is_along_frame) == 3
+  audit(sheet)
+}
+
+test "a refusal says what's wrong" {
+  expect "{BadPlanting.overlapping(4)}" == "the seed overlaps cell 4"
+  expect "{BadPlanting.outside_frame}" == "part of the seed is outside the frame"
+  expect "{BadPlanting.not_simple}".starts_with("the seed crosses or touches itself")
+}
+
+test "a tissue grows just as it would have without a refused seed" {
+  var sheet = framed(honeycomb(1), rectangle(-2.0, -2.0, 4.0, 4.0)), twin = copy sheet
+  expect plant(edit sheet, rectangle(0.0, 0.0, 1.0, 1.0)) fails :overlapping(_)
+  expect plant(edit sheet, rectangle(1.8, 1.8, 1.0, 1.0)) fails :outside_frame
+  for _ in 0..10 {
+    sheet.set_targets(_ => 3.0)
+    twin.set_targets(_ => 3.0)
+    expect sheet.step(Rules.for_cells(1.0), (_, _) => 0.1, (n, _) => (n, n))
+      == twin.step(Rules.for_cells(1.0), (_, _) => 0.1, (n, _) => (n, n))
+  }
+
+  expect sheet.walls() == twin.walls()
+}
