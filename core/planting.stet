@@ -1,7 +1,9 @@
 // Adds a seed to a sheet that already has cells.
 
 import ../family { CellId }
+import ./grafting { Graft }
 import ./nearby { Bounds }
+import ./patch
 import ./polygon { Point, after }
 import ./sheet { Sheet }
 import ./weld { default_snap, is_deep_in }
@@ -38,8 +40,13 @@ pub fn plant(edit sheet: Sheet, cell: CellId, outline: [Point]) fails BadPlantin
     if overlap_deeply(seed, sheet.outline(other), snap) { fail :overlapping(other) }
   }
 
-  if not sheet.is_in_frame(seed) { fail :outside_frame }
-  sheet.place(cell, seed.map(point => sheet.add_corner(point))) catch _ { fail :too_fine }
+  // Joining may bring a corner back inside.
+  graft = Graft.new(sheet, near, seed, snap)
+  if not sheet.is_in_frame(seed) and not sheet.is_in_frame(graft.outline()) { fail :outside_frame }
+
+  sheet.recycle_corners_if_due()
+  changes = grafting.plan(edit sheet, graft, cell)
+  patch.apply(edit sheet, changes) catch _ { fail :too_fine }
 }
 
 // Makes an outline simple and counterclockwise. As at the start, it may cross itself by a snap.

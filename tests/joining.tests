@@ -1,0 +1,177 @@
+// How a planted seed is joined to the cells that it touches.
+
+import math { tau }
+import random { Rng }
+import tissue { Point, Rules, Tissue, honeycomb }
+import vectors { vec2 }
+import ../core/exact
+import ./audit { audit, framed, grid, numbered, plant, rectangle, refusal, shape, small_l }
+import ./mosaics { Mosaic }
+
+// The numbers of walls in all, and on the rim.
+fn wall_counts(sheet: Tissue<Int>) -> (Int, Int) {
+  (sheet.walls().size, sheet.walls().count(wall => wall.right is none))
+}
+
+// Plants a seed, and checks that every other cell has at most gained corners.
+fn plant_gently(edit sheet: Tissue<Int>, outline: [Point]) -> Size {
+  earlier = copy sheet
+  id = plant(edit sheet, outline)
+  for was in earlier.cells() {
+    now = sheet.cell(was.id) else panic("planting removes no cell")
+    expect now.outline.filter(point => was.outline.has(point)) == was.outline
+    expect now.target_area == was.target_area and now.data == was.data
+  }
+
+  expect sheet.family.lives[..id] == earlier.family.lives
+  id
+}
+
+test "a seed borders a cell that it's beside, and not one that it meets at a point" {
+  var sheet = numbered(grid(1, 1))
+  expect plant_gently(edit sheet, rectangle(1.0, 0.0, 1.0, 1.0)) == 1
+  expect sheet.cell(0)?.neighbors == [1] and sheet.cell(1)?.neighbors == [0]
+  expect wall_counts(sheet) == (7, 6)
+  expect plant_gently(edit sheet, rectangle(2.0, 1.0, 1.0, 1.0)) == 2
+  expect sheet.cell(2)?.neighbors == [] and sheet.walls().size == 11
+  audit(sheet)
+}
+
+test "a cell gains corners where a seed lies partway along its wall" {
+  var sheet = numbered([rectangle(0.0, 0.0, 2.0, 2.0)])
+  _ = plant_gently(edit sheet, rectangle(2.0 + each(0.0, 1e-7, -1e-7), 0.5, 1.0, 1.0))
+  host = sheet.cell(0) else panic("it's living")
+  expect host.neighbors == [1] and host.outline.size == 6 and host.area == 4.0
+  expect wall_counts(sheet) == (9, 8)
+  audit(sheet)
+}
+
+test "a seed patches a hole that it only fits to within rounding" {
+  var outlines = honeycomb(1)
+  middle = outlines.remove(3)
+  var sheet = numbered(outlines)
+  expect wall_counts(sheet) == (30, 24)
+  expect plant_gently(edit sheet, middle) == 6
+  expect sheet.cell(6)?.neighbors.sorted() == [0, 1, 2, 3, 4, 5]
+  expect wall_counts(sheet) == (30, 18)
+  audit(sheet)
+}
+
+test "a seed gains the corners that lie along its sides" {
+  var sheet = numbered(grid(3, 1))
+  _ = plant_gently(edit sheet, rectangle(-1.0, 1.0, 3.5, 1.0))
+  expect sheet.cell(3)?.neighbors == [0, 1, 2] and sheet.cell(3)?.outline.size == 7
+  audit(sheet)
+}
+
+test "a tip that touches a wall is joined there, but makes no neighbors" {
+  pair = [rectangle(0.0, 0.0, 1.0, 1.0), shape([(1.0, 0.5), (2.0, 0.0), (2.0, 1.0)])]
+  first = each(0, 1)
+  var sheet = numbered([copy pair[first]])
+  _ = plant_gently(edit sheet, pair[1 - first])
+  expect wall_counts(sheet) == (8, 8)
+  audit(sheet)
+}
+
+test "a millionth of the smaller length is forgiven, at any scale, and no more" {
+  (unit, larger) = (each(1e-100, 1.0, 1e100), each((1.0, 1e3), (1e3, 1.0)))
+  host = rectangle(0.0, 0.0, -larger.0 * unit, larger.0 * unit)
+  for gap in [-2e-6, -0.9e-6, 0.9e-6, 2e-6] {
+    var sheet = numbered([copy host])
+    seed = rectangle(gap * unit, 0.0, larger.1 * unit, larger.1 * unit)
+    if gap < -1e-6 {
+      expect plant(edit sheet, seed) fails :overlapping(0)
+    } else {
+      _ = plant_gently(edit sheet, seed)
+      expect sheet.cell(1)?.neighbors.size == Size(gap < 1e-6)
+    }
+  }
+}
+
+test "a seed that's slightly too small or large for a notch fills it" {
+  var sheet = numbered([small_l()])
+
+  // The first is within the allowance of the notch's corner, and the second only of its walls.
+  error = each(-1.4e-6, 1.8e-6)
+  _ = plant_gently(edit sheet, rectangle(2.0 + error, 2.0 + error, 2.0 - error, 2.0 - error))
+  expect wall_counts(sheet) == (8, 6)
+}
+
+test "a seed is in the frame if it is once it's joined" {
+  var sheet = framed(grid(1, 1), rectangle(0.0, 0.0, 2.0, 1.0))
+  _ = plant_gently(edit sheet, shape([(1.0, -5e-7), (2.0, 0.0), (2.0, 1.0), (1.0, 1.0)]))
+  expect sheet.walls().count(wall => wall.is_along_frame) == 6
+}
+
+fn random_mosaic(edit rng: Rng) -> Mosaic {
+  match rng.below(5) {
+    0 => mosaics.scattered(edit rng, 12)
+    1 => mosaics.near_grid(edit rng)
+    2 => mosaics.rosette(edit rng)
+    3 => mosaics.bricks(edit rng)
+    else => mosaics.shards(edit rng, 0.05, 5.0)
+  }
+}
+
+fn neighbors(sheet: Tissue<Int>) -> List<List<Size>> {
+  sheet.cells().map(cell => cell.neighbors.sorted())
+}
+
+test "a mosaic that's planted a cell at a time, in any order, is joined as at the start" (
+  draw: u32,
+) {
+  set_time_limit(120s)
+  var rng = random.new(draw)
+  var mosaic = random_mosaic(edit rng)
+  rng.shuffle(edit mosaic)
+  (angle, error) = (tau * rng.float(), F64(0.1).powi(rng.between(9, 17)))
+  traced = mosaic.map(outline => {
+    drawn = if rng.chance(0.2) {
+      mosaics.finely_drawn(edit rng, outline, 0.5)
+    } else {
+      copy outline
+    }
+
+    mosaics.trace(edit rng, drawn.map(point => point.rotate(vec2(angle.cos(), angle.sin()))), error)
+  })
+
+  var sheet = numbered([])
+  for id, outline in traced { expect plant_gently(edit sheet, outline) == id }
+  audit(sheet)
+  at_once = numbered(traced)
+  expect neighbors(sheet) == neighbors(at_once)
+  expect rim_length(sheet).is_near(rim_length(at_once), 1e-4)
+}
+
+fn rim_length(sheet: Tissue<Int>) -> F64 {
+  rim = sheet.walls().filter(wall => wall.right is none)
+  math.sum_of(rim, wall => (wall.end - wall.start).length())
+}
+
+// On a small lattice, corners often land on walls and on each other.
+test "a seed is planted just if it could have been given at the start" (draw: u32) {
+  set_time_limit(120s)
+  var rng = random.new(draw), sheet = numbered([]), planted = Mosaic()
+  angle = if rng.chance(0.5) { 0.0 } else { tau * rng.float() }
+  for _ in 0..60 {
+    (left, bottom) = (rng.below(4), rng.below(4))
+    spots = exact.random_outline(edit rng, 3)
+    if not exact.is_unfolded(spots) { continue }
+    outline = spots.map(((x, y)) => {
+      vec2(F64(left + x), F64(bottom + y)).rotate(vec2(angle.cos(), angle.sin()))
+    })
+
+    at_once = numbered(planted + [copy outline]) catch _ {
+      oldest = planted.find_where(other => refusal([copy other, copy outline]) is not none)
+        else panic("it overlaps one of them")
+      expect plant(edit sheet, outline) fails :overlapping(named) and named == oldest
+      continue
+    }
+
+    _ = plant_gently(edit sheet, outline)
+    planted.push(outline)
+    expect neighbors(sheet) == neighbors(at_once) and wall_counts(sheet) == wall_counts(at_once)
+  }
+
+  audit(sheet)
+}
