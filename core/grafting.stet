@@ -3,82 +3,80 @@
 
 import ../family { CellId }
 import ./patch { Patch }
-import ./polygon { Point, after, distance_to_segment, nearest_on_segment }
-import ./sheet { Corner, Sheet, Wall }
+import ./polygon { Point, after, before, distance_to_segment, nearest_on_segment }
+import ./sheet { Corner, Sheet }
 
 // In snaps. A point that touches a wall this near to its end goes to that end. Otherwise it would
 // leave a stub, or touch both walls of a notch.
 const end_reach = 4.0
 
-// A corner of the new cell, which the sheet may already have.
-pub data Stop { point: Point, corner: Corner? = none }
+// A wall with the outside on its right, and the places of its ends.
+data RimWall { cell: CellId, start: Corner, end: Corner, from: Point, to: Point }
 
-// A wall of the rim, and the stops partway along it, in order. Each is a position in the stops.
-data Splice { wall: Wall, stops: List<Size> }
+// Where a corner of the new cell meets the rim.
+type Contact = free | at_corner(Corner) | on_wall(RimWall)
 
-pub data Graft { stops: List<Stop>, splices: List<Splice> }
+// A corner of the new cell.
+pub data Stop { point: Point, contact: Contact }
 
 // Joins a counterclockwise outline to these cells, wherever it comes within `snap` of their rim.
-pub fn Graft.new(sheet: Sheet, hosts: [CellId], outline: [Point], snap: F64) -> Graft {
-  rims = hosts.map(host => rim_of(sheet, host)).filter(rim => not rim.is_empty())
-  rim = rims.flat_map(walls => copy walls)
-  landed = without_stubs(outline.map(point => land(sheet, rim, point, snap)), snap)
-  stops = with_rim_corners(sheet, rim, landed, snap)
-  Graft { stops, splices: rims.flat_map(walls => splices_in(sheet, walls, stops, snap)) }
+pub fn join(sheet: Sheet, hosts: [CellId], outline: [Point], snap: F64) -> List<Stop> {
+  rim = hosts.flat_map(host => rim_of(sheet, host))
+  var stops = List<Stop>()
+  for at in 0..outline.size { stops.append(landings(rim, outline, at, snap)) }
+  with_rim_corners(sheet, rim, without_repeats(stops, snap), snap)
 }
 
-pub fn Graft.outline(self) -> List<Point> { @stops.map(stop => stop.point) }
-
-fn rim_of(sheet: Sheet, cell: CellId) -> List<Wall> {
-  var rim = List<Wall>()
+fn rim_of(sheet: Sheet, cell: CellId) -> List<RimWall> {
+  var rim = List<RimWall>()
   for at, start in sheet.rings[cell] {
     end = after(sheet.rings[cell], at)
-    if sheet.is_rim_wall(start, end) { rim.push(Wall { start, end, left: cell, right: none }) }
+    if sheet.is_rim_wall(start, end) {
+      rim.push(RimWall { cell, start, end, from: sheet.points[start], to: sheet.points[end] })
+    }
   }
 
   rim
 }
 
-// The position of the side that's nearest to a point, if any is within `snap`.
-fn side_touching(point: Point, count: Size, snap: F64, side: fn(Size) -> (Point, Point)) -> Size? {
-  var nearest: Size? = none, least = snap
-  for at in 0..count {
-    (start, end) = side(at)
-    gap = distance_to_segment(point, start, end)
-    if gap <= least { (nearest, least) = (at, gap) }
-  }
+fn RimWall.gap(self, point: Point) -> F64 { distance_to_segment(point, @from, @to) }
 
-  nearest
+// What one of the seed's corners becomes. Parts of the rim that have met are still a hair apart, so
+// each of its two sides goes to the wall that it runs along.
+fn landings(rim: [RimWall], outline: [Point], at: Size, snap: F64) -> List<Stop> {
+  (previous, point, next) = (before(outline, at), outline[at], after(outline, at))
+  touched = rim.filter(wall => wall.gap(point) <= snap).sorted_by(wall => wall.gap(point))
+  nearest = touched.first() else return [Stop { point, contact: :free }]
+  borders = [(previous, point), (point, next)].filter_map(((start, end)) => {
+    touched.first_where(wall => wall.runs_along(start, end, snap))
+  })
+
+  if borders.is_empty() { return [nearest.landing(point, snap)] }
+  borders.map(wall => wall.landing(point, snap))
 }
 
-fn wall_touching(sheet: Sheet, walls: [Wall], point: Point, snap: F64) -> Size? {
-  side_touching(
-    point,
-    walls.size,
-    snap,
-    at => (sheet.points[walls[at].start], sheet.points[walls[at].end]),
-  )
+// Whether a wall faces one of the seed's sides, and touches it for more than a point.
+fn RimWall.runs_along(self, start: Point, end: Point, snap: F64) -> Bool {
+  first = if @gap(start) <= snap { start } else { @to }
+  last = if @gap(end) <= snap { end } else { @from }
+  (end - start).dot(@to - @from) < 0.0
+    and (last - first).length() > end_reach * snap
+    and [first, last].all(point => distance_to_segment(point, start, end) <= snap)
 }
 
-fn is_partway(point: Point, start: Point, end: Point) -> Bool {
-  (point - start).dot(end - start) > 0.0 and (point - end).dot(start - end) > 0.0
-}
-
-// Moves one of the seed's corners onto the rim, if it touches it.
-fn land(sheet: Sheet, rim: [Wall], point: Point, snap: F64) -> Stop {
-  at = wall_touching(sheet, rim, point, snap) else return Stop { point }
-  (start, end) = (sheet.points[rim[at].start], sheet.points[rim[at].end])
-  (to_start, to_end) = ((start - point).length(), (end - point).length())
+fn RimWall.landing(self, point: Point, snap: F64) -> Stop {
+  (to_start, to_end) = ((@from - point).length(), (@to - point).length())
   if min(to_start, to_end) > end_reach * snap {
-    return Stop { point: nearest_on_segment(point, start, end) }
+    Stop { point: nearest_on_segment(point, @from, @to), contact: :on_wall(self) }
+  } else if to_start < to_end {
+    Stop { point: @from, contact: :at_corner(@start) }
+  } else {
+    Stop { point: @to, contact: :at_corner(@end) }
   }
-
-  corner = if to_start < to_end { rim[at].start } else { rim[at].end }
-  Stop { point: sheet.points[corner], corner }
 }
 
 // Drops each stop that only repeats the one before it, or that ends where the first began.
-fn without_stubs(stops: [Stop], snap: F64) -> List<Stop> {
+fn without_repeats(stops: [Stop], snap: F64) -> List<Stop> {
   var kept: List<Stop> = [stops[0]]
   for stop in stops {
     if not stop.repeats(kept[kept.size - 1], snap) { kept.push(stop) }
@@ -90,24 +88,20 @@ fn without_stubs(stops: [Stop], snap: F64) -> List<Stop> {
 
 // Two corners of the sheet stay two, however close they are.
 fn Stop.repeats(self, other: Stop, snap: F64) -> Bool {
-  @corner == other.corner and (@point - other.point).length() <= snap
+  @contact == other.contact and (@point - other.point).length() <= snap
 }
 
 // Bends the seed's sides through the corners of the rim that touch them.
-fn with_rim_corners(sheet: Sheet, rim: [Wall], stops: [Stop], snap: F64) -> List<Stop> {
+fn with_rim_corners(sheet: Sheet, rim: [RimWall], stops: [Stop], snap: F64) -> List<Stop> {
+  open_sides = List
+    .filled_by(stops.size, at => Size(at))
+    .filter(at => not is_on_rim(sheet, stops[at], after(stops, at)))
   var gained = List.filled(stops.size, List<Stop>())
-  var seen = Set.of(stops.filter_map(stop => stop.corner))
-  for corner in rim.map(wall => wall.start) + rim.map(wall => wall.end) {
-    if seen.has(corner) { continue }
-    seen.add(corner)
-    point = sheet.points[corner]
-    at = side_touching(point, stops.size, snap, i => (stops[i].point, after(stops, i).point))
-      else continue
-    (start, end) = (stops[at], after(stops, at))
-    is_shared = start.corner is some(a) and end.corner is some(b) and sheet.is_rim_wall(b, a)
-    if not is_shared and is_partway(point, start.point, end.point) {
-      gained[at].push(Stop { point, corner })
-    }
+  for corner in Set.of(rim.map(wall => wall.start) + rim.map(wall => wall.end)) {
+    stop = Stop { point: sheet.points[corner], contact: :at_corner(corner) }
+    if stops.has(stop) { continue }
+    at = open_sides.min_by(side => gap_to_side(stop.point, stops, side)) else break
+    if gap_to_side(stop.point, stops, at) <= snap { gained[at].push(stop) }
   }
 
   var all = List<Stop>()
@@ -119,35 +113,40 @@ fn with_rim_corners(sheet: Sheet, rim: [Wall], stops: [Stop], snap: F64) -> List
   all
 }
 
-// Bends one cell's walls on the rim through the stops that touch them.
-fn splices_in(sheet: Sheet, rim: [Wall], stops: [Stop], snap: F64) -> List<Splice> {
-  var gained = Map<Size, List<Size>>()
-  for i, stop in stops {
-    if stop.corner is some(corner) and sheet.rings[rim[0].left].has(corner) { continue }
-    at = wall_touching(sheet, rim, stop.point, snap) else continue
-    wall = rim[at]
-    is_shared = stops.find_where(other => other.corner == wall.end) is some(j)
-      and after(stops, j).corner == wall.start
-    if not is_shared and is_partway(stop.point, sheet.points[wall.start], sheet.points[wall.end]) {
-      gained.get_or_insert(at, []).push(i)
-    }
+// Whether a side is already all or part of one of the rim's walls.
+fn is_on_rim(sheet: Sheet, start: Stop, end: Stop) -> Bool {
+  match (start.contact, end.contact) {
+    (:at_corner(a), :at_corner(b)) => sheet.is_rim_wall(b, a)
+    (:at_corner(a), :on_wall(wall)) => a == wall.end
+    (:on_wall(wall), :at_corner(b)) => b == wall.start
+    (:on_wall(one), :on_wall(other)) => one == other
+    else => false
   }
+}
 
-  gained.map((at, found) => Splice {
-    wall: rim[at],
-    stops: found.sorted_by(i => (stops[i].point - sheet.points[rim[at].start]).length()),
-  })
+// It's infinite for a point that's off one of the side's ends.
+fn gap_to_side(point: Point, stops: [Stop], side: Size) -> F64 {
+  (start, end) = (stops[side].point, after(stops, side).point)
+  is_partway = (point - start).dot(end - start) > 0.0 and (point - end).dot(start - end) > 0.0
+  if is_partway { distance_to_segment(point, start, end) } else { F64.infinity() }
 }
 
 // The rings of the new cell, and of the cells that gain corners.
-pub fn plan(edit sheet: Sheet, graft: Graft, cell: CellId) -> Patch {
-  ring = graft.stops.map(stop => stop.corner else sheet.add_corner(stop.point))
+pub fn plan(edit sheet: Sheet, stops: [Stop], cell: CellId) -> Patch {
+  var ring = List<Corner>(), splices = List<(RimWall, Corner)>()
+  for stop in stops {
+    corner = if stop.contact is :at_corner(known) { known } else { sheet.add_corner(stop.point) }
+    if stop.contact is :on_wall(wall) { splices.push((wall, corner)) }
+    ring.push(corner)
+  }
+
+  // Each goes just after its wall's start, so the farthest from there goes first.
+  splices.sort_by(((wall, corner)) => -sheet.distance(wall.start, corner))
   var changes = Patch()
-  for splice in graft.splices {
-    host = splice.wall.left
-    edit grown = changes.get_or_insert(host, sheet.rings[host])
-    at = grown.find(splice.wall.start) else panic("a wall's cell has its start")
-    grown = grown[..at + 1] + splice.stops.map(i => ring[i]) + grown[at + 1..]
+  for (wall, corner) in splices {
+    edit grown = changes.get_or_insert(wall.cell, sheet.rings[wall.cell])
+    at = grown.find(wall.start) else panic("a wall's cell has its start")
+    grown.insert(at + 1, corner)
   }
 
   changes[cell] = ring

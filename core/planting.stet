@@ -1,7 +1,7 @@
 // Adds a seed to a sheet that already has cells.
 
 import ../family { CellId }
-import ./grafting { Graft }
+import ./grafting
 import ./nearby { Bounds }
 import ./patch
 import ./polygon { Point, after }
@@ -41,11 +41,13 @@ pub fn plant(edit sheet: Sheet, cell: CellId, outline: [Point]) fails BadPlantin
   }
 
   // Joining may bring a corner back inside.
-  graft = Graft.new(sheet, near, seed, snap)
-  if not sheet.is_in_frame(seed) and not sheet.is_in_frame(graft.outline()) { fail :outside_frame }
+  stops = grafting.join(sheet, near, seed, snap)
+  if not sheet.is_in_frame(seed) and not sheet.is_in_frame(stops.map(stop => stop.point)) {
+    fail :outside_frame
+  }
 
   sheet.recycle_corners_if_due()
-  changes = grafting.plan(edit sheet, graft, cell)
+  changes = grafting.plan(edit sheet, stops, cell)
   patch.apply(edit sheet, changes) catch _ { fail :too_fine }
 }
 

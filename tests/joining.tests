@@ -175,3 +175,41 @@ test "a seed is planted just if it could have been given at the start" (draw: u3
 
   audit(sheet)
 }
+
+// Two cells that have met, and are a hair apart.
+fn pressed_together(other: [Point], hair: F64) -> Tissue<Int> {
+  var sheet = numbered([rectangle(0.0, 0.0, 2.0, 2.0), other.map(p => p + vec2(1.0, 0.0))])
+  expect sheet.move_corners(p => if p.x > 2.5 { p - vec2(1.0 - hair, 0.0) } else { p }) == 0
+  sheet
+}
+
+test "a seed is joined to both sides of a hairline crack, which stays open" {
+  var sheet = pressed_together(rectangle(2.0, 0.0, 2.0, 2.0), each(1e-7, 1e-13))
+  sheet.set_frame(rectangle(0.0, 0.0, 4.0, 4.0))
+  outline =
+    each(rectangle(1.0, 2.0, 2.0, 1.0), shape([(1.0, 2.0), (2.0, 2.0), (3.0, 2.0), (2.0, 3.0)]))
+  _ = plant_gently(edit sheet, outline)
+  expect neighbors(sheet) == [[2], [2], [0, 1]]
+  audit(sheet)
+}
+
+test "a seed fills the wedge where a corner has run into a wall" {
+  var sheet = pressed_together(shape([(2.0, 1.0), (3.0, 0.0), (3.0, 2.0)]), each(1e-7, 1e-13))
+  _ = plant_gently(edit sheet, shape([(2.0, 1.0), (3.0, 2.0), (2.0, 2.0)]))
+  _ = plant_gently(edit sheet, shape([(2.0, 1.0), (2.0, 0.0), (3.0, 0.0)]))
+  expect sheet.cells()[2..].all(cell => cell.neighbors.has(0) and cell.neighbors.has(1))
+  audit(sheet)
+  for _ in 0..20 {
+    _ = sheet.step(Rules.for_cells(1.0), (_, _) => 0.1, (n, _) => (n, n))
+  }
+
+  audit(sheet)
+}
+
+test "a seed that's thinner than the allowance is refused as that" {
+  var sheet = numbered(grid(1, 1))
+  walls = sheet.walls()
+  expect plant(edit sheet, rectangle(each(1.0, 3.0), 0.25, 1e-8, 0.5)) fails :too_fine
+  expect sheet.walls() == walls and plant(edit sheet, rectangle(1.0, 0.0, 1.0, 1.0)) == 1
+  audit(sheet)
+}
