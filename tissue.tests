@@ -44,3 +44,13 @@ test "whatever is done by hand, the corners stay in proportion to the mosaic" (d
     expect comb.sheet.points.size <= 3 * most_in_use
   }
 }
+
+test "refusing a seed over and over doesn't use ever more corners" {
+  var sheet = Tissue.new(List<Seed<Int>>())
+  sliver: List<Point> = [vec2(0.0, 0.0), vec2(1.0, 0.0), vec2(1.0, 1e-9)]
+  for _ in 0..100 {
+    expect sheet.plant(Seed<Int> { outline: sliver, target_area: 1.0, data: 0 }) fails :too_fine
+  }
+
+  expect sheet.sheet.points.size <= 6
+}

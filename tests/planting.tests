@@ -138,3 +138,7 @@ test "a tissue grows just as it would have without a refused seed" {
 
   expect sheet.walls() == twin.walls()
 }
+
+test "no outline makes planting panic" (corners: List<(F64, F64)>) {
+  _ = why_refused(framed(grid(2, 2), rectangle(-9.0, -9.0, 99.0, 99.0)), shape(corners))
+}
