@@ -132,6 +132,20 @@ pub fn Tissue.new(take seeds: List<Seed<T>>, snap: Amount? = none) -> Tissue<T> 
 // gap's edge, to within a millionth of its length or of the smallest nearby cell's. No corner
 // moves, though a cell that it touches may gain some.
 pub fn Tissue.plant(edit self, take seed: Seed<T>) -> CellId fails BadPlanting {
+  claim if succeeds {
+    result == old @family.lives.size
+      and @family.lives
+        == old @family.lives
+          + [Life { parent: none, founder: result, generation: 0, fate: :living }]
+      and identical(@targets[result], old seed.target_area)
+      and identical(@contents[result], old seed.data)
+  }
+
+  claim @keeps_values_of(old self) and @sheet.only_adds_to(old @sheet)
+  claim if fails { @is_unchanged_from(old self) }
+  claim if fails :not_simple { not polygon.is_sound(old seed.outline) }
+  claim if fails :overlapping(cell) { @family.is_living(cell) }
+
   id = @family.lives.size
   planting.plant(edit @sheet, id, seed.outline)
   @targets.push(seed.target_area)

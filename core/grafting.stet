@@ -133,6 +133,11 @@ fn gap_to_side(point: Point, stops: [Stop], side: Size) -> F64 {
 
 // The rings of the new cell, and of the cells that gain corners.
 pub fn plan(edit sheet: Sheet, stops: [Stop], cell: CellId) -> Patch {
+  claim sheet.looks_like(old sheet) and result.has(cell)
+  claim every other, ring in result {
+    other == cell or (sheet.has(other) and every corner in sheet.ring(other) { ring.has(corner) })
+  }
+
   var ring = List<Corner>(), splices = List<(RimWall, Corner)>()
   for stop in stops {
     corner = if stop.contact is :at_corner(known) { known } else { sheet.add_corner(stop.point) }
@@ -144,6 +149,10 @@ pub fn plan(edit sheet: Sheet, stops: [Stop], cell: CellId) -> Patch {
   splices.sort_by(((wall, corner)) => -sheet.distance(wall.start, corner))
   var changes = Patch()
   for (wall, corner) in splices {
+    invariant every other, longer in changes {
+      sheet.has(other) and every kept in sheet.ring(other) { longer.has(kept) }
+    }
+
     edit grown = changes.get_or_insert(wall.cell, sheet.rings[wall.cell])
     at = grown.find(wall.start) else panic("a wall's cell has its start")
     grown.insert(at + 1, corner)

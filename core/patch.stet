@@ -16,6 +16,13 @@ pub fn apply(edit sheet: Sheet, patch: Patch, removed: CellId? = none) fails Mis
     }
   }
 
+  claim identical(sheet.points, old sheet.points)
+  claim if succeeds {
+    every cell: CellId {
+      removed == cell or sheet.ring(cell) == (patch.get(cell) else (old sheet).ring(cell))
+    }
+  }
+
   var cells = patch.keys(), undo = Patch()
   if removed is some(cell) { cells.push(cell) }
   for at, cell in cells {

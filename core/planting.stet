@@ -24,6 +24,17 @@ pub BadPlanting is Shown {
 
 pub fn plant(edit sheet: Sheet, cell: CellId, outline: [Point]) fails BadPlanting {
   require not sheet.has(cell)
+  claim if succeeds {
+    every other: CellId {
+      sheet.has(other) == (other == cell or (old sheet).has(other))
+    }
+  }
+
+  claim sheet.only_adds_to(old sheet)
+  claim if fails { sheet.looks_like(old sheet) }
+  claim if fails and not (fails :too_fine) { identical(sheet, old sheet) }
+  claim if fails :not_simple { not polygon.is_sound(outline) }
+  claim if fails :overlapping(other) { sheet.has(other) }
 
   if not polygon.has_area(outline) { fail :not_simple }
   bounds = Bounds.around(outline)

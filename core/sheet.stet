@@ -122,6 +122,15 @@ pub spec fn Sheet.looks_like(self, earlier: Sheet) -> Bool {
     }
 }
 
+// Whether every cell still has all of its corners, in the same places.
+pub spec fn Sheet.only_adds_to(self, earlier: Sheet) -> Bool {
+  @points.size >= earlier.points.size and every cell, ring in earlier.rings {
+    every corner in ring {
+      @ring(cell).has(corner) and identical(@points[corner], earlier.points[corner])
+    }
+  }
+}
+
 // Whether the ids rise, so that none is there twice.
 pub spec fn is_oldest_first(cells: [CellId]) -> Bool {
   every later in 0..cells.size {
@@ -147,8 +156,12 @@ pub fn Sheet.cells(self) -> List<CellId> {
 
 // The cells whose bounds touch these, oldest first.
 pub fn Sheet.cells_near(self, bounds: Bounds) -> List<CellId> {
+  claim every cell in result { @has(cell) }
+
   index = @index else panic("no move is under way")
-  index.near(bounds).filter(cell => Bounds.around(@outline(cell)).touches(bounds)).sorted()
+  index.near(bounds)
+    .filter(cell => @has(cell) and Bounds.around(@outline(cell)).touches(bounds))
+    .sorted()
 }
 
 pub fn Sheet.outline(self, cell: CellId) -> List<Point> { outline_of(@rings[cell], @points) }
