@@ -40,7 +40,9 @@
 - In a step, the rim gains corners where it needs them to follow the frame, down to `swap_length`. Only a cell that's under its target gains one, and a straight bend beside it may then go. A gap that's under 1% of its wall's length deep, and a quarter of `swap_length`, may be left.
 - In a step, a wall between two cells slips past a corner of the frame if the forces favor that. A step with no sweeps neither does this nor adds corners.
 - Corners that are joined take the place of the earliest seed's. A planted seed's go to the corners and walls that are already there.
-- A tip or whisker that's thinner than the snap may be trimmed. The seed is refused instead if that would lose more than about five snaps of rim, or of its only border with a neighbor.
+- A planted seed that touches two parts of the rim that have met is joined to both, and they stay apart. It may have a tiny wall between them.
+- A planted seed that sticks out of the frame is accepted if joining brings it back inside.
+- At the start, a tip or whisker that's thinner than the snap may be trimmed. The seed is refused instead if that would lose more than about five snaps of rim, or of its only border with a neighbor.
 - An outline that crosses itself by no more than about the snap is untangled, and not refused, unless it's under five snaps across and has over ten crossings for each corner.
 - A hole between traced seeds may be closed if it's under about two snaps across, or three for a triangle.
 - Coordinates must be within 1e150 of 0, so that areas can't overflow.
