@@ -6,9 +6,8 @@ import ./patch { Patch }
 import ./polygon { Point, after, before, distance_to_segment, nearest_on_segment }
 import ./sheet { Corner, Sheet }
 
-// In snaps. A point that touches a wall this near to its end goes to that end. Otherwise it would
-// leave a stub, or touch both walls of a notch.
-const end_reach = 4.0
+// In snaps. A corner that touches both walls of a notch may be this far from its point.
+const notch_reach = 4.0
 
 // A wall with the outside on its right, and the places of its ends.
 data RimWall { cell: CellId, start: Corner, end: Corner, from: Point, to: Point }
@@ -51,6 +50,12 @@ fn landings(rim: [RimWall], outline: [Point], at: Size, snap: F64) -> List<Stop>
     touched.first_where(wall => wall.runs_along(start, end, snap))
   })
 
+  if borders is [one, other]
+      and one.start == other.end
+      and (one.from - point).length() <= notch_reach * snap {
+    return [Stop { point: one.from, contact: :at_corner(one.start) }]
+  }
+
   if borders.is_empty() { return [nearest.landing(point, snap)] }
   borders.map(wall => wall.landing(point, snap))
 }
@@ -60,13 +65,13 @@ fn RimWall.runs_along(self, start: Point, end: Point, snap: F64) -> Bool {
   first = if @gap(start) <= snap { start } else { @to }
   last = if @gap(end) <= snap { end } else { @from }
   (end - start).dot(@to - @from) < 0.0
-    and (last - first).length() > end_reach * snap
+    and (last - first).length() > 2.0 * snap
     and [first, last].all(point => distance_to_segment(point, start, end) <= snap)
 }
 
 fn RimWall.landing(self, point: Point, snap: F64) -> Stop {
   (to_start, to_end) = ((@from - point).length(), (@to - point).length())
-  if min(to_start, to_end) > end_reach * snap {
+  if min(to_start, to_end) > snap {
     Stop { point: nearest_on_segment(point, @from, @to), contact: :on_wall(self) }
   } else if to_start < to_end {
     Stop { point: @from, contact: :at_corner(@start) }

@@ -117,15 +117,13 @@ fn neighbors(sheet: Tissue<Int>) -> List<List<Size>> {
   sheet.cells().map(cell => cell.neighbors.sorted())
 }
 
-test "a mosaic that's planted a cell at a time, in any order, is joined as at the start" (
-  draw: u32,
-) {
-  set_time_limit(120s)
+// A mosaic's cells in any order, turned, and traced to within rounding.
+fn traced_mosaic(draw: u32) -> Mosaic {
   var rng = random.new(draw)
   var mosaic = random_mosaic(edit rng)
   rng.shuffle(edit mosaic)
   (angle, error) = (tau * rng.float(), F64(0.1).powi(rng.between(9, 17)))
-  traced = mosaic.map(outline => {
+  mosaic.map(outline => {
     drawn = if rng.chance(0.2) {
       mosaics.finely_drawn(edit rng, outline, 0.5)
     } else {
@@ -134,18 +132,66 @@ test "a mosaic that's planted a cell at a time, in any order, is joined as at th
 
     mosaics.trace(edit rng, drawn.map(point => point.rotate(vec2(angle.cos(), angle.sin()))), error)
   })
+}
 
+fn plant_a_mosaic(traced: Mosaic) {
   var sheet = numbered([])
   for id, outline in traced { expect plant_gently(edit sheet, outline) == id }
   audit(sheet)
-  at_once = numbered(traced)
-  expect neighbors(sheet) == neighbors(at_once)
-  expect rim_length(sheet).is_near(rim_length(at_once), 1e-4)
+
+  // No cell is over 4 long, so only a border of a few allowances may be just a point in one.
+  (late, early) = (borders(sheet), borders(numbered(traced)))
+  for pair in late.keys() + early.keys() {
+    expect ((late.get(pair) else 0.0) - (early.get(pair) else 0.0)).abs() < 1.6e-5
+  }
 }
 
-fn rim_length(sheet: Tissue<Int>) -> F64 {
-  rim = sheet.walls().filter(wall => wall.right is none)
-  math.sum_of(rim, wall => (wall.end - wall.start).length())
+// The length of wall between each two cells, and between each cell and the outside.
+fn borders(sheet: Tissue<Int>) -> Map<(Size, Size?), F64> {
+  var lengths = Map<(Size, Size?), F64>()
+  for wall in sheet.walls() {
+    lengths.get_or_insert((wall.left, wall.right), 0.0) += (wall.end - wall.start).length()
+  }
+
+  lengths
+}
+
+// Whether two corners are further apart than they were traced, but by under five allowances. The
+// later one may be moved, which can put it out of reach of a smaller seed that comes after it.
+fn has_fine_detail(traced: Mosaic) -> Bool {
+  corners = traced.flat_map(outline => copy outline)
+  corners.any(one => corners.any(other => 2e-9 < (one - other).length() < 2e-5))
+}
+
+fn plant_what_fits(traced: Mosaic) {
+  var sheet = numbered([])
+  for outline in traced {
+    _ = plant_gently(edit sheet, outline) catch reason {
+      expect reason is :too_fine | :overlapping(_)
+    }
+  }
+
+  audit(sheet)
+}
+
+test "a mosaic that's planted a cell at a time is joined as at the start" (draw: u32) {
+  set_time_limit(120s)
+  traced = traced_mosaic(draw)
+  if has_fine_detail(traced) { plant_what_fits(traced) } else { plant_a_mosaic(traced) }
+}
+
+test "so is one with a wall that's shorter than the allowance" {
+  plant_a_mosaic(traced_mosaic(904319))
+}
+
+test "a tip that's a few allowances short of a corner isn't dragged across another cell" {
+  plant_a_mosaic(traced_mosaic(2489944528))
+}
+
+test "detail that's about as fine as the allowance may spoil a fit, but never the tissue" {
+  traced = traced_mosaic(each(1947, 3622, 18627))
+  expect has_fine_detail(traced)
+  plant_what_fits(traced)
 }
 
 // On a small lattice, corners often land on walls and on each other.
