@@ -2,6 +2,7 @@
 
 ## Open questions
 - **Should `family.founder_count` count planted cells?** It does, as they're starting cells like the first ones. So after a planting, the starting cells may no longer be `0..founder_count`. The alternative is to leave it at the number of seeds that `Tissue.new` was given.
+- **May I mend `Tissue.new`, which can miss an overlap?** Take the seeds (5,3), (3,3), (3,1); then (3,1), (2,2), (2,1), (2,0); then (2,1), (3,2), (1,1), all turned by 2.0156278103740366 radians. The last two overlap, but it accepts them, and the first one's area goes from 2 to 3. It's left alone, since without planting every answer has to be as it was. `plant` refuses the third.
 
 ## Rules that must always hold
 1. Every interior wall belongs to exactly two cells, and every wall on the rim to one.

@@ -5,7 +5,7 @@ import random { Rng }
 import tissue { Point, Rules, Tissue, honeycomb }
 import vectors { vec2 }
 import ../core/exact
-import ./audit { audit, framed, grid, numbered, plant, rectangle, refusal, shape, small_l }
+import ./audit { audit, framed, grid, numbered, plant, rectangle, shape, small_l }
 import ./mosaics { Mosaic }
 
 // The numbers of walls in all, and on the rim.
@@ -194,33 +194,51 @@ test "detail that's about as fine as the allowance may spoil a fit, but never th
   plant_what_fits(traced)
 }
 
+// Makes a corner of each spot along a side, so that the exact model doesn't count a touch.
+fn with_every_spot(outline: [exact.Spot]) -> List<exact.Spot> {
+  var spots = List<exact.Spot>()
+  for at, (x, y) in outline {
+    next = outline[(at + 1) % outline.size]
+    (across, up) = (next.0 - x, next.1 - y)
+    count = across.gcd(up)
+    for i in 0..count { spots.push((x + across * i / count, y + up * i / count)) }
+  }
+
+  spots
+}
+
 // On a small lattice, corners often land on walls and on each other.
-test "a seed is planted just if it could have been given at the start" (draw: u32) {
-  set_time_limit(120s)
-  var rng = random.new(draw), sheet = numbered([]), planted = Mosaic()
+fn plant_on_a_lattice(draw: u32) {
+  var rng = random.new(draw), sheet = numbered([])
+  var planted = Mosaic(), models = List<List<exact.Spot>>()
   angle = if rng.chance(0.5) { 0.0 } else { tau * rng.float() }
   for _ in 0..60 {
     (left, bottom) = (rng.below(4), rng.below(4))
-    spots = exact.random_outline(edit rng, 3)
+    spots = exact.random_outline(edit rng, 3).map(((x, y)) => (left + x, bottom + y))
     if not exact.is_unfolded(spots) { continue }
-    outline = spots.map(((x, y)) => {
-      vec2(F64(left + x), F64(bottom + y)).rotate(vec2(angle.cos(), angle.sin()))
-    })
-
-    at_once = numbered(planted + [copy outline]) catch _ {
-      oldest = planted.find_where(other => refusal([copy other, copy outline]) is not none)
-        else panic("it overlaps one of them")
+    outline = spots.map(((x, y)) => vec2(F64(x), F64(y)).rotate(vec2(angle.cos(), angle.sin())))
+    model = with_every_spot(spots)
+    if models.find_where(other => exact.do_overlap(other, model)) is some(oldest) {
       expect plant(edit sheet, outline) fails :overlapping(named) and named == oldest
       continue
     }
 
     _ = plant_gently(edit sheet, outline)
     planted.push(outline)
+    models.push(model)
+    at_once = numbered(planted)
     expect neighbors(sheet) == neighbors(at_once) and wall_counts(sheet) == wall_counts(at_once)
   }
 
   audit(sheet)
 }
+
+test "a seed is planted just if it overlaps no cell, and is joined as at the start" (draw: u32) {
+  set_time_limit(120s)
+  plant_on_a_lattice(draw)
+}
+
+test "that includes an overlap that `Tissue.new` would mend away" { plant_on_a_lattice(1053058161) }
 
 // Two cells that have met, and are a hair apart.
 fn pressed_together(other: [Point], hair: F64) -> Tissue<Int> {
