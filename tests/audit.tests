@@ -6,6 +6,16 @@ import tissue { Amount, Point, Seed, Tissue, Wall }
 
 pub fn shape(corners: [(F64, F64)]) -> List<Point> { corners.map(((x, y)) => Point { x, y }) }
 
+pub fn whole(corners: [(Int, Int)]) -> List<Point> {
+  corners.map(((x, y)) => Point { x: F64(x), y: F64(y) })
+}
+
+// Counterclockwise, about the origin.
+pub fn turned(outline: [Point], degrees: F64) -> List<Point> {
+  angle = degrees.to_radians()
+  outline.map(point => point.rotate(Point { x: angle.cos(), y: angle.sin() }))
+}
+
 pub fn rectangle(x: F64, y: F64, width: F64, height: F64) -> List<Point> {
   shape([(x, y), (x + width, y), (x + width, y + height), (x, y + height)])
 }
