@@ -24,6 +24,19 @@ pub fn do_overlap(one: [Spot], other: [Spot]) -> Bool {
     or has_a_side_in(other, one)
 }
 
+// Makes a corner of each spot along a side, so that `do_overlap` doesn't count a touch.
+pub fn with_every_spot(outline: [Spot]) -> List<Spot> {
+  var spots = List<Spot>()
+  for at, (x, y) in outline {
+    next = outline[(at + 1) % outline.size]
+    (across, up) = (next.0 - x, next.1 - y)
+    count = across.gcd(up)
+    for i in 0..count { spots.push((x + across * i / count, y + up * i / count)) }
+  }
+
+  spots
+}
+
 // Whether every part of one unfolded outline is inside another, or on its edge.
 pub fn is_within(guest: [Spot], host: [Spot]) -> Bool {
   sides(guest).all(((a, b)) => {

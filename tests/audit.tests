@@ -126,7 +126,7 @@ fn straddles(wall: Wall, line: Wall) -> Bool {
   min(a, b) < -rounding and max(a, b) > rounding
 }
 
-fn is_inside(point: Point, outline: [Point]) -> Bool {
+pub fn is_inside(point: Point, outline: [Point]) -> Bool {
   var crossings = 0
   for i, a in outline {
     b = outline[(i + 1) % outline.size]
@@ -169,6 +169,15 @@ pub fn audit_frame(sheet: Tissue<Int>) {
 pub fn distance_to(point: Point, start: Point, end: Point) -> F64 {
   share = (point - start).dot(end - start) / (end - start).length_squared()
   (start.mix(end, share.clamp(0.0, 1.0)) - point).length()
+}
+
+pub fn distance_to_outline(point: Point, outline: [Point]) -> F64 {
+  var least = F64.infinity()
+  for i, start in outline {
+    least = min(least, distance_to(point, start, outline[(i + 1) % outline.size]))
+  }
+
+  least
 }
 
 fn audit_family(sheet: Tissue<Int>) {

@@ -1,8 +1,13 @@
 // Seeds that overlap at the start.
 
-import ./audit { numbered, turned, whole }
+import random { Rng }
+import tissue { Point }
+import vectors { vec2 }
+import ../core/exact { Spot }
+import ./audit { distance_to_outline, is_inside, numbered, turned, whole }
+import ./mosaics { trace }
 
-fn expect_overlap_at_any_angle(seeds: [List<(Int, Int)>], pair: (Size, Size)) {
+fn expect_overlap_at_any_angle(seeds: [List<Spot>], pair: (Size, Size)) {
   snap = each(none, 0.0, 1e-12, 0.001)
   for degrees in 0..360 {
     outlines = seeds.map(seed => turned(whole(seed), F64(degrees)))
@@ -37,4 +42,63 @@ test "seeds like those are joined if they fit" {
 
   expect sheet.cells().map(cell => cell.area) == [1.0, 0.5, 0.5]
   expect sheet.cells().map(cell => cell.neighbors.sorted()) == [[2], [2], [0, 1]]
+}
+
+fn lattice_seed(edit rng: Rng) -> List<Spot> {
+  (left, bottom) = (rng.below(3), rng.below(3))
+  loop {
+    spots = exact.random_outline(edit rng, 4).map(((x, y)) => (left + x, bottom + y))
+    if exact.is_unfolded(spots) { return spots }
+  }
+}
+
+fn share_an_area(one: [Spot], other: [Spot]) -> Bool {
+  exact.do_overlap(exact.with_every_spot(one), exact.with_every_spot(other))
+}
+
+// On a small lattice, corners and the middles of sides often land on other seeds' outlines.
+test "seeds are refused just if two overlap, and the two that are named do" (draw: u32) {
+  set_time_limit(120s)
+  var rng = random.new(draw), fitting = List<List<Spot>>()
+  for _ in 0..40 {
+    var seeds = fitting + [lattice_seed(edit rng)]
+    does_fit = not fitting.any(seed => share_an_area(seed, seeds[fitting.size]))
+    rng.shuffle(edit seeds)
+    degrees = if rng.chance(0.3) { 0.0 } else { 360.0 * rng.float() }
+    outlines = seeds.map(seed => trace(edit rng, turned(whole(seed), degrees), 0.0))
+    if does_fit {
+      expect numbered(outlines) succeeds
+      fitting = seeds
+    } else {
+      expect numbered(outlines) fails :overlapping(first, second)
+        and share_an_area(seeds[first], seeds[second])
+    }
+  }
+}
+
+// The farthest that any of some random points of one outline is inside another.
+fn sampled_depth(edit rng: Rng, guest: [Point], host: [Point]) -> F64 {
+  points = List.filled_by(300, _ => vec2(rng.float(), rng.float()) * 5.0)
+  common = points.filter(point => is_inside(point, guest) and is_inside(point, host))
+  common.map(point => distance_to_outline(point, host)).max() else 0.0
+}
+
+test "a seed that has any point three snaps inside another is said to overlap it" (draw: u32) {
+  set_time_limit(120s)
+  var rng = random.new(draw)
+  for _ in 0..20 {
+    host = whole(lattice_seed(edit rng))
+    guest = if rng.chance(0.3) {
+      trace(edit rng, host, 0.01)
+    } else {
+      whole(lattice_seed(edit rng))
+    }
+
+    snap = sampled_depth(edit rng, guest, host) / 3.0
+    if snap == 0.0 { continue }
+    degrees = 360.0 * rng.float()
+    pair = [turned(guest, degrees), turned(host, degrees)]
+    expect numbered(pair, snap) fails :overlapping(0, 1)
+    expect numbered(pair.reversed(), snap) fails :overlapping(0, 1)
+  }
 }

@@ -194,19 +194,6 @@ test "detail that's about as fine as the allowance may spoil a fit, but never th
   plant_what_fits(traced)
 }
 
-// Makes a corner of each spot along a side, so that the exact model doesn't count a touch.
-fn with_every_spot(outline: [exact.Spot]) -> List<exact.Spot> {
-  var spots = List<exact.Spot>()
-  for at, (x, y) in outline {
-    next = outline[(at + 1) % outline.size]
-    (across, up) = (next.0 - x, next.1 - y)
-    count = across.gcd(up)
-    for i in 0..count { spots.push((x + across * i / count, y + up * i / count)) }
-  }
-
-  spots
-}
-
 // On a small lattice, corners often land on walls and on each other.
 fn plant_on_a_lattice(draw: u32) {
   var rng = random.new(draw), sheet = numbered([])
@@ -217,7 +204,7 @@ fn plant_on_a_lattice(draw: u32) {
     spots = exact.random_outline(edit rng, 3).map(((x, y)) => (left + x, bottom + y))
     if not exact.is_unfolded(spots) { continue }
     outline = spots.map(((x, y)) => vec2(F64(x), F64(y)).rotate(vec2(angle.cos(), angle.sin())))
-    model = with_every_spot(spots)
+    model = exact.with_every_spot(spots)
     if models.find_where(other => exact.do_overlap(other, model)) is some(oldest) {
       expect plant(edit sheet, outline) fails :overlapping(named) and named == oldest
       continue
