@@ -2,7 +2,6 @@
 
 ## Open questions
 - **Should `family.founder_count` count planted cells?** It does, as they're starting cells like the first ones. So after a planting, the starting cells may no longer be `0..founder_count`. The alternative is to leave it at the number of seeds that `Tissue.new` was given.
-- **May I mend `Tissue.new`, which can miss an overlap?** Take the seeds (5,3), (3,3), (3,1); then (3,1), (2,2), (2,1), (2,0); then (2,1), (3,2), (1,1), all turned by 2.0156278103740366 radians. The last two overlap, but it accepts them, and the first one's area goes from 2 to 3. It's left alone, since without planting every answer has to be as it was. `plant` refuses the third.
 
 ## Rules that must always hold
 1. Every interior wall belongs to exactly two cells, and every wall on the rim to one.
@@ -19,6 +18,7 @@
 12. A frame that's refused, or a swap that it declines, leaves the tissue as it was. Setting, replacing or removing a frame changes no cell.
 13. Planting moves no corner, and changes no other cell's target, data or ancestry. A cell that it touches may gain corners.
 14. A seed that's refused leaves the tissue as it was, and uses up no number.
+15. Seeds that overlap by over three snaps are refused, in any order and at any angle. They're refused as overlapping, unless one is already at fault by itself.
 
 ## Other rules
 - Parts of the rim that meet stop there, and don't fuse. A corner that runs into another cell's wall is declined, and doesn't trade neighbors there. A cell that's wrapped around a sharp dent of the frame stays jammed, and isn't cut.

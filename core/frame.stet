@@ -2,6 +2,7 @@
 
 import ./nearby { Bounds }
 import ./polygon { Point, after, before }
+import ./stretches { Stretch }
 
 // The allowance for rounding, as a share of the frame's length.
 const allowed_share = 1e-7
@@ -44,7 +45,6 @@ pub fn Frame.around(outline: [Point]) -> Frame? {
   if not polygon.is_sound(outline) { return none }
   bounds = Bounds.around(outline)
   length = bounds.longer_side()
-  farthest = max(bounds.low.max_abs_component(), bounds.high.max_abs_component())
   sides = sides_of(polygon.counterclockwise(copy outline), 16.0 * F64.epsilon() * length)
   var runs = List<Run>()
   add_runs(edit runs, sides, 0, sides.size)
@@ -52,7 +52,7 @@ pub fn Frame.around(outline: [Point]) -> Frame? {
     outline: copy outline,
     sides,
     allowance: allowed_share * length,
-    rounding: 8.0 * F64.epsilon() * farthest,
+    rounding: 8.0 * F64.epsilon() * bounds.farthest(),
     runs,
     columns: 3 * sides.size.isqrt(),
     is_inland: [],
@@ -186,7 +186,7 @@ fn Frame.holds_among(self, near: [Size], start: Point, end: Point) -> Bool {
 // its length.
 fn Frame.loose_middles(self, near: [Size], margin: F64, start: Point, end: Point) -> List<F64> {
   reach = Bounds.between(start, end).widened(2.0 * margin)
-  var touching = List<(F64, F64)>()
+  var touching = List<Stretch>()
   for at in near {
     side = @sides[at]
     if not Bounds.between(side.start, side.end).touches(reach) { continue }
@@ -195,36 +195,20 @@ fn Frame.loose_middles(self, near: [Size], margin: F64, start: Point, end: Point
     touching.push(stretch)
   }
 
-  touching.sort_by(((from, _)) => from)
-  var middles = List<F64>(), reached = 0.0
-  for (from, to) in touching {
-    if from > reached { middles.push((reached + from) / 2.0) }
-    reached = max(reached, to)
-  }
-
-  if reached < 1.0 { middles.push((reached + 1.0) / 2.0) }
-  middles
+  stretches.middles_between(touching)
 }
 
 // The stretch of a wall that's in the box that goes `margin` past this side, in each direction.
-fn Side.stretch_within(self, margin: F64, start: Point, end: Point) -> (F64, F64)? {
-  across = try shares_between(@height_of(start), @height_of(end), -margin, margin)
-  along = try shares_between(
+fn Side.stretch_within(self, margin: F64, start: Point, end: Point) -> Stretch? {
+  across = try stretches.between(@height_of(start), @height_of(end), -margin, margin)
+  along = try stretches.between(
     @direction.dot(start - @start),
     @direction.dot(end - @start),
     -margin,
     @direction.dot(@end - @start) + margin,
   )
 
-  (from, to) = (max(across.0, along.0), min(across.1, along.1))
-  if from <= to { (from, to) } else { none }
-}
-
-// The first and last shares of the way from `start` to `end` that are between `low` and `high`.
-fn shares_between(start: F64, end: F64, low: F64, high: F64) -> (F64, F64)? {
-  if (start < low and end < low) or (start > high and end > high) { return none }
-  if start == end { return (0.0, 1.0) }
-  ((start.clamp(low, high) - start) / (end - start), (end.clamp(low, high) - start) / (end - start))
+  stretches.common(across, along)
 }
 
 // Whether base + offset, which touches no side, is inside. The sum isn't worked out, since far from

@@ -24,6 +24,9 @@ pub spec fn Bounds.is_proper(self) -> Bool {
 
 pub fn Bounds.longer_side(self) -> F64 { (@high - @low).max_abs_component() }
 
+// The size of its largest coordinate, which says how coarse floats are here.
+pub fn Bounds.farthest(self) -> F64 { max(@low.max_abs_component(), @high.max_abs_component()) }
+
 pub fn Bounds.widened(self, margin: F64) -> Bounds {
   Bounds { low: @low - vec2(margin, margin), high: @high + vec2(margin, margin) }
 }

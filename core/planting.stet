@@ -1,12 +1,13 @@
 // Adds a seed to a sheet that already has cells.
 
 import ../family { CellId }
+import ./clearance { overlap_deeply }
 import ./grafting
 import ./nearby { Bounds }
 import ./patch
-import ./polygon { Point, after }
+import ./polygon { Point }
 import ./sheet { Sheet }
-import ./weld { default_snap, is_deep_in }
+import ./weld { default_snap }
 
 // Why a seed wasn't planted. The tissue is as it was.
 pub type BadPlanting = not_simple | overlapping(CellId) | outside_frame | too_fine
@@ -47,8 +48,11 @@ pub fn plant(edit sheet: Sheet, cell: CellId, outline: [Point]) fails BadPlantin
   snap = default_snap * smallest
 
   seed = untangled(outline, snap) else fail :not_simple
+
+  // The sheet would refuse any overlap, but it might blame a cell that the seed only touches.
   for other in near {
-    if overlap_deeply(seed, sheet.outline(other), snap) { fail :overlapping(other) }
+    host = sheet.outline(other)
+    if polygon.overlap(seed, host) and overlap_deeply(seed, host, snap) { fail :overlapping(other) }
   }
 
   // Joining may bring a corner back inside.
@@ -67,54 +71,4 @@ fn untangled(outline: [Point], snap: F64) -> List<Point>? {
   if polygon.is_sound(outline) { return polygon.counterclockwise(copy outline) }
   alone = weld.weld([copy outline], snap) catch _ { return none }
   alone.outline(0)
-}
-
-// Whether two simple outlines overlap by more than `depth`. The sheet would refuse any overlap, but
-// it might blame a cell that the seed only touches.
-fn overlap_deeply(seed: [Point], other: [Point], depth: F64) -> Bool {
-  polygon.overlap(seed, other)
-    and (runs_through(seed, other, depth)
-      or runs_through(other, seed, depth)
-      or share_an_inside(other, seed, depth))
-}
-
-// Whether a corner of one outline is deep in another, or the middle of any piece that the other
-// cuts its sides into.
-fn runs_through(guest: [Point], host: [Point], depth: F64) -> Bool {
-  for at, start in guest {
-    end = after(guest, at)
-    if is_deep_in(start, host, depth) { return true }
-    cuts = ([0.0, 1.0] + crossings(start, end, host)).sorted_by(share => share)
-    for i in 1..cuts.size {
-      if is_deep_in(start.mix(end, (cuts[i - 1] + cuts[i]) / 2.0), host, depth) { return true }
-    }
-  }
-
-  false
-}
-
-// Where a side crosses the lines of an outline's sides, as shares of its length.
-fn crossings(start: Point, end: Point, outline: [Point]) -> List<F64> {
-  reach = Bounds.between(start, end)
-  var shares = List<F64>()
-  for at, a in outline {
-    b = after(outline, at)
-    if not Bounds.between(a, b).touches(reach) { continue }
-    (from, to) = ((b - a).cross(start - a), (b - a).cross(end - a))
-    if (from < 0.0) != (to < 0.0) { shares.push(from / (from - to)) }
-  }
-
-  shares
-}
-
-// Two copies of an outline don't run through each other, so this tries a point inside each side.
-fn share_an_inside(one: [Point], other: [Point], depth: F64) -> Bool {
-  inset = polygon.mean_width(one) / 4.0
-  for at, start in one {
-    end = after(one, at)
-    point = start.mix(end, 0.5) + (end - start).perpendicular().normalize_or_zero() * inset
-    if is_deep_in(point, one, depth) and is_deep_in(point, other, depth) { return true }
-  }
-
-  false
 }

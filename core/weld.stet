@@ -1,5 +1,6 @@
 // Joins separate polygons into one sheet.
 
+import ./clearance { overlap_deeply }
 import ./draft { Draft, SeedId }
 import ./gathering { gather }
 import ./mending { is_past_mending, mend, search_range }
@@ -92,33 +93,11 @@ pub fn weld(outlines: [List<Point>], snap: F64?) -> Sheet fails BadSeed {
 fn refuse_deep_overlaps(outlines: [List<Point>], near: [List<SeedId>], depth: F64) fails BadSeed {
   for seed, others in near {
     for other in others {
-      (one, two) = (outlines[seed], outlines[other])
-      if other < seed and (pokes_into(one, two, depth) or pokes_into(two, one, depth)) {
+      if other < seed and overlap_deeply(outlines[seed], outlines[other], depth) {
         fail :overlapping(other, seed)
       }
     }
   }
-}
-
-// Whether a corner of one outline, or the middle of a side, is more than `depth` inside another.
-fn pokes_into(guest: [Point], host: [Point], depth: F64) -> Bool {
-  inside = Bounds.around(host).widened(-depth)
-  for at, corner in guest {
-    for point in [corner, corner.mix(after(guest, at), 0.5)] {
-      if inside.has(point) and is_deep_in(point, host, depth) { return true }
-    }
-  }
-
-  false
-}
-
-pub fn is_deep_in(point: Point, outline: [Point], depth: F64) -> Bool {
-  if not polygon.encloses(outline, point) { return false }
-
-  // The middle of a shared side is rounded to one side of it, which mustn't count at any depth.
-  bounds = Bounds.around(outline)
-  farthest = max(bounds.low.max_abs_component(), bounds.high.max_abs_component())
-  sides_within(outline, point, depth + 16.0 * F64.epsilon() * farthest) == 0
 }
 
 // A seed's ring, without any thin parts that have closed up.
@@ -155,10 +134,7 @@ fn overlap_refusal(
   second: SeedId,
   snap: F64,
 ) -> BadSeed {
-  (one, two) = (outlines[first], outlines[second])
-  is_real = pokes_into(one, two, snap)
-    or pokes_into(two, one, snap)
-    or is_deep_in(polygon.center(one), two, snap)
+  is_real = overlap_deeply(outlines[first], outlines[second], snap)
   corners = draft.rings[first] + draft.rings[second]
   dragged = corners.filter(corner => draft.drift(corner) > snap / 2.0)
   involved = dragged.flat_map(corner => copy draft.seeds_at[corner])
@@ -172,13 +148,13 @@ fn overlap_refusal(
 
 fn touches_itself(outline: [Point]) -> Bool {
   corners = polygon.counterclockwise(copy outline)
-  corners.any(point => sides_within(corners, point, 0.0) > 2)
+  corners.any(point => sides_through(corners, point) > 2)
 }
 
-fn sides_within(outline: [Point], point: Point, distance: F64) -> Int {
+fn sides_through(outline: [Point], point: Point) -> Int {
   var count = 0
   for at, start in outline {
-    if polygon.distance_to_segment(point, start, after(outline, at)) <= distance { count += 1 }
+    if polygon.distance_to_segment(point, start, after(outline, at)) == 0.0 { count += 1 }
   }
 
   count

@@ -1,0 +1,29 @@
+// Parts of a straight line, measured in shares of its length.
+
+// Where it begins and ends, from 0 to 1.
+pub type Stretch = (F64, F64)
+
+// Where a measure that goes steadily from `start` to `end` is between `low` and `high`.
+pub fn between(start: F64, end: F64, low: F64, high: F64) -> Stretch? {
+  if (start < low and end < low) or (start > high and end > high) { return none }
+  if start == end { return (0.0, 1.0) }
+  ((start.clamp(low, high) - start) / (end - start), (end.clamp(low, high) - start) / (end - start))
+}
+
+pub fn common(one: Stretch, other: Stretch) -> Stretch? {
+  (from, to) = (max(one.0, other.0), min(one.1, other.1))
+  if from <= to { (from, to) } else { none }
+}
+
+// The middle of each part of the line that none of these covers.
+pub fn middles_between(take covered: List<Stretch>) -> List<F64> {
+  covered.sort_by(((from, _)) => from)
+  var middles = List<F64>(), reached = 0.0
+  for (from, to) in covered {
+    if from > reached { middles.push((reached + from) / 2.0) }
+    reached = max(reached, to)
+  }
+
+  if reached < 1.0 { middles.push((reached + 1.0) / 2.0) }
+  middles
+}
