@@ -173,13 +173,14 @@ fn Sheet.blame_overlaps(
   claim every other in 0..@rings.size { @is_apart_or_blamed(cell, other, moved, blamed.keys()) }
 
   ring = @rings[cell]
-  near = index.near(Bounds.around(outline_of(ring, moved)))
+  boxed = Boxed.of(outline_of(ring, moved))
+  near = index.near(boxed.bounds)
   prove every other, far in @rings { near.has(other) or are_apart(ring, far, moved) }
   for at, other in near {
     invariant every corner in old blamed { blamed.has(corner) }
     invariant every each in near[..at] { @is_apart_or_blamed(cell, each, moved, blamed.keys()) }
 
-    if other != cell and clash(ring, @rings[other], moved) {
+    if other != cell and clash(ring, boxed, @rings[other], moved) {
       culprits = @culprits(ring, @rings[other], moved)
       blamed.extend(culprits)
       prove blamed.keys().has(culprits[0])

@@ -2,13 +2,24 @@
 
 part of sheet
 
-// Whether two cells overlap, or touch anywhere but at corners and walls that they share.
-fn clash(first: [Corner], second: [Corner], points: [Point]) -> Bool {
+// Whether two cells overlap, or touch anywhere but at corners and walls that they share. The caller
+// boxes the first one's outline, once for all of the cells near it.
+fn clash(first: [Corner], one: Boxed, second: [Corner], points: [Point]) -> Bool {
+  proved require is_unfolded(first, points) and is_unfolded(second, points)
+  proved require identical(one.corners, first.map(corner => points[corner]))
+  proved require identical(one, Boxed.of(one.corners))
   claim result or are_apart(first, second, points)
 
-  (one, other) = (outline_of(first, points), outline_of(second, points))
-  if not Bounds.around(one).touches(Bounds.around(other)) { return false }
-  polygon.overlap(one, other) or first.any(a => second.any(b => a != b and points[a] == points[b]))
+  other = outline_of(second, points)
+  area = Bounds.around(other)
+  if not one.bounds.touches(area) { return false }
+  if one.overlaps(other) { return true }
+
+  prove not polygon.overlap(one.corners, other)
+  prove every corner in second { area.has(points[corner]) }
+  near = one.sides_near(area)
+  prove every at, corner in first { near.has(at) or not area.has(points[corner]) }
+  near.any(at => second.any(corner => corner != first[at] and points[corner] == points[first[at]]))
 }
 
 // Whether two cells pass the overlap check, which may be given them in either order.

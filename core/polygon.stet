@@ -3,8 +3,11 @@
 // The yes-or-no questions are answered exactly, since answers that were rounded could contradict
 // each other, and let a fold through.
 
+part boxed
+
 import math
 import vectors { Vec2 }
+import ./nearby { Bounds }
 
 pub type Point = Vec2<F64>
 
@@ -147,13 +150,10 @@ fn is_convex(outline: [Point]) -> Bool {
 }
 
 fn is_untangled(outline: [Point]) -> Bool {
+  if meets_itself(outline) { return false }
+
   var leftmost = 0
   for i, point in outline {
-    for j in 0..i {
-      if point == outline[j] { return false }
-      if segments_cross(point, after(outline, i), outline[j], outline[j + 1]) { return false }
-    }
-
     best = outline[leftmost]
     if point.x < best.x or (point.x == best.x and point.y < best.y) { leftmost = i }
   }
@@ -161,27 +161,7 @@ fn is_untangled(outline: [Point]) -> Bool {
   turn(before(outline, leftmost), outline[leftmost], after(outline, leftmost)) == :left
 }
 
-// Whether two simple outlines have anything in common besides whole sides and corners.
-pub fn overlap(first: [Point], second: [Point]) -> Bool {
-  var low = second[0], high = second[0]
-  for point in second { (low, high) = (low.min(point), high.max(point)) }
-
-  var share_a_corner = false
-  for i, a in first {
-    b = after(first, i)
-    if are_apart(a.x, b.x, low.x, high.x) | are_apart(a.y, b.y, low.y, high.y) { continue }
-    for j, c in second {
-      d = after(second, j)
-      if segments_cross(a, b, c, d) { return true }
-      if a == c {
-        if leads_inside(first, i, d) or leads_inside(second, j, b) { return true }
-        share_a_corner = true
-      }
-    }
-  }
-
-  not share_a_corner and (encloses(first, second[0]) or encloses(second, first[0]))
-}
+pub fn overlap(first: [Point], second: [Point]) -> Bool { Boxed.of(copy first).overlaps(second) }
 
 // Whether a side that leaves the corner `at` for `goal` starts with the outline's inside on its
 // left.
@@ -202,13 +182,15 @@ fn leads_inside(outline: [Point], at: Int, goal: Point) -> Bool {
 pub fn encloses(outline: [Point], point: Point) -> Bool {
   var is_inside = false
   for i, a in outline {
-    b = after(outline, i)
-    if (a.y > point.y) != (b.y > point.y) and (turn(a, b, point) == :left) == (b.y > a.y) {
-      is_inside = not is_inside
-    }
+    if passes_right_of(a, after(outline, i), point) { is_inside = not is_inside }
   }
 
   is_inside
+}
+
+// Whether the side ab crosses a ray that goes right from the point.
+fn passes_right_of(a: Point, b: Point, point: Point) -> Bool {
+  (a.y > point.y) != (b.y > point.y) and (turn(a, b, point) == :left) == (b.y > a.y)
 }
 
 // Whether an outline, just as it was given, goes around some area without meeting itself.

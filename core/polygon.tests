@@ -161,3 +161,30 @@ test "the overlap check agrees with an exact model, on dented outlines too" {
 
   expect apart > 1000
 }
+
+// The same shape, with enough corners for several boxes, starting from any of them.
+fn finely_cut(edit rng: random.Rng, outline: [exact.Spot]) -> List<exact.Spot> {
+  spots = exact.with_every_spot(outline.map(((x, y)) => (13 * x, 13 * y)))
+  first = rng.below(spots.size + 1)
+  spots[first..] + spots[..first]
+}
+
+test "both checks agree with the model on outlines of many corners" (draw: u32) {
+  var rng = random.new(draw), sound = List<List<exact.Spot>>()
+  while sound.size < 3 {
+    outline = finely_cut(edit rng, exact.random_outline(edit rng, 4))
+    expect is_simple(shape(outline)) == exact.is_unfolded(outline)
+    if exact.is_unfolded(outline) { sound.push(outline) }
+  }
+
+  for _ in 0..10 {
+    (x, y) = (rng.below(40), rng.below(40))
+    sound.push([(x, y), (x + 1, y), (x, y + 1)])
+  }
+
+  for other in sound {
+    expected = exact.do_overlap(sound[0], other)
+    expect overlap(shape(sound[0]), shape(other)) == expected
+    expect overlap(shape(other), shape(sound[0])) == expected
+  }
+}

@@ -6,7 +6,7 @@ part framing, moving, overlaps
 import ../family { CellId }
 import ./frame { Frame }
 import ./nearby { Bounds, Index }
-import ./polygon { Point, after, before, is_simple }
+import ./polygon { Boxed, Point, after, before, is_simple }
 
 // A position in `points`.
 pub type Corner = Size
@@ -74,10 +74,26 @@ pub spec fn has_wall(ring: [Corner], start: Int, end: Int) -> Bool {
   any at in 0..ring.size { ring[at] == start and after(ring, at) == end }
 }
 
-pub fn has_no_repeats(ring: [Corner]) -> Bool {
+pub spec fn has_no_repeats(ring: [Corner]) -> Bool {
   every i in 0..ring.size {
     every j in 0..i { ring[i] != ring[j] }
   }
+}
+
+fn has_a_repeat(ring: [Corner]) -> Bool {
+  claim result == not has_no_repeats(ring)
+
+  var seen = Set<Corner>()
+  for at, corner in ring {
+    invariant every other: Corner {
+      seen.has(other) == any i in 0..at { ring[i] == other }
+    }
+
+    if seen.has(corner) { return true }
+    seen.add(corner)
+  }
+
+  false
 }
 
 // Whether each of a cell's corners has its wedge.
@@ -402,19 +418,19 @@ pub fn Sheet.place(edit self, cell: CellId, ring: [Corner]) fails Misfit {
   // The geometry would also catch a repeated corner or a wall that's taken, but the claims about
   // walls shouldn't rest on floats.
   outline = outline_of(ring, @points)
-  if not has_no_repeats(ring) or not is_simple(outline) { fail :folded }
+  if has_a_repeat(ring) or not is_simple(outline) { fail :folded }
   if not @is_in_frame(outline) { fail :outside }
   if @owner_of_a_wall(ring) is some(other) { fail :overlaps(other) }
 
   edit index = @index else panic("no move is under way")
-  bounds = Bounds.around(outline)
-  near = index.near(bounds)
+  boxed = Boxed.of(outline)
+  near = index.near(boxed.bounds)
   for at, other in near {
     invariant every checked in near[..at] {
       checked < @rings.size and are_apart(ring, @rings[checked], @points)
     }
 
-    if clash(ring, @rings[other], @points) { fail :overlaps(other) }
+    if clash(ring, boxed, @rings[other], @points) { fail :overlaps(other) }
   }
 
   for at, corner in ring {
@@ -439,7 +455,7 @@ pub fn Sheet.place(edit self, cell: CellId, ring: [Corner]) fails Misfit {
   }
 
   @rings[cell] = copy ring
-  index.put(cell, bounds)
+  index.put(cell, boxed.bounds)
 }
 
 // A cell that's already on the inner side of one of a ring's walls.

@@ -49,9 +49,9 @@ test "checking only the rim keeps every pair of cells apart" {
     goals = sheet.points.map(p => p + Point { x: F64(rng.below(5) - 2), y: F64(rng.below(3) - 1) })
     _ = sheet.move_corners(goals)
     for cell in sheet.cells() {
-      expect sheet.cells().all(
-        other => other <= cell or not clash(sheet.rings[cell], sheet.rings[other], sheet.points)
-      )
+      (ring, boxed) = (sheet.rings[cell], Boxed.of(sheet.outline(cell)))
+      expect sheet.cells()
+        .all(other => other <= cell or not clash(ring, boxed, sheet.rings[other], sheet.points))
     }
   }
 }
