@@ -1,27 +1,30 @@
 // Finds places that are clear of an outline, which means more than some distance from all of its
 // sides. It searches whole lines, since any few points that were tried could all happen to miss.
+//
+// Every outline here is counterclockwise, and has no side of length 0.
 
 import ./nearby { Bounds }
-import ./polygon { Point, after, distance_to_segment, encloses }
+import ./polygon { Boxed, Point, distance_to_segment }
 import ./stretches { Stretch }
 
 type Line = (Point, Point)
 
 // Whether some point of either outline, or of what it goes around, is more than `depth` inside the
 // other. The only point that can be missed is one that's on neither, and under 1.5 times as deep.
-pub fn overlap_deeply(one: [Point], other: [Point], depth: F64) -> Bool {
+pub fn overlap_deeply(one: Boxed, other: Boxed, depth: F64) -> Bool {
   not are_plainly_apart(one, other, depth)
     and (reaches_into(one, other, depth) or reaches_into(other, one, depth))
 }
 
 // A shortcut for most neighbors, which lie either side of the line of the wall between them.
-fn are_plainly_apart(one: [Point], other: [Point], depth: F64) -> Bool {
-  area = Bounds.around(other)
-  if not Bounds.around(one).touches(area) { return true }
-  (sides, middle) = (sides_near(one, area), area.low.mix(area.high, 0.5))
+fn are_plainly_apart(one: Boxed, other: Boxed, depth: F64) -> Bool {
+  if not one.bounds.touches(other.bounds) { return true }
+  middle = other.bounds.low.mix(other.bounds.high, 0.5)
+  sides = one.sides_near(other.bounds).map(at => one.side(at))
   (start, end) = sides.min_by(((a, b)) => distance_to_segment(middle, a, b)) else return false
   direction = (end - start).normalize() else return false
-  (first, second) = (heights(one, start, direction), heights(other, start, direction))
+  first = heights(one.corners, start, direction)
+  second = heights(other.corners, start, direction)
   min(first.1 - second.0, second.1 - first.0) <= depth
 }
 
@@ -36,76 +39,78 @@ fn heights(points: [Point], start: Point, direction: Point) -> (F64, F64) {
   (least, most)
 }
 
-fn reaches_into(guest: [Point], host: [Point], depth: F64) -> Bool {
-  (area, host_area) = (Bounds.around(guest), Bounds.around(host))
-
+fn reaches_into(guest: Boxed, host: Boxed, depth: F64) -> Bool {
   // A point of a shared side is rounded to one side of it, which mustn't count at any depth.
-  rounding = 16.0 * F64.epsilon() * max(area.farthest(), host_area.farthest())
+  rounding = 16.0 * F64.epsilon() * max(guest.bounds.farthest(), host.bounds.farthest())
   clearance = depth + rounding
-  sides = sides_near(host, area.widened(clearance))
+  inside = host.bounds.widened(-depth)
 
   // A deep part of the host either has the guest's outline through it, or is all inside the guest.
-  has_clear_point(sides_near(guest, host_area), sides, clearance, point => encloses(host, point))
-    or has_clear_point(
-      sides_near(offset(host, 1.01 * clearance + rounding), area),
-      sides,
-      clearance,
-      point => encloses(guest, point) and encloses(host, point),
-    )
-}
-
-// A path that keeps this far inside each side of an outline, and is squared off around its corners.
-// It may cross itself and the outline, but it meets every part that's √2 times as deep somewhere.
-fn offset(outline: [Point], distance: F64) -> List<Point> {
-  corners = polygon.counterclockwise(copy outline)
-  var path = List<Point>()
-  path.reserve(2 * corners.size)
-  for at, start in corners {
-    end = after(corners, at)
-    along = (end - start).normalize_or_zero() * distance
-    path.extend([start - along + along.perpendicular(), end + along + along.perpendicular()])
+  for at in guest.sides_near(inside) {
+    points = clear_points(guest.side(at), host, clearance)
+    if points.any(point => host.encloses(point)) { return true }
   }
 
-  path
-}
-
-fn sides_near(outline: [Point], area: Bounds) -> List<Line> {
-  var sides = List<Line>()
-  for at, start in outline {
-    end = after(outline, at)
-    if Bounds.between(start, end).touches(area) { sides.push((start, end)) }
-  }
-
-  sides
-}
-
-// A stretch of a line that's clear of the sides crosses none, so just its middle is tried.
-fn has_clear_point(
-  lines: [Line],
-  sides: [Line],
-  clearance: F64,
-  is_wanted: fn(Point) -> Bool,
-) -> Bool {
-  lines.any(line => {
-    clear_middles(line, sides, clearance).any(share => is_wanted(line.0.mix(line.1, share)))
+  fence(host, clearance + rounding, guest.bounds).any(line => {
+    may_cross = not guest.sides_near(Bounds.between(line.0, line.1)).is_empty()
+    if not may_cross and not guest.encloses(line.0) { return false }
+    clear_points(line, host, clearance).any(point => guest.encloses(point) and host.encloses(point))
   })
 }
 
-fn clear_middles(line: Line, sides: [Line], clearance: F64) -> List<F64> {
-  reach = Bounds.between(line.0, line.1).widened(clearance)
-  var close = List<Stretch>()
-  for side in sides {
-    if not Bounds.between(side.0, side.1).touches(reach) { continue }
+// Lines that run just over `inset` inside an outline, or outside if that's negative, and are
+// squared off around its corners. They meet each clear part that's anywhere 1.5 times as far from
+// the outline. Those that miss the area are left out.
+fn fence(outline: Boxed, inset: F64, area: Bounds) -> List<Line> {
+  var lines = List<Line>()
+  for at in outline.sides_near(area.widened(1.5 * inset.abs())) {
+    line = shifted(outline.side(at), 1.01 * inset)
+    next = shifted(outline.side((at + 1) % outline.corners.size), 1.01 * inset)
+    lines.push(line)
 
+    // At a gentler corner, the two already cross.
+    if (line.1 - line.0).dot(next.1 - next.0) < 0.0 { lines.push((line.1, next.0)) }
+  }
+
+  lines.retain(((start, end)) => Bounds.between(start, end).touches(area))
+  lines
+}
+
+// Moves a side to its left, and makes it as much longer at each end.
+fn shifted(side: Line, distance: F64) -> Line {
+  direction = (side.1 - side.0).normalize_or_zero()
+  (across, along) = (direction.perpendicular() * distance, direction * distance.abs())
+  (side.0 + across - along, side.1 + across + along)
+}
+
+// A stretch of a line that's clear of an outline doesn't cross it, so its middle can stand for it.
+fn clear_points(line: Line, outline: Boxed, clearance: F64) -> List<Point> {
+  shares = stretches.middles_between(close_stretches(line, outline, clearance))
+  shares.map(share => line.0.mix(line.1, share))
+}
+
+fn close_stretches(line: Line, outline: Boxed, distance: F64) -> List<Stretch> {
+  near = outline.sides_near(Bounds.between(line.0, line.1).widened(distance))
+
+  // A shortcut for finely drawn outlines.
+  if near.any(at => is_all_within(line, outline.corners[at], distance)) { return [(0.0, 1.0)] }
+
+  var close = List<Stretch>()
+  for at in near {
     // A side's end is the start of the next.
-    for found in [stretch_beside(line, side, clearance), stretch_near(line, side.0, clearance)] {
+    side = outline.side(at)
+    for found in [stretch_beside(line, side, distance), stretch_near(line, side.0, distance)] {
       stretch = found else continue
-      if stretch == (0.0, 1.0) { return [] }
+      if stretch == (0.0, 1.0) { return [stretch] }
       close.push(stretch)
     }
   }
 
-  stretches.middles_between(close)
+  close
+}
+
+fn is_all_within(line: Line, point: Point, distance: F64) -> Bool {
+  max((line.0 - point).length_squared(), (line.1 - point).length_squared()) < distance * distance
 }
 
 // The stretch of a line that's within `distance` of a side, and not off either of its ends.

@@ -5,7 +5,7 @@ import ./clearance { overlap_deeply }
 import ./grafting
 import ./nearby { Bounds }
 import ./patch
-import ./polygon { Point }
+import ./polygon { Boxed, Point }
 import ./sheet { Sheet }
 import ./weld { default_snap }
 
@@ -50,9 +50,12 @@ pub fn plant(edit sheet: Sheet, cell: CellId, outline: [Point]) fails BadPlantin
   seed = untangled(outline, snap) else fail :not_simple
 
   // The sheet would refuse any overlap, but it might blame a cell that the seed only touches.
+  boxed = Boxed.of(seed)
   for other in near {
     host = sheet.outline(other)
-    if polygon.overlap(seed, host) and overlap_deeply(seed, host, snap) { fail :overlapping(other) }
+    if boxed.overlaps(host) and overlap_deeply(boxed, Boxed.of(host), snap) {
+      fail :overlapping(other)
+    }
   }
 
   // Joining may bring a corner back inside.

@@ -5,7 +5,7 @@ import ./draft { Draft, SeedId }
 import ./gathering { gather }
 import ./mending { is_past_mending, mend, search_range }
 import ./nearby { Bounds, Index }
-import ./polygon { Point, after }
+import ./polygon { Boxed, Point, after }
 import ./sheet { Corner, Ring, Sheet }
 import ./trimming { loses_too_much }
 import ../family { CellId }
@@ -56,7 +56,8 @@ pub fn weld(outlines: [List<Point>], snap: F64?) -> Sheet fails BadSeed {
     if is_past_mending(draft, seed, reach) { fail refusal(seed, outline, is_twisted: true) }
   }
 
-  refuse_deep_overlaps(outlines, near, 2.0 * reach)
+  drawn = outlines.map(outline => Boxed.of(polygon.counterclockwise(copy outline)))
+  refuse_deep_overlaps(drawn, near, 2.0 * reach)
   gather(edit draft, near, reach)
   mend(edit draft, near, reach)
 
@@ -75,7 +76,7 @@ pub fn weld(outlines: [List<Point>], snap: F64?) -> Sheet fails BadSeed {
     sheet.place(seed, ring) catch misfit {
       match misfit {
         :folded => fail refusal(seed, outlines[seed], is_twisted: true)
-        :overlaps(other) => fail overlap_refusal(draft, outlines, other, seed, reach)
+        :overlaps(other) => fail overlap_refusal(draft, drawn, other, seed, reach)
         :outside => panic("a new sheet has no frame")
       }
     }
@@ -90,10 +91,10 @@ pub fn weld(outlines: [List<Point>], snap: F64?) -> Sheet fails BadSeed {
 }
 
 // Mending could hide a deep overlap a little at a time, or spread it to innocent seeds.
-fn refuse_deep_overlaps(outlines: [List<Point>], near: [List<SeedId>], depth: F64) fails BadSeed {
+fn refuse_deep_overlaps(drawn: [Boxed], near: [List<SeedId>], depth: F64) fails BadSeed {
   for seed, others in near {
     for other in others {
-      if other < seed and overlap_deeply(outlines[seed], outlines[other], depth) {
+      if other < seed and overlap_deeply(drawn[seed], drawn[other], depth) {
         fail :overlapping(other, seed)
       }
     }
@@ -129,17 +130,18 @@ fn refusal(seed: SeedId, outline: [Point], is_twisted: Bool) -> BadSeed {
 // was too thin to trace, and the snap is too large for the thinnest seed there.
 fn overlap_refusal(
   draft: Draft,
-  outlines: [List<Point>],
+  drawn: [Boxed],
   first: SeedId,
   second: SeedId,
   snap: F64,
 ) -> BadSeed {
-  is_real = overlap_deeply(outlines[first], outlines[second], snap)
+  is_real = overlap_deeply(drawn[first], drawn[second], snap)
   corners = draft.rings[first] + draft.rings[second]
   dragged = corners.filter(corner => draft.drift(corner) > snap / 2.0)
   involved = dragged.flat_map(corner => copy draft.seeds_at[corner])
-    + [first, second].filter(seed => polygon.mean_width(outlines[seed]) < snap)
-  if not is_real and involved.min_by(seed => polygon.mean_width(outlines[seed])) is some(seed) {
+    + [first, second].filter(seed => polygon.mean_width(drawn[seed].corners) < snap)
+  if not is_real
+      and involved.min_by(seed => polygon.mean_width(drawn[seed].corners)) is some(seed) {
     return :snap_too_large(seed)
   }
 
