@@ -144,8 +144,7 @@ pub fn is_inside(point: Point, outline: [Point]) -> Bool {
 // wherever it might cross the frame, and the end and middle of each piece are checked.
 pub fn audit_frame(sheet: Tissue<Int>) {
   frame = sheet.frame() else return
-  (xs, ys) = (frame.map(p => p.x).sorted_by(x => x), frame.map(p => p.y).sorted_by(y => y))
-  allowance = 2e-7 * max(xs[xs.size - 1] - xs[0], ys[ys.size - 1] - ys[0])
+  allowance = 2e-7 * length_of(frame)
   sides = List.filled_by(frame.size, i => (frame[i], frame[(i + 1) % frame.size]))
   for wall in sheet.walls() {
     if wall.right is not none { continue }
@@ -178,6 +177,25 @@ pub fn distance_to_outline(point: Point, outline: [Point]) -> F64 {
   }
 
   least
+}
+
+// The farthest that a corner of either outline, or the middle of a side, is from the other outline.
+pub fn mismatch(one: [Point], other: [Point]) -> F64 {
+  var most = 0.0
+  for (from, to) in [(one, other), (other, one)] {
+    for i, corner in from {
+      middle = corner.mix(from[(i + 1) % from.size], 0.5)
+      most = max(most, max(distance_to_outline(corner, to), distance_to_outline(middle, to)))
+    }
+  }
+
+  most
+}
+
+// The larger of an outline's width and height.
+pub fn length_of(outline: [Point]) -> F64 {
+  (xs, ys) = (outline.map(p => p.x).sorted_by(x => x), outline.map(p => p.y).sorted_by(y => y))
+  max(xs[xs.size - 1] - xs[0], ys[ys.size - 1] - ys[0])
 }
 
 fn audit_family(sheet: Tissue<Int>) {

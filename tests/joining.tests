@@ -5,7 +5,9 @@ import random { Rng }
 import tissue { Point, Rules, Tissue, honeycomb }
 import vectors { vec2 }
 import ../core/exact
-import ./audit { audit, framed, grid, numbered, plant, rectangle, shape, small_l }
+import ./audit {
+  audit, framed, grid, length_of, mismatch, numbered, plant, rectangle, shape, small_l,
+}
 import ./mosaics { Mosaic }
 
 // The numbers of walls in all, and on the rim.
@@ -13,10 +15,13 @@ fn wall_counts(sheet: Tissue<Int>) -> (Int, Int) {
   (sheet.walls().size, sheet.walls().count(wall => wall.right is none))
 }
 
-// Plants a seed, and checks that every other cell has at most gained corners.
+// Plants a seed, and checks that it keeps its shape, and that other cells have at most gained
+// corners.
 fn plant_gently(edit sheet: Tissue<Int>, outline: [Point]) -> Size {
   earlier = copy sheet
   id = plant(edit sheet, outline)
+  planted = sheet.cell(id) else panic("it was planted")
+  expect mismatch(planted.outline, outline) <= 5e-6 * length_of(outline)
   for was in earlier.cells() {
     now = sheet.cell(was.id) else panic("planting removes no cell")
     expect now.outline.filter(point => was.outline.has(point)) == was.outline
