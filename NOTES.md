@@ -19,6 +19,7 @@
 13. Planting moves no corner, and changes no other cell's target, data or ancestry. A cell that it touches may gain corners.
 14. A seed that's refused leaves the tissue as it was, and uses up no number.
 15. Seeds that overlap by over three snaps are refused, in any order and at any angle. They're refused as overlapping, unless one is already at fault by itself.
+16. A cell's outline and its seed's are within eight snaps of each other, or five allowances if it was planted.
 
 ## Other rules
 - Parts of the rim that meet stop there, and don't fuse. A corner that runs into another cell's wall is declined, and doesn't trade neighbors there. A cell that's wrapped around a sharp dent of the frame stays jammed, and isn't cut.

@@ -40,8 +40,7 @@ fn heights(points: [Point], start: Point, direction: Point) -> (F64, F64) {
 }
 
 fn reaches_into(guest: Boxed, host: Boxed, depth: F64) -> Bool {
-  // A point of a shared side is rounded to one side of it, which mustn't count at any depth.
-  rounding = 16.0 * F64.epsilon() * max(guest.bounds.farthest(), host.bounds.farthest())
+  rounding = rounding_for(guest, host)
   clearance = depth + rounding
   inside = host.bounds.widened(-depth)
 
@@ -56,6 +55,31 @@ fn reaches_into(guest: Boxed, host: Boxed, depth: F64) -> Bool {
     if not may_cross and not guest.encloses(line.0) { return false }
     clear_points(line, host, clearance).any(point => guest.encloses(point) and host.encloses(point))
   })
+}
+
+// A point of a shared side is rounded off it, which mustn't count as being clear by any distance.
+fn rounding_for(one: Boxed, other: Boxed) -> F64 {
+  16.0 * F64.epsilon() * max(one.bounds.farthest(), other.bounds.farthest())
+}
+
+// Whether every point of each outline is within `distance` of the other.
+pub fn stay_close(one: Boxed, other: Boxed, distance: F64) -> Bool {
+  limit = distance + rounding_for(one, other)
+  match_corner_by_corner(one.corners, other.corners, limit)
+    or not (strays_from(one, other, limit) or strays_from(other, one, limit))
+}
+
+// A shortcut for most cells and their seeds.
+fn match_corner_by_corner(one: [Point], other: [Point], distance: F64) -> Bool {
+  one.size == other.size and every at, corner in one { (corner - other[at]).length() <= distance }
+}
+
+fn strays_from(one: Boxed, other: Boxed, distance: F64) -> Bool {
+  for at in 0..one.corners.size {
+    if not clear_points(one.side(at), other, distance).is_empty() { return true }
+  }
+
+  false
 }
 
 // Lines that run just over `inset` inside an outline, or outside if that's negative, and are

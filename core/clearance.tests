@@ -22,3 +22,12 @@ test "two copies overlap as deeply as their middle is, at any scale" {
   expect overlap_by(square, square, each(0.0, 1e-6, 0.98) * unit)
   expect not overlap_by(square, square, 1.01 * unit)
 }
+
+test "outlines are as far apart as any point of either is from the other, even between corners" {
+  // Each of the square's corners is one of the cup's, and the cup is nowhere over 1 from it.
+  square = Boxed.of(rectangle(0.0, 0.0, 10.0, 10.0))
+  lining = shape([(9.0, 10.0), (9.0, 1.0), (1.0, 1.0), (1.0, 10.0)])
+  cup = Boxed.of(square.corners[..3] + lining + square.corners[3..])
+  expect stay_close(square, cup, 4.01) and stay_close(cup, square, 4.01)
+  expect not stay_close(square, cup, 3.99) and not stay_close(cup, square, 3.99)
+}

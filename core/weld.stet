@@ -1,6 +1,6 @@
 // Joins separate polygons into one sheet.
 
-import ./clearance { overlap_deeply }
+import ./clearance { overlap_deeply, stay_close }
 import ./draft { Draft, SeedId }
 import ./gathering { gather }
 import ./mending { is_past_mending, mend, search_range }
@@ -25,6 +25,9 @@ pub BadSeed is Shown {
 
 // As a share of the smallest outline's size. It's enough to hide the rounding in sines and cosines.
 pub const default_snap = 1e-6
+
+// In snaps. Trimming may take six from a tip, and joining another two. README.md promises this.
+const max_mismatch = 8.0
 
 // Makes a sheet whose cell n has outline n. Outlines are joined where they come within `snap`.
 pub fn weld(outlines: [List<Point>], snap: F64?) -> Sheet fails BadSeed {
@@ -85,6 +88,12 @@ pub fn weld(outlines: [List<Point>], snap: F64?) -> Sheet fails BadSeed {
   // This comes last, since mending can also thin a seed whose real fault is an overlap.
   for seed, outline in outlines {
     if loses_too_much(draft, bodies, seed, reach) { fail refusal(seed, outline, is_twisted: false) }
+  }
+
+  // No repair knows of the others, so it's their result that's compared with the drawing.
+  for seed, outline in drawn {
+    cell = Boxed.of(sheet.outline(seed))
+    if not stay_close(cell, outline, max_mismatch * reach) { fail :snap_too_large(seed) }
   }
 
   sheet
