@@ -67,6 +67,8 @@ pub fn refusal(outlines: [List<Point>], snap: Amount? = none) -> Text? {
 
 pub fn total_area(sheet: Tissue<Int>) -> F64 { math.sum_of(sheet.cells(), cell => cell.area) }
 
+pub fn rim_size(sheet: Tissue<Int>) -> Size { sheet.walls().count(wall => wall.right is none) }
+
 pub fn audit(sheet: Tissue<Int>) {
   audit_walls(sheet)
   audit_shapes(sheet)

@@ -2,7 +2,7 @@
 
 import random { Rng }
 import vectors { vec2 }
-import ./audit { mismatch, numbered, shape, whole }
+import ./audit { grid, mismatch, numbered, rim_size, shape, whole }
 import ./mosaics { Mosaic, trace }
 
 const snap = 10.0
@@ -53,4 +53,39 @@ test "every cell is within eight snaps of its seed, or the snap is blamed" (draw
 
     for cell in sheet.cells() { expect mismatch(cell.outline, traced[cell.id]) <= 8.0 * snap }
   }
+}
+
+test "a traced fan isn't silently left with a hole at its hub" {
+  wedges = [
+    whole([(3, -2), (200, 0), (168, 108), (2, 4)]),
+    whole([(0, 0), (168, 108), (83, 182), (3, 7)]),
+    whole([(0, 0), (83, 182), (-28, 198), (-1, 8)]),
+    whole([(0, 0), (-28, 198), (-131, 151), (-10, 12), (-5, 6)]),
+    whole([(0, 0), (-131, 151), (-192, 56), (-16, 0), (-8, 2)]),
+    whole([(0, 0), (-192, 56), (-192, -56), (-8, -2)]),
+    whole([
+      (0, 0),
+      (-4, -1),
+      (-15, -5),
+      (-192, -56),
+      (-131, -151),
+      (-15, -22),
+      (-7, -15),
+      (-5, -6),
+    ]),
+    whole([(0, 0), (-16, -18), (-131, -151), (-28, -198), (-1, -21), (-4, -11)]),
+    whole([(4, 0), (0, -7), (2, -15), (-8, -23), (-28, -198), (83, -182)]),
+    whole([(0, 0), (3, -7), (83, -182), (168, -108), (7, -4)]),
+    whole([(0, 0), (168, -108), (200, 0), (14, 4), (7, 0)]),
+  ]
+
+  expect numbered(wedges, snap) fails :snap_too_large(_)
+}
+
+test "a hole that was drawn stays" {
+  var squares = grid(3, 3).map(square => square.map(point => point * 100.0))
+  squares.remove(4)
+  sheet = numbered(squares, snap)
+  expect sheet.walls().size == 24 and rim_size(sheet) == 16
+  expect sheet.cells().all(cell => cell.area == 10000.0)
 }

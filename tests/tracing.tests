@@ -2,7 +2,7 @@ import math { tau }
 import random { Rng }
 import tissue { Point, Tissue, honeycomb }
 import vectors { vec2 }
-import ./audit { audit, distance_to, numbered, rectangle, shape, total_area }
+import ./audit { audit, distance_to, numbered, rectangle, rim_size, shape, total_area }
 import ./mosaics { Mosaic, finely_drawn, trace, width }
 
 const snap = 0.02
@@ -10,8 +10,6 @@ const min_width = 5.0 * snap
 
 // For tips beyond README.md's limit. Joining may take two snaps of a border, and trimming 4.5 more.
 const sharp_tip_slack = 6.5 * snap
-
-fn rim_size(sheet: Tissue<Int>) -> Size { sheet.walls().count(wall => wall.right is none) }
 
 fn are_neighbors(sheet: Tissue<Int>, one: Int, other: Size) -> Bool {
   sheet.cell(one) is some(cell) and cell.neighbors.has(other)
