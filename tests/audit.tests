@@ -69,6 +69,12 @@ pub fn total_area(sheet: Tissue<Int>) -> F64 { math.sum_of(sheet.cells(), cell =
 
 pub fn rim_size(sheet: Tissue<Int>) -> Size { sheet.walls().count(wall => wall.right is none) }
 
+// By Euler's formula, which notices a hole however small it is.
+pub fn has_no_holes(sheet: Tissue<Int>) -> Bool {
+  corners = sheet.cells().flat_map(cell => cell.outline.map(at => (at.x.bits(), at.y.bits())))
+  Set.of(corners).size - sheet.walls().size + sheet.cells().size == 1
+}
+
 pub fn audit(sheet: Tissue<Int>) {
   audit_walls(sheet)
   audit_shapes(sheet)

@@ -1,9 +1,11 @@
 // Joining keeps to what was drawn, or else says that it can't.
 
+import math { pi }
 import random { Rng }
+import tissue { Point }
 import vectors { vec2 }
-import ./audit { grid, mismatch, numbered, rim_size, shape, whole }
-import ./mosaics { Mosaic, trace }
+import ./audit { grid, has_no_holes, mismatch, numbered, rim_size, round_shape, shape, whole }
+import ./mosaics { Mosaic, finely_drawn, trace }
 
 const snap = 10.0
 
@@ -88,4 +90,49 @@ test "a hole that was drawn stays" {
   sheet = numbered(squares, snap)
   expect sheet.walls().size == 24 and rim_size(sheet) == 16
   expect sheet.cells().all(cell => cell.area == 10000.0)
+}
+
+// Wedges around a regular hole that a circle of this width just fits in.
+fn fan(count: Size, hole: F64) -> Mosaic {
+  inner = round_shape(count, _ => hole / 2.0 / (pi / F64(count)).cos())
+  outer = round_shape(count, _ => 20.0 * snap)
+  List.filled_by(count, i => {
+    next = (i + 1) % count
+    var wedge: List<Point> = [inner[next], inner[i], outer[i], outer[next]]
+    wedge.dedup()
+    wedge
+  })
+}
+
+// Tips this sharp are the likeliest to be pulled away from a hub.
+test "seeds that leave no gap as wide as the snap get no hole, even past the limit" (draw: u32) {
+  set_time_limit(120s)
+  var rng = random.new(draw)
+  for _ in 0..5 {
+    traced = fan(rng.between(17, 20), 0.0).map(wedge => {
+      drawn = finely_drawn(edit rng, wedge, 4.0 * snap)
+      trace(edit rng, drawn.filter(p => p.length() < 5.5 * snap or wedge.has(p)), snap / 2.0)
+    })
+
+    sheet = numbered(traced, snap) catch bad {
+      expect bad is :snap_too_large(_)
+      continue
+    }
+
+    expect has_no_holes(sheet)
+  }
+}
+
+test "a hole that's traced wider than the snap is no reason to refuse" (draw: u32) {
+  var rng = random.new(draw)
+  (error, gap) = (rng.float() * snap / 2.0, (1.05 + 3.0 * rng.float()) * snap)
+  truth = fan(rng.between(3, 7), gap + 2.0 * error)
+  sheet = numbered(truth.map(wedge => trace(edit rng, wedge, error)), snap)
+  if gap > 3.0 * snap { expect not has_no_holes(sheet) }
+}
+
+test "a narrower hole stays too, if joining leaves it about as it was drawn" (draw: u32) {
+  var rng = random.new(draw)
+  traced = fan(3, 0.9 * snap).map(wedge => trace(edit rng, wedge, 0.05 * snap))
+  expect rim_size(numbered(traced, snap)) == 6
 }

@@ -2,7 +2,9 @@ import math { tau }
 import random { Rng }
 import tissue { Point, Tissue, honeycomb }
 import vectors { vec2 }
-import ./audit { audit, distance_to, numbered, rectangle, rim_size, shape, total_area }
+import ./audit {
+  audit, distance_to, has_no_holes, numbered, rectangle, rim_size, shape, total_area,
+}
 import ./mosaics { Mosaic, finely_drawn, trace, width }
 
 const snap = 0.02
@@ -128,12 +130,6 @@ fn compare(sheet: Tissue<Int>, truth: Mosaic, slack: F64, bend: F64 = 0.0) {
 }
 
 fn bent(point: Point, bend: F64) -> Point { point + vec2(0.0, bend * (5.0 * point.x).sin()) }
-
-// By Euler's formula, which notices a hole however small it is.
-fn has_no_holes(sheet: Tissue<Int>) -> Bool {
-  corners = sheet.cells().flat_map(cell => cell.outline.map(at => (at.x.bits(), at.y.bits())))
-  Set.of(corners).size - sheet.walls().size + sheet.cells().size == 1
-}
 
 test "a traced mosaic of 300 cells has no cracks" {
   var rng = random.new(each(0..10))
