@@ -10,7 +10,7 @@
 4. A swap or split that's declined leaves the tissue as it was, and a corner whose move is declined stays where it was.
 5. Every living cell traces back to exactly one starting cell, which was given at the start or planted later.
 6. The cells in the mosaic are exactly those that the family tree calls living.
-7. Within README.md's limit, a tracing of a mosaic that fits is accepted, in any order of seeds, and has no crack that the mosaic didn't have.
+7. Within README.md's limit, a tracing of a mosaic that fits has no crack that the mosaic didn't have. It's only rarely refused, and then the snap is blamed.
 8. Seed n is cell n, and a planted seed gets the next number that no cell has had. A sound outline is never said to cross itself.
 9. A step's report lists exactly the cells that divided or vanished in it.
 10. A step only removes a cell that isn't under `vanish_area` if its target is, and that step's sweeps shrank it by under 1%.
@@ -20,6 +20,7 @@
 14. A seed that's refused leaves the tissue as it was, and uses up no number.
 15. Seeds that overlap by over three snaps are refused, in any order and at any angle. They're refused as overlapping, unless one is already at fault by itself.
 16. A cell's outline and its seed's are within eight snaps of each other, or five allowances if it was planted.
+17. `Tissue.new` opens no hole where the seeds left no gap as wide as the snap.
 
 ## Other rules
 - Parts of the rim that meet stop there, and don't fuse. A corner that runs into another cell's wall is declined, and doesn't trade neighbors there. A cell that's wrapped around a sharp dent of the frame stays jammed, and isn't cut.
@@ -47,4 +48,5 @@
 - At the start, a tip or whisker that's thinner than the snap may be trimmed. The seed is refused instead if that would lose more than about five snaps of rim, or of its only border with a neighbor.
 - An outline that crosses itself by no more than about the snap is untangled, and not refused, unless it's under five snaps across and has over ten crossings for each corner.
 - A hole between traced seeds may be closed if it's under about two snaps across, or three for a triangle.
+- A hole counts as drawn if joining hardly moved its edge, or if a circle as wide as the snap fits between the seeds there. For a hole that's under about two snaps across, a circle about three quarters as wide as the largest in it will do. Any other hole is blamed on the snap.
 - Coordinates must be within 1e150 of 0, so that areas can't overflow.

@@ -82,6 +82,21 @@ fn strays_from(one: Boxed, other: Boxed, distance: F64) -> Bool {
   false
 }
 
+// Whether a circle of this width, with its center in the hole, fits between one outline and those
+// that are near it. It may be missed if it only just fits, or if there are only corners around it.
+pub fn has_gap(hole: Boxed, outlines: [Boxed], beside: Size, near: [Size], width: F64) -> Bool {
+  rounding = rounding_for(hole, outlines[beside])
+  clearance = width / 2.0 + rounding
+  others = near.filter(other => outlines[other].bounds.touches(hole.bounds.widened(clearance)))
+  fence(outlines[beside], -(clearance + rounding), hole.bounds).any(line => {
+    close = close_stretches(line, hole, 0.0)
+      + others.flat_map(other => close_stretches(line, outlines[other], clearance))
+    points_between(line, close).any(point => {
+      hole.encloses(point) and not others.any(other => outlines[other].encloses(point))
+    })
+  })
+}
+
 // Lines that run just over `inset` inside an outline, or outside if that's negative, and are
 // squared off around its corners. They meet each clear part that's anywhere 1.5 times as far from
 // the outline. Those that miss the area are left out.
@@ -109,8 +124,11 @@ fn shifted(side: Line, distance: F64) -> Line {
 
 // A stretch of a line that's clear of an outline doesn't cross it, so its middle can stand for it.
 fn clear_points(line: Line, outline: Boxed, clearance: F64) -> List<Point> {
-  shares = stretches.middles_between(close_stretches(line, outline, clearance))
-  shares.map(share => line.0.mix(line.1, share))
+  points_between(line, close_stretches(line, outline, clearance))
+}
+
+fn points_between(line: Line, take close: List<Stretch>) -> List<Point> {
+  stretches.middles_between(close).map(share => line.0.mix(line.1, share))
 }
 
 fn close_stretches(line: Line, outline: Boxed, distance: F64) -> List<Stretch> {

@@ -270,26 +270,33 @@ fn is_sliver(draft: Draft, ring: [Corner], snap: F64) -> Bool {
 
 type Hand = left | right
 
-// The loops of unpaired walls that pass these seeds. Where several meet at a corner, keeping to the
-// right goes around a gap, and keeping to the left goes around an overlap.
+// The loops of unpaired walls that pass these seeds.
 fn open_loops(draft: Draft, seeds: [SeedId]) -> List<Ring> {
   starts = seeds.flat_map(seed => open_corners_of(draft, seed))
-  var loops = List<Ring>()
-  for hand in Hand.all {
-    var unwalked = Map<Corner, List<Corner>>()
-    for first in starts {
-      var path = Ring(), corner = first
-      loop {
-        edit ends = unwalked.get_or_insert_by(corner, () => draft.unpaired_ends(corner))
-        back = draft.points[path.last() else corner] - draft.points[corner]
-        at = ends.find_min_by(end => sweep(hand, back, draft.points[end] - draft.points[corner]))
-          else break
-        path.push(corner)
-        corner = ends.remove(at)
-      }
+  Hand.all.flat_map(hand => loops_from(draft, starts, hand))
+}
 
-      if not path.is_empty() { loops.append(loops_of(path)) }
+// The clockwise edge of each hole that has any of these corners.
+pub fn holes_of(draft: Draft, corners: [Corner]) -> List<Ring> {
+  loops_from(draft, corners, :right).filter(ring => polygon.area(draft.outline(ring)) < 0.0)
+}
+
+// Where several unpaired walls meet at a corner, keeping to the right goes around a gap, and
+// keeping to the left goes around an overlap.
+fn loops_from(draft: Draft, starts: [Corner], hand: Hand) -> List<Ring> {
+  var loops = List<Ring>(), unwalked = Map<Corner, List<Corner>>()
+  for first in starts {
+    var path = Ring(), corner = first
+    loop {
+      edit ends = unwalked.get_or_insert_by(corner, () => draft.unpaired_ends(corner))
+      back = draft.points[path.last() else corner] - draft.points[corner]
+      at = ends.find_min_by(end => sweep(hand, back, draft.points[end] - draft.points[corner]))
+        else break
+      path.push(corner)
+      corner = ends.remove(at)
     }
+
+    if not path.is_empty() { loops.append(loops_of(path)) }
   }
 
   loops

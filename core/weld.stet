@@ -3,6 +3,7 @@
 import ./clearance { overlap_deeply, stay_close }
 import ./draft { Draft, SeedId }
 import ./gathering { gather }
+import ./holes { seed_beside_a_new_hole }
 import ./mending { is_past_mending, mend, search_range }
 import ./nearby { Bounds, Index }
 import ./polygon { Boxed, Point, after }
@@ -94,6 +95,15 @@ pub fn weld(outlines: [List<Point>], snap: F64?) -> Sheet fails BadSeed {
   for seed, outline in drawn {
     cell = Boxed.of(sheet.outline(seed))
     if not stay_close(cell, outline, max_mismatch * reach) { fail :snap_too_large(seed) }
+  }
+
+  var rim = List<Corner>()
+  for corner, number in numbers {
+    if number is some(placed) and sheet.is_rim_corner(placed) { rim.push(corner) }
+  }
+
+  if seed_beside_a_new_hole(draft, rim, drawn, near, reach) is some(seed) {
+    fail :snap_too_large(seed)
   }
 
   sheet
