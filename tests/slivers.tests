@@ -1,6 +1,8 @@
 // Seeds that are too thin to tell from a line.
 
-import ./audit { grid, numbered, plant, shape, turned, whole }
+import random
+import vectors { vec2 }
+import ./audit { framed, grid, length_of, numbered, plant, rectangle, shape, turned, whole }
 
 test "a straight line is refused at any angle, and uses up no number" {
   var sheet = numbered(grid(1, 1))
@@ -14,4 +16,40 @@ test "a straight line is refused at any angle, and uses up no number" {
 
   expect plant(edit sheet, shape([(3.0, 0.0), (5.0, 0.0), (4.0, 0.001)])) == 1
   expect sheet.cell(1)?.area == 0.001
+}
+
+test "a seed that's nowhere thicker than the allowance is refused, even if it's bent" (draw: u32) {
+  var rng = random.new(draw), sheet = numbered([])
+  (degrees, unit) = (360.0 * rng.float(), F64(10).powi(rng.between(-100, 100)))
+  bend = each(0.0, 2.0)
+  level = List.filled_by(rng.between(3, 9), i => vec2(F64(3 + i), bend * rng.float()) * unit)
+  spine = turned(level, degrees)
+  across = turned([vec2(0.0, 1e-6 * length_of(spine))], degrees)[0] * each(1e-9, 1.0)
+  outline = spine + spine[1..spine.size - 1].reversed().map(point => point + across * rng.float())
+  expect plant(edit sheet, outline) fails :not_simple | :too_fine
+  expect numbered([outline]) fails :not_simple(0) | :snap_too_large(0)
+}
+
+test "a triangle is accepted just if it's thicker than the allowance" (draw: u32) {
+  var rng = random.new(draw), sheet = numbered([])
+  (degrees, allowances) = (360.0 * rng.float(), each(0.5, 0.98, 1.02, 3.0))
+  base = turned(whole([(3, 0), (5, 0)]), degrees)
+  across = turned([vec2(0.0, each(-1e-6, 1e-6) * length_of(base))], degrees)[0]
+  outline = base + [base[0].mix(base[1], 0.01 + 0.98 * rng.float()) + across * allowances]
+  if allowances > 1.0 {
+    expect plant(edit sheet, outline) == 0 and numbered([copy outline]).cells().size == 1
+  } else {
+    expect plant(edit sheet, outline) fails :too_fine
+    expect numbered([copy outline]) fails :not_simple(0)
+    expect numbered([outline], 0.0) succeeds
+  }
+}
+
+test "a thin seed that has another fault is refused for that" {
+  sliver = shape([(0.5, 0.5), (4.5, 0.5), (2.0, 0.5 + 1e-9)])
+  var sheet = framed(grid(1, 1), rectangle(0.0, 0.0, 3.0, 3.0))
+  expect plant(edit sheet, sliver) fails :overlapping(0)
+  expect plant(edit sheet, sliver.map(point => point + vec2(0.0, 2.0))) fails :outside_frame
+  expect numbered(grid(1, 1) + [sliver]) fails :overlapping(0, 1)
+  expect numbered([rectangle(0.0, 0.0, 1.0, 1e-8)]) fails :snap_too_large(0)
 }
