@@ -49,4 +49,5 @@
 - An outline that crosses itself by no more than about the snap is untangled, and not refused, unless it's under five snaps across and has over ten crossings for each corner.
 - A hole between traced seeds may be closed if it's under about two snaps across, or three for a triangle.
 - A hole counts as drawn if joining hardly moved its edge, or if a circle as wide as the snap fits between the seeds there. For a hole that's under about two snaps across, a circle about three quarters as wide as the largest in it will do. Any other hole is blamed on the snap.
+- A seed's thickness is the width of the largest circle that fits in it. At the start with no snap, one that's too thin is `not_simple`, for having no area, unless it's refused for another reason. That may be `snap_too_large`, if joining collapses it.
 - Coordinates must be within 1e150 of 0, so that areas can't overflow.

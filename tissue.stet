@@ -106,8 +106,9 @@ pub type Tissue<T: Owned> {
   }
 
 // Seed n becomes cell n. Seeds are joined where they come within `snap` of each other, so each
-// corner may be off by half of that. By default it's a millionth of the smallest seed's length. A
-// seed that's under five snaps wide may be refused, as README.md explains.
+// corner may be off by half of that. By default it's a millionth of the smallest seed's length, and
+// a seed that's nowhere thicker than that has no area. A seed that's under five snaps wide may be
+// refused, as README.md explains.
 pub fn Tissue.new(take seeds: List<Seed<T>>, snap: Amount? = none) -> Tissue<T> fails BadSeed {
   claim if succeeds { result.family.founder_count == old seeds.size }
   claim if succeeds { result.family.lives.all(life => life.parent is none) }

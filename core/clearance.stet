@@ -82,6 +82,20 @@ fn strays_from(one: Boxed, other: Boxed, distance: F64) -> Bool {
   false
 }
 
+// Whether no circle that's wider than this fits anywhere in an outline. One that only just fits
+// may be missed.
+pub fn is_thinner_than(outline: [Point], width: F64) -> Bool {
+  // There's always room for a circle as wide as the mean.
+  if polygon.mean_width(outline) > width { return false }
+
+  boxed = Boxed.of(polygon.counterclockwise(copy outline))
+  rounding = rounding_for(boxed, boxed)
+  clearance = width / 2.0 + rounding
+  not fence(boxed, clearance + rounding, boxed.bounds).any(line => {
+    clear_points(line, boxed, clearance).any(point => boxed.encloses(point))
+  })
+}
+
 // Whether a circle of this width, with its center in the hole, fits between one outline and those
 // that are near it. It may be missed if it only just fits, or if there are only corners around it.
 pub fn has_gap(hole: Boxed, outlines: [Boxed], beside: Size, near: [Size], width: F64) -> Bool {

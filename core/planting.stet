@@ -1,7 +1,7 @@
 // Adds a seed to a sheet that already has cells.
 
 import ../family { CellId }
-import ./clearance { overlap_deeply }
+import ./clearance { is_thinner_than, overlap_deeply }
 import ./grafting
 import ./nearby { Bounds }
 import ./patch
@@ -63,6 +63,8 @@ pub fn plant(edit sheet: Sheet, cell: CellId, outline: [Point]) fails BadPlantin
   if not sheet.is_in_frame(seed) and not sheet.is_in_frame(stops.map(stop => stop.point)) {
     fail :outside_frame
   }
+
+  if is_thinner_than(outline, snap) { fail :too_fine }
 
   sheet.recycle_corners_if_due()
   changes = grafting.plan(edit sheet, stops, cell)

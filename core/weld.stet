@@ -1,6 +1,6 @@
 // Joins separate polygons into one sheet.
 
-import ./clearance { overlap_deeply, stay_close }
+import ./clearance { is_thinner_than, overlap_deeply, stay_close }
 import ./draft { Draft, SeedId }
 import ./gathering { gather }
 import ./holes { seed_beside_a_new_hole }
@@ -37,21 +37,24 @@ pub fn weld(outlines: [List<Point>], snap: F64?) -> Sheet fails BadSeed {
   }
 
   claim if fails :not_simple(seed) {
-    seed < outlines.size and not polygon.is_sound(outlines[seed])
+    seed < outlines.size
+      and (not polygon.is_sound(outlines[seed])
+        or (snap is none and is_thinner_than(outlines[seed], allowance_for(outlines))))
   }
 
-  var index = Index.new(), smallest = F64.infinity()
+  var index = Index.new()
   for seed, outline in outlines {
     if not polygon.has_area(outline) { fail :not_simple(seed) }
 
     bounds = Bounds.around(outline)
     if snap is some(given) and bounds.longer_side() <= given { fail :snap_too_large(seed) }
     index.put(seed, bounds)
-    smallest = min(smallest, bounds.longer_side())
   }
 
+  allowance = allowance_for(outlines)
+
   // The excess is for points that are exactly a snap apart, but for rounding.
-  reach = (snap else (smallest * default_snap)) * (1.0 + 1e-9)
+  reach = (snap else allowance) * (1.0 + 1e-9)
   near = outlines.map(outline => index.near(Bounds.around(outline).widened(search_range * reach)))
 
   var draft = Draft.new(outlines, reach / 2.0)
@@ -86,9 +89,14 @@ pub fn weld(outlines: [List<Point>], snap: F64?) -> Sheet fails BadSeed {
     }
   }
 
-  // This comes last, since mending can also thin a seed whose real fault is an overlap.
+  // This comes late, since mending can also thin a seed whose real fault is an overlap.
   for seed, outline in outlines {
     if loses_too_much(draft, bodies, seed, reach) { fail refusal(seed, outline, is_twisted: false) }
+  }
+
+  // Rounding gives a straight line some area, and joining may leave it a triangle.
+  for seed, outline in outlines {
+    if snap is none and is_thinner_than(outline, allowance) { fail :not_simple(seed) }
   }
 
   // No repair knows of the others, so it's their result that's compared with the drawing.
@@ -107,6 +115,16 @@ pub fn weld(outlines: [List<Point>], snap: F64?) -> Sheet fails BadSeed {
   }
 
   sheet
+}
+
+// The snap, if none is given.
+fn allowance_for(outlines: [List<Point>]) -> F64 {
+  var smallest = F64.infinity()
+  for outline in outlines {
+    smallest = min(smallest, Bounds.around(outline).longer_side())
+  }
+
+  smallest * default_snap
 }
 
 // Mending could hide a deep overlap a little at a time, or spread it to innocent seeds.
