@@ -1,7 +1,8 @@
 # Notes
 
 ## Open questions
-- **Should `family.founder_count` count planted cells?** It does, as they're starting cells like the first ones. So after a planting, the starting cells may no longer be `0..founder_count`. The alternative is to leave it at the number of seeds that `Tissue.new` was given.
+- **Should a straight line also be refused when a snap is given?** It may still become a very thin cell, since only the case with no snap was asked for. That leaves a way to start from a real sliver.
+- **Should `plant` refuse a seed rather than leave a hairline crack?** It joins a seed to the cells as they are now, and doesn't know their seeds. So where an earlier seed's corner was moved by a few allowances, a later one can be left with a crack that wasn't drawn, as README.md says.
 
 ## Rules that must always hold
 1. Every interior wall belongs to exactly two cells, and every wall on the rim to one.

@@ -1,5 +1,7 @@
 # Reviews
 
+Bugs 1 to 5 below have been fixed. The owner accepts bug 6, and has left each thing that was theirs to decide as it is. README.md says what holds now.
+
 ## 2027-01-08, at 50336e2
 
 ### What I tried

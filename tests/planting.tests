@@ -49,6 +49,13 @@ test "an outline may have dents, repeat a corner, or end about where it began" {
   audit(sheet)
 }
 
+test "an outline that retraces a side is the shape that it draws" {
+  var sheet = numbered([])
+  outline = shape([(3.0, 0.0), (5.0, 0.0), (4.0, 0.0), (5.0, 0.0), (5.0, 1.0)])
+  expect plant(edit sheet, outline) == 0 and sheet.cell(0)?.area == 1.0
+  expect numbered([outline], each(none, 0.0)).cell(0)?.area == 1.0
+}
+
 // Also checks that nothing has changed.
 fn why_refused(sheet: Tissue<Int>, outline: [Point]) -> BadPlanting? {
   var tried = copy sheet
