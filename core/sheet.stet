@@ -456,6 +456,9 @@ pub fn Sheet.place(edit self, cell: CellId, ring: [Corner]) fails Misfit {
 
   @rings[cell] = copy ring
   index.put(cell, boxed.bounds)
+
+  // Without this, the claim that every cell is filed only passes a long search.
+  prove is_filed(index, cell, ring, @points) by { prove boxed.bounds.is_proper() }
 }
 
 // A cell that's already on the inner side of one of a ring's walls.
