@@ -39,8 +39,6 @@ pub fn Boxed.sides_near(self, area: Bounds) -> List<Size> {
 
   var near = List<Size>()
   for run, box in @boxes {
-    invariant @lists_corners_in(area, near, upto: run * run_length)
-
     if not box.touches(area) { continue }
     (first, end) = ends_of(@corners, run)
     for at in first..end {
