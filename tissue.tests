@@ -46,6 +46,30 @@ test "whatever is done by hand, the corners stay in proportion to the mosaic" (d
 }
 
 test "refusing a seed over and over doesn't use ever more corners" {
+  square = [vec2(0.0, 0.0), vec2(1.0, 0.0), vec2(1.0, 1.0), vec2(0.0, 1.0)]
+  var sheet = Tissue.new([Seed<Int> { outline: square, target_area: 1.0, data: 0 }])
+
+  // Joining pinches this against the square's wall, which is only found once its corners are made.
+  pinched = [
+    vec2(1.0, 0.0),
+    vec2(2.0, 0.0),
+    vec2(2.0, 1.0),
+    vec2(1.00000001, 0.5),
+    vec2(2.0, 2.0),
+    vec2(1.0, 2.0),
+  ]
+
+  for _ in 0..100 {
+    expect sheet.plant(Seed<Int> { outline: pinched, target_area: 1.0, data: 0 }) fails :too_fine
+  }
+
+  expect sheet.cell(0)?.outline.size == 4
+
+  // Some were made, or this wouldn't be testing that they're used again.
+  expect 4 < sheet.sheet.points.size <= 9
+}
+
+test "nor does refusing a sliver" {
   var sheet = Tissue.new(List<Seed<Int>>())
   sliver: List<Point> = [vec2(0.0, 0.0), vec2(1.0, 0.0), vec2(1.0, 1e-9)]
   for _ in 0..100 {
