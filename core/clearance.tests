@@ -1,4 +1,4 @@
-import ./helpers { rectangle, shape }
+import ../tests/helpers/shapes { rectangle, shape }
 
 fn overlap_by(one: [Point], other: [Point], depth: F64) -> Bool {
   overlap_deeply(Boxed.of(copy one), Boxed.of(copy other), depth)

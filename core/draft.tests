@@ -1,4 +1,4 @@
-import ./helpers { rectangle }
+import ../tests/helpers/shapes { rectangle }
 
 // 3 2 7 6
 // 0 1 4 5

@@ -2,14 +2,13 @@ import math { tau }
 import random
 import vectors { vec2 }
 import ./exact
-import ./helpers { rectangle, shape }
+import ../tests/helpers/shapes { rectangle, shape, whole }
 
 fn frame_of(outline: [Point]) -> Frame { Frame.around(outline) else panic("the outline is sound") }
 
 // Plain, slanted, tiny, huge and far away.
 fn placed(outline: [exact.Spot], placing: Int) -> List<Point> {
-  outline.map(((x, y)) => {
-    point = vec2(F64(x), F64(y))
+  whole(outline).map(point => {
     match placing % 5 {
       0 => point
       1 => point.rotate(vec2(0.6, 0.8)) + vec2(0.1, 1000.0)

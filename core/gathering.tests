@@ -1,4 +1,4 @@
-import ./helpers { rectangle, shape }
+import ../tests/helpers/shapes { rectangle, shape }
 
 test "a corner goes with the nearest, and a group stays within the snap" {
   var draft = Draft.new(

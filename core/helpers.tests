@@ -10,9 +10,3 @@ pub fn two_squares() -> Sheet {
   sheet.place(1, [1, 2, 5, 4])
   sheet
 }
-
-pub fn shape(corners: [(F64, F64)]) -> List<Point> { corners.map(((x, y)) => Point { x, y }) }
-
-pub fn rectangle(x: F64, y: F64, width: F64, height: F64) -> List<Point> {
-  shape([(x, y), (x + width, y), (x + width, y + height), (x, y + height)])
-}

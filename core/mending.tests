@@ -1,4 +1,4 @@
-import ./helpers { rectangle, shape }
+import ../tests/helpers/shapes { rectangle, shape }
 
 fn rings_with_tip_at(x: F64) -> List<Ring> {
   var draft =

@@ -1,11 +1,10 @@
 import random
 import vectors { vec2 }
 import ./exact
-
-fn shape(corners: [(Int, Int)]) -> List<Point> { corners.map(((x, y)) => vec2(F64(x), F64(y))) }
+import ../tests/helpers/shapes { whole }
 
 fn square(x: Int, y: Int, side: Int) -> List<Point> {
-  shape([(x, y), (x + side, y), (x + side, y + side), (x, y + side)])
+  whole([(x, y), (x + side, y), (x + side, y + side), (x, y + side)])
 }
 
 test "area and center keep their precision far from the origin" {
@@ -42,26 +41,26 @@ test "a clockwise sliver is folded, even if its area rounds to more than 0" {
 }
 
 test "dents and straight corners aren't folds" {
-  expect is_simple(shape([(0, 0), (4, 0), (4, 4), (2, 1), (0, 4)]))
-  expect is_simple(shape([(0, 0), (2, 0), (4, 0), (0, 4), (0, 2)]))
+  expect is_simple(whole([(0, 0), (4, 0), (4, 4), (2, 1), (0, 4)]))
+  expect is_simple(whole([(0, 0), (2, 0), (4, 0), (0, 4), (0, 2)]))
 }
 
 test "each kind of fold is found" {
   expect not is_simple(square(0, 0, 1).reversed())
-  expect not is_simple(shape([(0, 0), (1, 0)]))
-  expect not is_simple(shape([(0, 0), (1, 1), (2, 2)]))                          // flat
-  expect not is_simple(shape([(0, 0), (9, 0), (3, 4), (5, 4)]))                  // bow tie
-  expect not is_simple(shape([(0, 0), (4, 0), (4, 4), (2, 0), (0, 4)]))          // corner on a side
-  expect not is_simple(shape([(0, 0), (6, 0), (4, 0), (0, 4)]))                  // spike
-  expect not is_simple(shape([(0, 0), (2, 2), (4, 0), (4, 4), (2, 2), (0, 4)]))  // pinch
-  expect not is_simple(shape([(0, 3), (5, 0), (3, 5), (1, 0), (6, 3)]))          // star
+  expect not is_simple(whole([(0, 0), (1, 0)]))
+  expect not is_simple(whole([(0, 0), (1, 1), (2, 2)]))                          // flat
+  expect not is_simple(whole([(0, 0), (9, 0), (3, 4), (5, 4)]))                  // bow tie
+  expect not is_simple(whole([(0, 0), (4, 0), (4, 4), (2, 0), (0, 4)]))          // corner on a side
+  expect not is_simple(whole([(0, 0), (6, 0), (4, 0), (0, 4)]))                  // spike
+  expect not is_simple(whole([(0, 0), (2, 2), (4, 0), (4, 4), (2, 2), (0, 4)]))  // pinch
+  expect not is_simple(whole([(0, 3), (5, 0), (3, 5), (1, 0), (6, 3)]))          // star
   expect not is_simple([vec2(0.0, 0.0), vec2(1.0, 0.0), vec2(0.0, each(F64.nan(), 1e200))])
 }
 
 test "the shortcut for convex outlines lets no fold through" {
   var rng = random.new(1), convex = 0
   for _ in 0..30_000 {
-    outline = shape(List.filled_by(3 + rng.below(4), _ => (rng.below(4), rng.below(4))))
+    outline = whole(List.filled_by(3 + rng.below(4), _ => (rng.below(4), rng.below(4))))
     if not is_convex(outline) { continue }
     expect is_untangled(outline)
     convex += 1
@@ -72,24 +71,24 @@ test "the shortcut for convex outlines lets no fold through" {
 
 test "sharing a side or a corner isn't overlapping" {
   expect not overlap(square(0, 0, 2), square(2, each(0, 2, 3), 2))
-  dented = shape([(0, 0), (4, 0), (4, 4), (2, 1), (0, 4)])
-  expect not overlap(dented, shape([(2, 1), (4, 4), (0, 4)]))
+  dented = whole([(0, 0), (4, 0), (4, 4), (2, 1), (0, 4)])
+  expect not overlap(dented, whole([(2, 1), (4, 4), (0, 4)]))
 }
 
 test "a cell that hangs inside another, from the corner of a dent, overlaps it" {
-  dented = shape([(0, 0), (8, 0), (8, 8), (4, 4), (0, 8)])
-  inner = shape(each([(4, 4), (1, 5), (1, 4)], [(4, 4), (3, 1), (5, 1)], [(4, 4), (7, 4), (7, 5)]))
+  dented = whole([(0, 0), (8, 0), (8, 8), (4, 4), (0, 8)])
+  inner = whole(each([(4, 4), (1, 5), (1, 4)], [(4, 4), (3, 1), (5, 1)], [(4, 4), (7, 4), (7, 5)]))
   expect overlap(dented, inner) and overlap(inner, dented)
 }
 
 test "each kind of overlap is found" {
-  hexagon = shape([(0, 2), (2, 0), (6, 0), (8, 2), (6, 4), (2, 4)])
+  hexagon = whole([(0, 2), (2, 0), (6, 0), (8, 2), (6, 4), (2, 4)])
   other = each(
     copy hexagon,
     square(3, 1, 1),
     square(5, 3, 4),
     square(3, 4, 1),
-    shape([(0, 2), (6, 0), (6, 4)]),
+    whole([(0, 2), (6, 0), (6, 4)]),
   )
 
   expect overlap(hexagon, other) and overlap(other, hexagon)
@@ -110,8 +109,8 @@ fn has_corner_on_side(a: [Point], b: [Point]) -> Bool {
 test "triangles overlap unless a line separates them" {
   var rng = random.new(1)
   for _ in 0..30_000 {
-    a = shape(List.filled_by(3, _ => (rng.below(4), rng.below(4))))
-    b = shape(List.filled_by(3, _ => (rng.below(4), rng.below(4))))
+    a = whole(List.filled_by(3, _ => (rng.below(4), rng.below(4))))
+    b = whole(List.filled_by(3, _ => (rng.below(4), rng.below(4))))
     expect is_simple(a) == ((a[1] - a[0]).cross(a[2] - a[0]) > 0.0)
     if not is_simple(a) or not is_simple(b) { continue }
     are_separate = has_separating_side(a, b) or has_separating_side(b, a)
@@ -130,7 +129,7 @@ const placings: List<(F64, F64)> = [
 
 fn placed(outline: [exact.Spot], placing: (F64, F64)) -> List<Point> {
   (scale, offset) = placing
-  shape(outline).map(point => point * scale + vec2(offset, -offset))
+  whole(outline).map(point => point * scale + vec2(offset, -offset))
 }
 
 test "the fold check agrees with an exact model" {
@@ -173,7 +172,7 @@ test "both checks agree with the model on outlines of many corners" (draw: u32) 
   var rng = random.new(draw), sound = List<List<exact.Spot>>()
   while sound.size < 3 {
     outline = finely_cut(edit rng, exact.random_outline(edit rng, 4))
-    expect is_simple(shape(outline)) == exact.is_unfolded(outline)
+    expect is_simple(whole(outline)) == exact.is_unfolded(outline)
     if exact.is_unfolded(outline) { sound.push(outline) }
   }
 
@@ -184,7 +183,7 @@ test "both checks agree with the model on outlines of many corners" (draw: u32) 
 
   for other in sound {
     expected = exact.do_overlap(sound[0], other)
-    expect overlap(shape(sound[0]), shape(other)) == expected
-    expect overlap(shape(other), shape(sound[0])) == expected
+    expect overlap(whole(sound[0]), whole(other)) == expected
+    expect overlap(whole(other), whole(sound[0])) == expected
   }
 }

@@ -1,4 +1,4 @@
-import ./helpers { rectangle, shape }
+import ../tests/helpers/shapes { rectangle, shape, whole }
 
 test "either direction will do, and so will repeated points" {
   closed_clockwise = shape([(1.0, 0.0), (1.0, 1.0), (1.0, 1.0), (2.0, 1.0), (2.0, 0.0), (1.0, 0.0)])
@@ -67,6 +67,6 @@ test "a wall of no length doesn't cross itself" {
     [(4, 0), (0, 5), (0, 0), (0, 5), (0, 1), (0, 0), (0, 6), (0, 1), (0, 4)]
       + [(1, 0), (0, 4), (3, 0), (0, 3), (0, 0), (1, 0), (0, 4), (0, 0), (0, 5)],
   ]
-  shapes = outlines.map(outline => shape(outline.map(((x, y)) => (F64(x), F64(y)))))
+  shapes = outlines.map(outline => whole(outline))
   expect weld(shapes, 4.0) fails :snap_too_large(_)
 }

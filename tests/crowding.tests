@@ -4,8 +4,10 @@ import random { Rng }
 import tissue { Point }
 import vectors { vec2 }
 import ../core/exact { Spot }
-import ./audit { distance_to_outline, is_inside, numbered, turned, whole }
-import ./mosaics { trace }
+import ./helpers/measures { distance_to_outline, is_inside }
+import ./helpers/mosaics { trace }
+import ./helpers/shapes { turned, whole }
+import ./helpers/tissues { numbered }
 
 fn expect_overlap_at_any_angle(seeds: [List<Spot>], pair: (Size, Size)) {
   snap = each(none, 0.0, 1e-12, 0.001)

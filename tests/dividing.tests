@@ -2,9 +2,11 @@ import math
 import random
 import tissue { Division, Seed, Tissue, honeycomb }
 import vectors { vec2 }
-
 import ../core/exact
-import ./audit { audit, grid, numbered, rectangle, shape, total_area }
+import ./helpers/audit { audit }
+import ./helpers/measures { total_area }
+import ./helpers/shapes { grid, rectangle, shape, whole }
+import ./helpers/tissues { numbered }
 
 test "a long cell is cut across its short width, however it's turned" {
   angle = each(0.0, 0.3, 2.0)
@@ -73,7 +75,7 @@ test "a lone cell can be cut however it's dented" {
   while count < 300 {
     spots = exact.random_outline(edit rng, 12)
     if spots.size < 6 or not exact.is_unfolded(spots) { continue }
-    var sheet = numbered([spots.map(((x, y)) => vec2(F64(x), F64(y)))])
+    var sheet = numbered([whole(spots)])
     area = total_area(sheet)
     expect sheet.divide(0, (n, _) => (n, n)) == (1, 2)
     expect total_area(sheet).is_near(area, 1e-9)

@@ -4,10 +4,10 @@ import math { tau }
 import random
 import tissue { Cell, Point, Rules, Tissue, honeycomb }
 import vectors { vec2 }
-
-import ./audit {
-  audit, audit_frame, framed, grid, rectangle, round_shape, shape, small_l, total_area,
-}
+import ./helpers/audit { audit, audit_frame }
+import ./helpers/measures { total_area }
+import ./helpers/shapes { grid, rectangle, round_shape, shape, small_l }
+import ./helpers/tissues { framed }
 
 const rules = Rules.for_cells(1.0)
 const unsplit = Rules { ..rules, split_area: none }

@@ -4,9 +4,10 @@ import math { tau }
 import random
 import tissue { Tissue }
 import vectors { vec2 }
-
-import ./audit { audit, framed, grid, numbered, rectangle, shape, small_l }
-import ./mosaics
+import ./helpers/audit { audit }
+import ./helpers/mosaics
+import ./helpers/shapes { grid, rectangle, shape, small_l }
+import ./helpers/tissues { framed, numbered }
 
 fn square_and_triangle() -> Tissue<Int> {
   numbered([rectangle(0.0, 0.0, 0.5, 0.5), shape([(1.0, 1.0), (3.5, 1.0), (1.0, 3.5)])])

@@ -5,10 +5,11 @@ import random { Rng }
 import tissue { Point, Rules, Tissue, honeycomb }
 import vectors { vec2 }
 import ../core/exact
-import ./audit {
-  audit, framed, grid, length_of, mismatch, numbered, plant, rectangle, shape, small_l,
-}
-import ./mosaics { Mosaic }
+import ./helpers/audit { audit }
+import ./helpers/measures { length_of, mismatch }
+import ./helpers/mosaics { Mosaic }
+import ./helpers/shapes { grid, rectangle, shape, small_l }
+import ./helpers/tissues { framed, numbered, plant }
 
 // The numbers of walls in all, and on the rim.
 fn wall_counts(sheet: Tissue<Int>) -> (Int, Int) {

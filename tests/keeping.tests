@@ -4,8 +4,10 @@ import math { pi }
 import random { Rng }
 import tissue { Point }
 import vectors { vec2 }
-import ./audit { grid, has_no_holes, mismatch, numbered, rim_size, round_shape, shape, whole }
-import ./mosaics { Mosaic, finely_drawn, trace }
+import ./helpers/measures { has_no_holes, mismatch, rim_size }
+import ./helpers/mosaics { Mosaic, finely_drawn, trace }
+import ./helpers/shapes { grid, round_shape, shape, whole }
+import ./helpers/tissues { numbered }
 
 const snap = 10.0
 

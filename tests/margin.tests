@@ -1,8 +1,9 @@
 // How the cells against a frame trade neighbors, and get past its corners.
 
 import tissue { Rules }
-
-import ./audit { audit, framed, rectangle, shape, small_l }
+import ./helpers/audit { audit }
+import ./helpers/shapes { rectangle, shape, small_l }
+import ./helpers/tissues { framed }
 
 const unsplit = Rules { ..Rules.for_cells(1.0), split_area: none }
 const still = Rules { ..unsplit, sweeps: 0 }

@@ -1,8 +1,9 @@
 import random
 import tissue { Rules, honeycomb }
 import vectors { vec2 }
-
-import ./audit { audit, grid, numbered, rectangle, shape }
+import ./helpers/audit { audit }
+import ./helpers/shapes { grid, rectangle, shape }
+import ./helpers/tissues { numbered }
 
 test "the whole tissue can be stretched and carried far away" {
   var sheet = numbered(grid(2, 2))

@@ -4,9 +4,10 @@
 import random
 import tissue { Point, Rules, Tissue }
 import vectors { vec2 }
-
 import ../core/exact
-import ./audit { audit_walls, grid, numbered }
+import ./helpers/audit { audit_walls }
+import ./helpers/shapes { grid }
+import ./helpers/tissues { numbered }
 
 const far = F64(3 << 51)
 

@@ -3,7 +3,9 @@
 import math { tau }
 import tissue { BadPlanting, Life, Point, Rules, Seed, Tissue, honeycomb }
 import vectors { vec2 }
-import ./audit { audit, framed, grid, numbered, plant, rectangle, shape, small_l }
+import ./helpers/audit { audit }
+import ./helpers/shapes { grid, rectangle, shape, small_l }
+import ./helpers/tissues { framed, numbered, plant }
 
 test "a seed may stand alone" {
   var sheet = Tissue.new([Seed<Text> { outline: grid(1, 1)[0], target_area: 1.0, data: "A" }])

@@ -2,8 +2,9 @@ import math { tau }
 import random
 import tissue { Point }
 import vectors { vec2 }
-import ./audit { grid, numbered, rectangle, refusal, shape }
-import ./mosaics { finely_drawn, trace }
+import ./helpers/mosaics { finely_drawn, trace }
+import ./helpers/shapes { grid, rectangle, shape }
+import ./helpers/tissues { numbered, refusal }
 
 test "a seed that's smaller than the snap is told so" {
   squares = [rectangle(0.0, 0.0, 100.0, 100.0), rectangle(100.0, 0.0, 2.0, 2.0)]

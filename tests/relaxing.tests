@@ -1,7 +1,8 @@
 import math
 import tissue { Rules, Tissue, honeycomb }
-
-import ./audit { audit, grid, numbered, rectangle }
+import ./helpers/audit { audit }
+import ./helpers/shapes { grid, rectangle }
+import ./helpers/tissues { numbered }
 
 fn settle(edit sheet: Tissue<Int>, tension: F64, area: F64 = 1.0) {
   for _ in 0..40 { _ = sheet.relax(Rules.for_cells(area), (_, _) => tension) }

@@ -3,7 +3,9 @@
 import random
 import tissue { Point, Rules, Tissue, honeycomb }
 import vectors { vec2 }
-import ./audit { audit, framed, numbered, plant, rectangle, small_l }
+import ./helpers/audit { audit }
+import ./helpers/shapes { rectangle, small_l }
+import ./helpers/tissues { framed, numbered, plant }
 
 const rules = Rules.for_cells(1.0)
 

@@ -1,7 +1,8 @@
 // Planting beside a cell that has many corners.
 
 import random
-import ./audit { numbered, plant, rectangle, turned }
+import ./helpers/shapes { rectangle, turned }
+import ./helpers/tissues { numbered, plant }
 
 // This runs out of time if each seed costs the square of the long cell's corners.
 test "a row of 2,000 seeds is planted promptly along one cell" {

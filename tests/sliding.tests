@@ -4,8 +4,9 @@ import math { tau }
 import random
 import tissue { Point, Rules, Tissue, honeycomb }
 import vectors { vec2 }
-
-import ./audit { audit, framed, grid, numbered, rectangle, round_shape, shape, small_l }
+import ./helpers/audit { audit }
+import ./helpers/shapes { grid, rectangle, round_shape, shape, small_l }
+import ./helpers/tissues { framed, numbered }
 
 const unsplit = Rules { ..Rules.for_cells(1.0), split_area: none }
 

@@ -2,7 +2,9 @@
 
 import random
 import vectors { vec2 }
-import ./audit { framed, grid, length_of, numbered, plant, rectangle, shape, turned, whole }
+import ./helpers/measures { length_of }
+import ./helpers/shapes { grid, rectangle, shape, turned, whole }
+import ./helpers/tissues { framed, numbered, plant }
 
 test "a straight line is refused at any angle, and uses up no number" {
   var sheet = numbered(grid(1, 1))

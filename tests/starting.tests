@@ -1,5 +1,7 @@
 import tissue { Seed, Tissue, honeycomb }
-import ./audit { audit, grid, numbered, rectangle }
+import ./helpers/audit { audit }
+import ./helpers/shapes { grid, rectangle }
+import ./helpers/tissues { numbered }
 
 test "a honeycomb's cells are joined" {
   comb = numbered(honeycomb(1, 4.0))

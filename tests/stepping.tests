@@ -2,8 +2,9 @@ import math
 import random
 import tissue { Point, Report, Rules, honeycomb }
 import vectors { vec2 }
-
-import ./audit { audit, grid, numbered, rectangle, shape }
+import ./helpers/audit { audit }
+import ./helpers/shapes { grid, rectangle, shape }
+import ./helpers/tissues { numbered }
 
 const rules = Rules.for_cells(1.0)
 

@@ -1,8 +1,9 @@
 import random
 import tissue { Declined, Rules, Tissue, honeycomb }
 import vectors { vec2 }
-
-import ./audit { audit, grid, numbered, rectangle, shape }
+import ./helpers/audit { audit }
+import ./helpers/shapes { grid, rectangle, shape }
+import ./helpers/tissues { numbered }
 
 fn pairs(sheet: Tissue<Int>) -> Set<(Size, Size)> {
   Set.of(sheet.walls().filter_map(wall => wall.right.map(right => (wall.left, right))))

@@ -5,8 +5,10 @@ import math { tau }
 import random
 import tissue { Rules }
 import vectors { vec2 }
-
-import ./audit { audit, grid, numbered, shape, total_area }
+import ./helpers/audit { audit }
+import ./helpers/measures { total_area }
+import ./helpers/shapes { grid, shape }
+import ./helpers/tissues { numbered }
 
 const still = Rules { ..Rules.for_cells(1.0), sweeps: 0 }
 

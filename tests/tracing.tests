@@ -2,10 +2,11 @@ import math { tau }
 import random { Rng }
 import tissue { Point, Tissue, honeycomb }
 import vectors { vec2 }
-import ./audit {
-  audit, distance_to, has_no_holes, numbered, rectangle, rim_size, shape, total_area,
-}
-import ./mosaics { Mosaic, finely_drawn, trace, width }
+import ./helpers/audit { audit }
+import ./helpers/measures { distance_to, has_no_holes, rim_size, total_area }
+import ./helpers/mosaics { Mosaic, finely_drawn, trace, width }
+import ./helpers/shapes { rectangle, shape }
+import ./helpers/tissues { numbered }
 
 const snap = 0.02
 const min_width = 5.0 * snap

@@ -1,8 +1,10 @@
 import random
 import tissue { Tissue, honeycomb }
 import vectors { vec2 }
-
-import ./audit { audit, framed, grid, numbered, shape, small_l, total_area }
+import ./helpers/audit { audit }
+import ./helpers/measures { total_area }
+import ./helpers/shapes { grid, shape, small_l }
+import ./helpers/tissues { framed, numbered }
 
 test "the neighbors of a removed cell fill its place" {
   var comb = numbered(honeycomb(1))

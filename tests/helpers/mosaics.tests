@@ -4,7 +4,8 @@ import math { tau }
 import random { Rng }
 import tissue { Point, Wall }
 import vectors { vec2 }
-import ./audit { distance_to, rectangle }
+import ./measures { distance_to }
+import ./shapes { rectangle }
 
 // Convex, counterclockwise outlines.
 pub type Mosaic = List<List<Point>>
