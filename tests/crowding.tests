@@ -1,5 +1,6 @@
 // Seeds that overlap at the start.
 
+import math { tau }
 import random { Rng }
 import tissue { Point }
 import vectors { vec2 }
@@ -12,7 +13,7 @@ import ./helpers/tissues { numbered }
 fn expect_overlap_at_any_angle(seeds: [List<Spot>], pair: (Size, Size)) {
   snap = each(none, 0.0, 1e-12, 0.001)
   for degrees in 0..360 {
-    outlines = seeds.map(seed => turned(whole(seed), F64(degrees)))
+    outlines = seeds.map(seed => turned(whole(seed), F64(degrees).to_radians()))
     expect numbered(outlines, snap) fails :overlapping(first, second) and (first, second) == pair
   }
 }
@@ -66,8 +67,8 @@ test "seeds are refused just if two overlap, and the two that are named do" (dra
     var seeds = fitting + [lattice_seed(edit rng)]
     does_fit = not fitting.any(seed => share_an_area(seed, seeds[fitting.size]))
     rng.shuffle(edit seeds)
-    degrees = if rng.chance(0.3) { 0.0 } else { 360.0 * rng.float() }
-    outlines = seeds.map(seed => trace(edit rng, turned(whole(seed), degrees), 0.0))
+    angle = if rng.chance(0.3) { 0.0 } else { tau * rng.float() }
+    outlines = seeds.map(seed => trace(edit rng, turned(whole(seed), angle), 0.0))
     if does_fit {
       expect numbered(outlines) succeeds
       fitting = seeds
@@ -98,8 +99,8 @@ test "a seed that has any point three snaps inside another is said to overlap it
 
     snap = sampled_depth(edit rng, guest, host) / 3.0
     if snap == 0.0 { continue }
-    degrees = 360.0 * rng.float()
-    pair = [turned(guest, degrees), turned(host, degrees)]
+    angle = tau * rng.float()
+    pair = [turned(guest, angle), turned(host, angle)]
     expect numbered(pair, snap) fails :overlapping(0, 1)
     expect numbered(pair.reversed(), snap) fails :overlapping(0, 1)
   }

@@ -5,13 +5,11 @@ import vectors { vec2 }
 import ../core/exact
 import ./helpers/audit { audit }
 import ./helpers/measures { total_area }
-import ./helpers/shapes { grid, rectangle, shape, whole }
+import ./helpers/shapes { grid, rectangle, shape, turned, whole }
 import ./helpers/tissues { numbered }
 
 test "a long cell is cut across its short width, however it's turned" {
-  angle = each(0.0, 0.3, 2.0)
-  turn = vec2(angle.cos(), angle.sin())
-  var sheet = numbered([rectangle(-2.0, -0.5, 4.0, 1.0).map(p => p.rotate(turn))])
+  var sheet = numbered([turned(rectangle(-2.0, -0.5, 4.0, 1.0), each(0.0, 0.3, 2.0))])
   expect sheet.divide(0, (n, _) => (n, n)) == (1, 2)
   cut = sheet.walls().first_where(wall => wall.right is not none) else panic("sisters share a wall")
   expect (cut.end - cut.start).length().is_near(1.0, 1e-12)
@@ -54,7 +52,7 @@ test "a strip is cut across, near its middle, wherever it has corners along its 
     for x in [-half] + joints.sorted() + [half] { strip.push(vec2(x, -0.5) * side) }
   }
 
-  var sheet = numbered([strip.map(p => p.rotate(vec2(angle.cos(), angle.sin())))])
+  var sheet = numbered([turned(strip, angle)])
   _ = sheet.divide(0, (n, _) => (n, n))
   cut = sheet.walls().first_where(wall => wall.right is not none) else panic("sisters share a wall")
   expect (cut.end - cut.start).length() < 1.05

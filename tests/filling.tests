@@ -5,7 +5,7 @@ import random
 import tissue { Cell, Point, Rules, Tissue, honeycomb }
 import vectors { vec2 }
 import ./helpers/audit { audit, audit_frame }
-import ./helpers/measures { total_area }
+import ./helpers/measures { rim_size, total_area }
 import ./helpers/shapes { grid, rectangle, round_shape, shape, small_l }
 import ./helpers/tissues { framed }
 
@@ -95,7 +95,7 @@ test "a finely drawn curve is followed with only a few corners for each cell" {
   var sheet = framed(honeycomb(4), round_shape(1000, _ => 5.0))
   _ = grow(edit sheet, unsplit, 30, 1.03)
   expect total_area(sheet) >= 0.995 * 12.5 * tau
-  expect sheet.walls().count(wall => wall.right is none) <= 6 * 24
+  expect rim_size(sheet) <= 6 * 24
 }
 
 test "a foam closes over its dead bottom row" {

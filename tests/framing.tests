@@ -6,7 +6,7 @@ import tissue { Tissue }
 import vectors { vec2 }
 import ./helpers/audit { audit }
 import ./helpers/mosaics
-import ./helpers/shapes { grid, rectangle, shape, small_l }
+import ./helpers/shapes { grid, rectangle, shape, small_l, turned }
 import ./helpers/tissues { framed, numbered }
 
 fn square_and_triangle() -> Tissue<Int> {
@@ -61,10 +61,10 @@ test "a bad outline is refused as that, whatever it leaves out" {
 test "a mosaic that's cut to fit a slanted frame is accepted, and its cells divide" (draw: u32) {
   var rng = random.new(draw)
   angle = tau * rng.float()
-  (turn, shift) = (vec2(angle.cos(), angle.sin()), vec2(1.0, -0.7) * F64(10).powi(rng.below(8)))
+  shift = vec2(1.0, -0.7) * F64(10).powi(rng.below(8))
   var sheet = framed(
-    mosaics.scattered(edit rng, 9).map(outline => outline.map(p => p.rotate(turn) + shift)),
-    rectangle(0.0, 0.0, 3.0, 3.0).map(p => p.rotate(turn) + shift),
+    mosaics.scattered(edit rng, 9).map(outline => turned(outline, angle).map(p => p + shift)),
+    turned(rectangle(0.0, 0.0, 3.0, 3.0), angle).map(p => p + shift),
   )
 
   for id in 0..9 { _ = sheet.divide(id, (n, _) => (n, n)) }

@@ -6,15 +6,13 @@ import tissue { Point, Rules, Tissue, honeycomb }
 import vectors { vec2 }
 import ../core/exact
 import ./helpers/audit { audit }
-import ./helpers/measures { length_of, mismatch }
+import ./helpers/measures { length_of, mismatch, rim_size }
 import ./helpers/mosaics { Mosaic }
-import ./helpers/shapes { grid, rectangle, shape, small_l }
+import ./helpers/shapes { grid, rectangle, shape, small_l, turned, whole }
 import ./helpers/tissues { framed, numbered, plant }
 
 // The numbers of walls in all, and on the rim.
-fn wall_counts(sheet: Tissue<Int>) -> (Int, Int) {
-  (sheet.walls().size, sheet.walls().count(wall => wall.right is none))
-}
+fn wall_counts(sheet: Tissue<Int>) -> (Int, Int) { (sheet.walls().size, rim_size(sheet)) }
 
 // Plants a seed, and checks that it keeps its shape, and that other cells have at most gained
 // corners.
@@ -136,7 +134,7 @@ fn traced_mosaic(draw: u32) -> Mosaic {
       copy outline
     }
 
-    mosaics.trace(edit rng, drawn.map(point => point.rotate(vec2(angle.cos(), angle.sin()))), error)
+    mosaics.trace(edit rng, turned(drawn, angle), error)
   })
 }
 
@@ -209,7 +207,7 @@ fn plant_on_a_lattice(draw: u32) {
     (left, bottom) = (rng.below(4), rng.below(4))
     spots = exact.random_outline(edit rng, 3).map(((x, y)) => (left + x, bottom + y))
     if not exact.is_unfolded(spots) { continue }
-    outline = spots.map(((x, y)) => vec2(F64(x), F64(y)).rotate(vec2(angle.cos(), angle.sin())))
+    outline = turned(whole(spots), angle)
     model = exact.with_every_spot(spots)
     if models.find_where(other => exact.do_overlap(other, model)) is some(oldest) {
       expect plant(edit sheet, outline) fails :overlapping(named) and named == oldest

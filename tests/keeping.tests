@@ -45,7 +45,8 @@ test "every cell is within eight snaps of its seed, or the snap is blamed" (draw
     var truth = if round > 0 {
       tip_under_wedges(edit rng)
     } else {
-      mosaics.shards(edit rng, 0.1, min_tip: 0.0).map(shard => shard.map(point => point * 500.0))
+      mosaics.shards(edit rng, 0.1, min_degrees: 0.0)
+        .map(shard => shard.map(point => point * 500.0))
     }
 
     rng.shuffle(edit truth)

@@ -2,9 +2,8 @@
 
 import math { tau }
 import tissue { BadPlanting, Life, Point, Rules, Seed, Tissue, honeycomb }
-import vectors { vec2 }
 import ./helpers/audit { audit }
-import ./helpers/shapes { grid, rectangle, shape, small_l }
+import ./helpers/shapes { direction, grid, rectangle, shape, small_l }
 import ./helpers/tissues { framed, numbered, plant }
 
 test "a seed may stand alone" {
@@ -110,7 +109,7 @@ test "a copy of a cell overlaps that cell, whatever its shape" {
   hook = shape([(0.0, 0.0), (9.0, 0.0), (9.0, 1.0), (1.0, 1.0), (1.0, 9.0), (0.0, 9.0)])
   sheet = numbered([rectangle(1.0, 1.0, 8.0, 8.0), copy hook])
   angle = tau * F64(each(0..8)) / 8.0
-  shift = vec2(angle.cos(), angle.sin()) * each(0.0, 1e-7)
+  shift = direction(angle) * each(0.0, 1e-7)
   expect why_refused(sheet, hook.map(point => point + shift)) == :overlapping(1)
 }
 

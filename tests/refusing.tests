@@ -3,7 +3,7 @@ import random
 import tissue { Point }
 import vectors { vec2 }
 import ./helpers/mosaics { finely_drawn, trace }
-import ./helpers/shapes { grid, rectangle, shape }
+import ./helpers/shapes { direction, grid, rectangle, shape }
 import ./helpers/tissues { numbered, refusal }
 
 test "a seed that's smaller than the snap is told so" {
@@ -70,8 +70,7 @@ test "seeds that overlap by well over the snap are refused" {
 // Pushes the middle square of a grid by four snaps.
 fn expect_overlap(draw: u32, spacing: F64) {
   var rng = random.new(draw), squares = grid(3, 3)
-  angle = tau * rng.float()
-  push = vec2(angle.cos(), angle.sin()) * 0.2
+  push = direction(tau * rng.float()) * 0.2
   squares[4] = squares[4].map(point => point + push)
   traced = squares.map(square => {
     drawn = finely_drawn(edit rng, square, spacing)

@@ -4,6 +4,7 @@ import random
 import tissue { Point, Rules, Tissue, honeycomb }
 import vectors { vec2 }
 import ./helpers/audit { audit }
+import ./helpers/measures { rim_walls }
 import ./helpers/shapes { rectangle, small_l }
 import ./helpers/tissues { framed, numbered, plant }
 
@@ -11,7 +12,7 @@ const rules = Rules.for_cells(1.0)
 
 // The edge of the gap that's nearest to the origin, as a user would read it from the walls.
 fn wound(sheet: Tissue<Int>) -> List<Point> {
-  rim = sheet.walls().filter(wall => wall.right is none)
+  rim = rim_walls(sheet)
   first = rim.min_by(wall => wall.start.length()) else panic("there's a rim")
   var outline: List<Point> = [first.start], next = first.end
   while next != first.start {
@@ -56,7 +57,7 @@ test "the rules hold as buds are planted on the rim of a growing tissue, in a fr
   var rng = random.new(each(0..6)), planted = 0
   var sheet = framed([rectangle(0.0, 0.0, 1.0, 1.0)], small_l().map(p => p * 1.5))
   for _ in 0..30 {
-    wall = rng.choice(sheet.walls().filter(wall => wall.right is none)) else break
+    wall = rng.choice(rim_walls(sheet)) else break
     along = wall.end - wall.start
     (from, to) = (wall.start + along * [0.0, 0.3, -0.2][rng.below(3)], wall.end)
     (walls, next) = (sheet.walls(), sheet.family.lives.size)

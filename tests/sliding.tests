@@ -2,10 +2,9 @@
 
 import math { tau }
 import random
-import tissue { Point, Rules, Tissue, honeycomb }
-import vectors { vec2 }
+import tissue { Rules, Tissue, honeycomb }
 import ./helpers/audit { audit }
-import ./helpers/shapes { grid, rectangle, round_shape, shape, small_l }
+import ./helpers/shapes { grid, rectangle, round_shape, shape, small_l, turned }
 import ./helpers/tissues { framed, numbered }
 
 const unsplit = Rules { ..Rules.for_cells(1.0), split_area: none }
@@ -18,10 +17,6 @@ fn take_steps(edit sheet: Tissue<Int>, count: Size) -> Int {
   }
 
   declined
-}
-
-fn turned(outline: [Point], angle: F64) -> List<Point> {
-  outline.map(point => point.rotate(vec2(angle.cos(), angle.sin())))
 }
 
 test "a cell slides along a channel, with no declined move, and swells once it's let go" {

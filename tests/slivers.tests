@@ -1,5 +1,6 @@
 // Seeds that are too thin to tell from a line.
 
+import math { tau }
 import random
 import vectors { vec2 }
 import ./helpers/measures { length_of }
@@ -8,7 +9,8 @@ import ./helpers/tissues { framed, numbered, plant }
 
 test "a straight line is refused at any angle, and uses up no number" {
   var sheet = numbered(grid(1, 1))
-  var lines = List.filled_by(360, degrees => turned(whole([(3, 0), (4, 0), (5, 0)]), F64(degrees)))
+  level = whole([(3, 0), (4, 0), (5, 0)])
+  var lines = List.filled_by(360, degrees => turned(level, F64(degrees).to_radians()))
   lines.push(shape([(3.0, 0.1), (4.0, 0.2), (5.0, 0.3)]))
   lines.push(shape([(3.0, 0.0), (5.0, 0.0), (4.0, 1e-9)]))
   for line in lines {
@@ -22,11 +24,11 @@ test "a straight line is refused at any angle, and uses up no number" {
 
 test "a seed that's nowhere thicker than the allowance is refused, even if it's bent" (draw: u32) {
   var rng = random.new(draw), sheet = numbered([])
-  (degrees, unit) = (360.0 * rng.float(), F64(10).powi(rng.between(-100, 100)))
+  (angle, unit) = (tau * rng.float(), F64(10).powi(rng.between(-100, 100)))
   bend = each(0.0, 2.0)
   level = List.filled_by(rng.between(3, 9), i => vec2(F64(3 + i), bend * rng.float()) * unit)
-  spine = turned(level, degrees)
-  across = turned([vec2(0.0, 1e-6 * length_of(spine))], degrees)[0] * each(1e-9, 1.0)
+  spine = turned(level, angle)
+  across = turned([vec2(0.0, 1e-6 * length_of(spine))], angle)[0] * each(1e-9, 1.0)
   outline = spine + spine[1..spine.size - 1].reversed().map(point => point + across * rng.float())
   expect plant(edit sheet, outline) fails :not_simple | :too_fine
   expect numbered([outline]) fails :not_simple(0) | :snap_too_large(0)
@@ -34,9 +36,9 @@ test "a seed that's nowhere thicker than the allowance is refused, even if it's 
 
 test "a triangle is accepted just if it's thicker than the allowance" (draw: u32) {
   var rng = random.new(draw), sheet = numbered([])
-  (degrees, allowances) = (360.0 * rng.float(), each(0.5, 0.98, 1.02, 3.0))
-  base = turned(whole([(3, 0), (5, 0)]), degrees)
-  across = turned([vec2(0.0, each(-1e-6, 1e-6) * length_of(base))], degrees)[0]
+  (angle, allowances) = (tau * rng.float(), each(0.5, 0.98, 1.02, 3.0))
+  base = turned(whole([(3, 0), (5, 0)]), angle)
+  across = turned([vec2(0.0, each(-1e-6, 1e-6) * length_of(base))], angle)[0]
   outline = base + [base[0].mix(base[1], 0.01 + 0.98 * rng.float()) + across * allowances]
   if allowances > 1.0 {
     expect plant(edit sheet, outline) == 0 and numbered([copy outline]).cells().size == 1

@@ -1,5 +1,6 @@
 import tissue { Seed, Tissue, honeycomb }
 import ./helpers/audit { audit }
+import ./helpers/measures { rim_size }
 import ./helpers/shapes { grid, rectangle }
 import ./helpers/tissues { numbered }
 
@@ -9,7 +10,7 @@ test "a honeycomb's cells are joined" {
   middle = comb.cell(3) else panic("there are seven cells")
   expect middle.neighbors == [6, 4, 1, 0, 2, 5] and middle.data == 3
   expect middle.area.is_near(4.0, 1e-12) and middle.center.length() < 1e-12
-  expect comb.walls().size == 30 and comb.walls().count(wall => wall.right is none) == 18
+  expect comb.walls().size == 30 and rim_size(comb) == 18
   expect comb.cell(each(-1, 7)) is none
 }
 

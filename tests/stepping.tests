@@ -3,7 +3,8 @@ import random
 import tissue { Point, Report, Rules, honeycomb }
 import vectors { vec2 }
 import ./helpers/audit { audit }
-import ./helpers/shapes { grid, rectangle, shape }
+import ./helpers/measures { rim_size }
+import ./helpers/shapes { direction, grid, rectangle, shape }
 import ./helpers/tissues { numbered }
 
 const rules = Rules.for_cells(1.0)
@@ -115,7 +116,7 @@ test "a cell with no target vanishes, and leaves no gap" {
     vanished.append(comb.step(rules, (_, _) => 0.1, (n, _) => (n, n)).vanished)
   }
 
-  expect vanished == [9] and comb.walls().count(wall => wall.right is none) == 30
+  expect vanished == [9] and rim_size(comb) == 30
   audit(comb)
 }
 
@@ -243,7 +244,7 @@ test "a triangle on the rim keeps its short wall" {
 
 test "a finely drawn circle is thinned, and stays round" {
   turn = each(-1.0, 1.0) * math.tau / 150.0
-  circle = List.filled_by(150, i => vec2((F64(i) * turn).cos(), (F64(i) * turn).sin()) * 0.5)
+  circle = List.filled_by(150, i => direction(F64(i) * turn) * 0.5)
   var sheet = numbered([circle])
   _ = sheet.step(rules, (_, _) => 0.1, (n, _) => (n, n))
   [cell] = sheet.cells() else panic("there's one cell")

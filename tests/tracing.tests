@@ -1,11 +1,10 @@
-import math { tau }
 import random { Rng }
 import tissue { Point, Tissue, honeycomb }
 import vectors { vec2 }
 import ./helpers/audit { audit }
-import ./helpers/measures { distance_to, has_no_holes, rim_size, total_area }
+import ./helpers/measures { distance_to, has_no_holes, rim_size, rim_walls, total_area }
 import ./helpers/mosaics { Mosaic, finely_drawn, trace, width }
-import ./helpers/shapes { rectangle, shape }
+import ./helpers/shapes { rectangle, round_shape, shape }
 import ./helpers/tissues { numbered }
 
 const snap = 0.02
@@ -99,11 +98,7 @@ test "corners near another seed's side are joined to it" {
 }
 
 test "a finely drawn curve keeps its shape" {
-  circle = List.filled_by(300, i => {
-    angle = tau * F64(i) / 300.0
-    vec2(angle.cos(), angle.sin()) * 50.0
-  })
-
+  circle = round_shape(300, _ => 50.0)
   expect (total_area(numbered([circle], 3.0)) - 7854.0).abs() < 78.54
 }
 
@@ -113,7 +108,7 @@ fn compare(sheet: Tissue<Int>, truth: Mosaic, slack: F64, bend: F64 = 0.0) {
   audit(sheet)
   true_walls = mosaics.walls_of(truth)
   true_rim = true_walls.filter(wall => wall.right is none)
-  for wall in sheet.walls().filter(wall => wall.right is none) {
+  for wall in rim_walls(sheet) {
     for point in [wall.start, wall.start.mix(wall.end, 0.5)] {
       expect true_rim.any(rim => distance_to(bent(point, -bend), rim.start, rim.end) <= slack)
     }
@@ -227,7 +222,7 @@ test "thin seeds that fit aren't said to overlap" {
 }
 
 fn try_sharp_tips(draw: u32) {
-  var rng = random.new(draw), truth = mosaics.shards(edit rng, min_width, min_tip: 0.0)
+  var rng = random.new(draw), truth = mosaics.shards(edit rng, min_width, min_degrees: 0.0)
   rng.shuffle(edit truth)
   sheet = numbered(truth.map(outline => trace(edit rng, outline, snap / 2.0)), snap) catch bad {
     expect bad is :snap_too_large(_)

@@ -2,7 +2,8 @@
 // own geometry.
 
 import tissue { Point, Tissue, Wall }
-import ./measures { distance_to, is_inside, length_of }
+import ./measures { distance_to, is_inside, length_of, rim_walls }
+import ./shapes { sides }
 
 pub fn audit(sheet: Tissue<Int>) {
   audit_walls(sheet)
@@ -47,7 +48,7 @@ fn audit_shapes(sheet: Tissue<Int>) {
     }
   }
 
-  rim = walls.filter(wall => wall.right is none).map(wall => wall.start)
+  rim = rim_walls(sheet).map(wall => wall.start)
   for cell in sheet.cells() {
     expect cell.area > 0.0
     expect cell.outline.all(point => cell.outline.count(other => other == point) == 1)
@@ -68,11 +69,10 @@ fn straddles(wall: Wall, line: Wall) -> Bool {
 pub fn audit_frame(sheet: Tissue<Int>) {
   frame = sheet.frame() else return
   allowance = 2e-7 * length_of(frame)
-  sides = List.filled_by(frame.size, i => (frame[i], frame[(i + 1) % frame.size]))
-  for wall in sheet.walls() {
-    if wall.right is not none { continue }
+  frame_sides = sides(frame)
+  for wall in rim_walls(sheet) {
     var cuts: List<F64> = [0.0, 1.0]
-    for (a, b) in sides {
+    for (a, b) in frame_sides {
       (from, to) = ((b - a).cross(wall.start - a), (b - a).cross(wall.end - a))
       if (from < 0.0) != (to < 0.0) { cuts.push(from / (from - to)) }
     }
@@ -82,7 +82,7 @@ pub fn audit_frame(sheet: Tissue<Int>) {
       for share in [cuts[i], (cuts[i - 1] + cuts[i]) / 2.0] {
         point = wall.start.mix(wall.end, share)
         expect is_inside(point, frame)
-          or sides.any(((a, b)) => distance_to(point, a, b) <= allowance)
+          or frame_sides.any(((a, b)) => distance_to(point, a, b) <= allowance)
       }
     }
   }

@@ -1,7 +1,7 @@
 // Measures outlines and tissues, with none of the package's own geometry.
 
 import math
-import tissue { Point, Tissue }
+import tissue { Point, Tissue, Wall }
 
 pub fn is_inside(point: Point, outline: [Point]) -> Bool {
   var crossings = 0
@@ -52,7 +52,11 @@ pub fn length_of(outline: [Point]) -> F64 {
 
 pub fn total_area(sheet: Tissue<Int>) -> F64 { math.sum_of(sheet.cells(), cell => cell.area) }
 
-pub fn rim_size(sheet: Tissue<Int>) -> Size { sheet.walls().count(wall => wall.right is none) }
+pub fn rim_walls(sheet: Tissue<Int>) -> List<Wall> {
+  sheet.walls().filter(wall => wall.right is none)
+}
+
+pub fn rim_size(sheet: Tissue<Int>) -> Size { rim_walls(sheet).size }
 
 // By Euler's formula, which notices a hole however small it is.
 pub fn has_no_holes(sheet: Tissue<Int>) -> Bool {

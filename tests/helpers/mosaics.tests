@@ -5,16 +5,10 @@ import random { Rng }
 import tissue { Point, Wall }
 import vectors { vec2 }
 import ./measures { distance_to }
-import ./shapes { rectangle }
+import ./shapes { direction, rectangle, sides }
 
 // Convex, counterclockwise outlines.
 pub type Mosaic = List<List<Point>>
-
-fn sides(outline: [Point]) -> List<(Point, Point)> {
-  List.filled_by(outline.size, i => (outline[i], outline[(i + 1) % outline.size]))
-}
-
-fn direction(angle: F64) -> Point { vec2(angle.cos(), angle.sin()) }
 
 // The part of a convex outline that's behind a line.
 fn behind(outline: [Point], through: Point, facing: Point) -> List<Point> {
@@ -110,8 +104,8 @@ pub fn bricks(edit rng: Rng) -> Mosaic {
 }
 
 // A square that's broken by straight cuts, into pieces wider than `min_width` that have no tip
-// under `min_tip` degrees.
-pub fn shards(edit rng: Rng, min_width: F64, min_tip: F64 = 30.0) -> Mosaic {
+// under `min_degrees`.
+pub fn shards(edit rng: Rng, min_width: F64, min_degrees: F64 = 30.0) -> Mosaic {
   var mosaic: Mosaic = [rectangle(0.0, 0.0, 3.0, 3.0)]
   for _ in 0..40 {
     at = rng.below(mosaic.size)
@@ -119,7 +113,7 @@ pub fn shards(edit rng: Rng, min_width: F64, min_tip: F64 = 30.0) -> Mosaic {
     (through, facing) = (start.mix(end, rng.float().powi(2)), direction(tau * rng.float()))
     pieces = [behind(mosaic[at], through, facing), behind(mosaic[at], through, -facing)]
     if pieces.all(
-      piece => width(piece) > min_width and sharpest(piece, min_width) >= min_tip.to_radians()
+      piece => width(piece) > min_width and sharpest(piece, min_width) >= min_degrees.to_radians()
     ) {
       mosaic.remove(at)
       mosaic.extend(pieces)

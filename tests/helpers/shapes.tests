@@ -1,7 +1,8 @@
-// Outlines for the tests to start from.
+// Outlines for the tests to start from. Every angle is in radians, and goes counterclockwise.
 
-import math
+import math { tau }
 import tissue { Point }
+import vectors { vec2 }
 
 pub fn shape(corners: [(F64, F64)]) -> List<Point> { corners.map(((x, y)) => Point { x, y }) }
 
@@ -22,16 +23,22 @@ pub fn small_l() -> List<Point> {
   shape([(0.0, 0.0), (4.0, 0.0), (4.0, 2.0), (2.0, 2.0), (2.0, 4.0), (0.0, 4.0)])
 }
 
+pub fn direction(angle: F64) -> Point { vec2(angle.cos(), angle.sin()) }
+
 // Corners at even angles around the origin, each at the distance that `radius` gives for its angle.
 pub fn round_shape(count: Size, radius: fn(F64) -> F64) -> List<Point> {
   List.filled_by(count, i => {
-    angle = math.tau * F64(i) / F64(count)
-    Point { x: angle.cos(), y: angle.sin() } * radius(angle)
+    angle = tau * F64(i) / F64(count)
+    direction(angle) * radius(angle)
   })
 }
 
-// Counterclockwise, about the origin.
-pub fn turned(outline: [Point], degrees: F64) -> List<Point> {
-  angle = degrees.to_radians()
-  outline.map(point => point.rotate(Point { x: angle.cos(), y: angle.sin() }))
+// Turns an outline about the origin.
+pub fn turned(outline: [Point], angle: F64) -> List<Point> {
+  outline.map(point => point.rotate(direction(angle)))
+}
+
+// The start and end of each side.
+pub fn sides(outline: [Point]) -> List<(Point, Point)> {
+  List.filled_by(outline.size, i => (outline[i], outline[(i + 1) % outline.size]))
 }
