@@ -1,12 +1,16 @@
+// The corners that no cell has any more are used again. A user can't see them, so these tests look
+// inside the tissue. The rest are in tests/.
+
 import random
+import ./tests/helpers/shapes { grid, shape }
+import ./tests/helpers/tissues { divide, numbered, plant, step, still, usual }
 
 test "swapping back and forth doesn't use ever more corners" {
-  seeds = honeycomb(1).map(outline => Seed<Int> { outline, target_area: 1.0, data: 0 })
-  var comb = Tissue.new(seeds)
+  var comb = numbered(honeycomb(1))
   for _ in 0..20 {
     comb.swap(3, 4)
     comb.swap(1, 6)
-    _ = comb.step(Rules { ..Rules.for_cells(1.0), sweeps: 0 }, (_, _) => 0.1, (n, _) => (n, n))
+    _ = step(edit comb, still)
   }
 
   // The mosaic has 24, and each of a round's two swaps takes two more.
@@ -14,20 +18,18 @@ test "swapping back and forth doesn't use ever more corners" {
 }
 
 test "nor does swapping and relaxing by hand, with no step" {
-  seeds = honeycomb(1).map(outline => Seed<Int> { outline, target_area: 1.0, data: 0 })
-  var comb = Tissue.new(seeds)
+  var comb = numbered(honeycomb(1))
   for _ in 0..100 {
     comb.swap(3, 4)
     comb.swap(1, 6)
-    _ = comb.relax(Rules.for_cells(1.0), (_, _) => 0.1)
+    _ = comb.relax(usual, (_, _) => 0.1)
   }
 
   expect comb.sheet.points.size <= 3 * 24
 }
 
 test "whatever is done by hand, the corners stay in proportion to the mosaic" (draw: u32) {
-  seeds = honeycomb(2).map(outline => Seed<Int> { outline, target_area: 1.0, data: 0 })
-  var rng = random.new(draw), comb = Tissue.new(seeds), most_in_use = 0
+  var rng = random.new(draw), comb = numbered(honeycomb(2)), most_in_use = 0
   swap_share = rng.float()
   for _ in 0..300 {
     most_in_use = max(most_in_use, comb.sheet.wedges.count(wedges => not wedges.is_empty()))
@@ -38,7 +40,7 @@ test "whatever is done by hand, the corners stay in proportion to the mosaic" (d
     } else if ids.size > 19 {
       comb.remove(id)
     } else {
-      _ = comb.divide(id, (n, _) => (n, n)) catch _ {}
+      _ = divide(edit comb, id) catch _ {}
     }
 
     expect comb.sheet.points.size <= 3 * most_in_use
@@ -46,35 +48,20 @@ test "whatever is done by hand, the corners stay in proportion to the mosaic" (d
 }
 
 test "refusing a seed over and over doesn't use ever more corners" {
-  square = [vec2(0.0, 0.0), vec2(1.0, 0.0), vec2(1.0, 1.0), vec2(0.0, 1.0)]
-  var sheet = Tissue.new([Seed<Int> { outline: square, target_area: 1.0, data: 0 }])
+  var square = numbered(grid(1, 1))
 
   // Joining pinches this against the square's wall, which is only found once its corners are made.
-  pinched = [
-    vec2(1.0, 0.0),
-    vec2(2.0, 0.0),
-    vec2(2.0, 1.0),
-    vec2(1.00000001, 0.5),
-    vec2(2.0, 2.0),
-    vec2(1.0, 2.0),
-  ]
-
-  for _ in 0..100 {
-    expect sheet.plant(Seed<Int> { outline: pinched, target_area: 1.0, data: 0 }) fails :too_fine
-  }
-
-  expect sheet.cell(0)?.outline.size == 4
+  pinched = shape([(1.0, 0.0), (2.0, 0.0), (2.0, 1.0), (1.00000001, 0.5), (2.0, 2.0), (1.0, 2.0)])
+  for _ in 0..100 { expect plant(edit square, pinched) fails :too_fine }
+  expect square.cell(0)?.outline.size == 4
 
   // Some were made, or this wouldn't be testing that they're used again.
-  expect 4 < sheet.sheet.points.size <= 9
+  expect 4 < square.sheet.points.size <= 9
 }
 
 test "nor does refusing a sliver" {
-  var sheet = Tissue.new(List<Seed<Int>>())
-  sliver: List<Point> = [vec2(0.0, 0.0), vec2(1.0, 0.0), vec2(1.0, 1e-9)]
-  for _ in 0..100 {
-    expect sheet.plant(Seed<Int> { outline: sliver, target_area: 1.0, data: 0 }) fails :too_fine
-  }
-
-  expect sheet.sheet.points.size <= 6
+  var empty = numbered([])
+  sliver = shape([(0.0, 0.0), (1.0, 0.0), (1.0, 1e-9)])
+  for _ in 0..100 { expect plant(edit empty, sliver) fails :too_fine }
+  expect empty.sheet.points.size <= 6
 }

@@ -6,11 +6,11 @@ import ../core/exact
 import ./helpers/audit { audit }
 import ./helpers/measures { total_area }
 import ./helpers/shapes { grid, rectangle, shape, turned, whole }
-import ./helpers/tissues { numbered }
+import ./helpers/tissues { divide, numbered }
 
 test "a long cell is cut across its short width, however it's turned" {
   var sheet = numbered([turned(rectangle(-2.0, -0.5, 4.0, 1.0), each(0.0, 0.3, 2.0))])
-  expect sheet.divide(0, (n, _) => (n, n)) == (1, 2)
+  expect divide(edit sheet, 0) == (1, 2)
   cut = sheet.walls().first_where(wall => wall.right is not none) else panic("sisters share a wall")
   expect (cut.end - cut.start).length().is_near(1.0, 1e-12)
   expect (cut.end + cut.start).length() < 1e-12
@@ -25,7 +25,7 @@ test "the short width is found when the longest wall doesn't point to it" {
   })
 
   var sheet = numbered([oval])
-  _ = sheet.divide(0, (n, _) => (n, n))
+  _ = divide(edit sheet, 0)
   cut = sheet.walls().first_where(wall => wall.right is not none) else panic("sisters share a wall")
   expect (cut.end - cut.start).length().is_near(2.0, 0.005)
 }
@@ -37,7 +37,7 @@ test "a long brick is cut straight across, though the rows beside it have joints
     rectangle(-0.01, -1.0, 20.0, 1.0),
   ])
 
-  (first, _) = bricks.divide(0, (n, _) => (n, n))
+  (first, _) = divide(edit bricks, 0)
   cut = bricks.walls().first_where(wall => wall.left == first and wall.right is not none)
     else panic("sisters share a wall")
   expect (cut.end - cut.start).length().is_near(1.0, 1e-9)
@@ -53,7 +53,7 @@ test "a strip is cut across, near its middle, wherever it has corners along its 
   }
 
   var sheet = numbered([turned(strip, angle)])
-  _ = sheet.divide(0, (n, _) => (n, n))
+  _ = divide(edit sheet, 0)
   cut = sheet.walls().first_where(wall => wall.right is not none) else panic("sisters share a wall")
   expect (cut.end - cut.start).length() < 1.05
   expect sheet.cells().all(cell => cell.area > 0.39 * total_area(sheet))
@@ -63,7 +63,7 @@ test "a cut stays a tenth of a wall from any corner" {
   // The shortest cut through this bow's center would go from notch to notch.
   bow = shape([(-5.0, -3.0), (0.0, -1.0), (5.0, -3.0), (5.0, 3.0), (0.0, 1.0), (-5.0, 3.0)])
   var sheet = numbered([bow])
-  _ = sheet.divide(0, (n, _) => (n, n))
+  _ = divide(edit sheet, 0)
   cut = sheet.walls().first_where(wall => wall.right is not none) else panic("sisters share a wall")
   expect cut.start.x.abs().is_near(0.5, 1e-12) and cut.end.x.abs().is_near(0.5, 1e-12)
 }
@@ -75,7 +75,7 @@ test "a lone cell can be cut however it's dented" {
     if spots.size < 6 or not exact.is_unfolded(spots) { continue }
     var sheet = numbered([whole(spots)])
     area = total_area(sheet)
-    expect sheet.divide(0, (n, _) => (n, n)) == (1, 2)
+    expect divide(edit sheet, 0) == (1, 2)
     expect total_area(sheet).is_near(area, 1e-9)
     count += 1
   }
@@ -101,7 +101,7 @@ test "each daughter gets her own data and her share of the target" {
 
 test "the neighbors at the ends of the cut each gain a corner" {
   var comb = numbered(honeycomb(1))
-  _ = comb.divide(3, (n, _) => (n, n))
+  _ = divide(edit comb, 3)
   audit(comb)
   expect comb.cells().map(cell => cell.outline.size).sorted() == [5, 5, 6, 6, 6, 6, 7, 7]
 }
@@ -118,7 +118,7 @@ test "a horseshoe, whose center is outside it, is cut at its bend" {
     (0.0, 5.0),
   ])
   var sheet = numbered([horseshoe])
-  _ = sheet.divide(0, (n, _) => (n, n))
+  _ = divide(edit sheet, 0)
   expect sheet.cells().all(cell => cell.area.is_near(6.5, 1e-9))
 }
 
@@ -133,8 +133,8 @@ test "a cut that would fold a cell is declined" {
 
 test "only a living cell can divide" {
   var sheet = numbered(grid(1, 1))
-  _ = sheet.divide(0, (n, _) => (n, n))
-  expect sheet.divide(each(-1, 0, 3), (n, _) => (n, n)) fails :not_living
+  _ = divide(edit sheet, 0)
+  expect divide(edit sheet, each(-1, 0, 3)) fails :not_living
 }
 
 test "cutting crumpled cells keeps their area and their data" {
@@ -142,7 +142,7 @@ test "cutting crumpled cells keeps their area and their data" {
   for done in 1..=30 {
     _ = sheet.move_corners(p => p + vec2(rng.normal(), rng.normal()) * 0.1)
     area = total_area(sheet)
-    _ = sheet.divide(sheet.cells()[rng.below(5 + done)].id, (n, _) => (n, n))
+    _ = divide(edit sheet, sheet.cells()[rng.below(5 + done)].id)
     audit(sheet)
     expect sheet.cells().size == 6 + done and total_area(sheet).is_near(area, 1e-9)
     expect sheet.cells().all(cell => cell.data == sheet.family.lives[cell.id].founder)

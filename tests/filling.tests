@@ -7,17 +7,14 @@ import vectors { vec2 }
 import ./helpers/audit { audit, audit_frame }
 import ./helpers/measures { rim_size, total_area }
 import ./helpers/shapes { grid, rectangle, round_shape, shape, small_l }
-import ./helpers/tissues { framed }
-
-const rules = Rules.for_cells(1.0)
-const unsplit = Rules { ..rules, split_area: none }
+import ./helpers/tissues { framed, step, unsplit, usual }
 
 // Multiplies every target by `growth` before each step. Returns the cells that vanished.
 fn grow(edit sheet: Tissue<Int>, paced: Rules, steps: Size, growth: F64 = 1.0) -> List<Size> {
   var vanished = List<Size>()
   for _ in 0..steps {
     sheet.set_targets(cell => cell.target_area * growth)
-    vanished.append(sheet.step(paced, (_, _) => 0.1, (n, _) => (n, n)).vanished)
+    vanished.append(step(edit sheet, paced).vanished)
     audit_frame(sheet)
   }
 
@@ -36,7 +33,7 @@ fn is_compact(cell: Cell<Int>) -> Bool {
 
 fn fill_from(center: Point, frame: [Point], frame_area: F64) {
   var sheet = framed(honeycomb(1).map(outline => outline.map(p => p + center)), frame)
-  expect grow(edit sheet, rules, 420, 1.01) == [] and grow(edit sheet, rules, 100) == []
+  expect grow(edit sheet, usual, 420, 1.01) == [] and grow(edit sheet, usual, 100) == []
   expect total_area(sheet) >= 0.99 * frame_area
   expect sheet.cells().all(cell => is_compact(cell) and cell.area < min(cell.target_area, 1.4))
 }
@@ -57,7 +54,7 @@ test "a triangle gains a corner to fill a square" {
   triangle = shape([(0.0, 0.0), (1.0, 0.0), (0.0, 1.0)])
   var sheet = framed([triangle], rectangle(0.0, 0.0, 1.0, 1.0))
   sheet.set_targets(_ => 3.0)
-  _ = grow(edit sheet, rules, 100)
+  _ = grow(edit sheet, usual, 100)
   expect sheet.cells() is [cell] and cell.id == 0 and cell.area >= 0.99
 }
 
@@ -87,7 +84,7 @@ test "cells in a sharp tip aren't drawn out into slivers" {
   shift = vec2(0.0, each(0.0, 0.1, 0.2))
   tip = shape([(-2.0, -2.6), (10.0, 0.0), (-2.0, 2.6)]).map(point => point + shift)
   var sheet = framed(honeycomb(1), tip)
-  _ = grow(edit sheet, rules, 110, 1.02)
+  _ = grow(edit sheet, usual, 110, 1.02)
   expect total_area(sheet) >= 0.99 * 31.2 and sheet.cells().all(is_compact)
 }
 
@@ -111,7 +108,7 @@ test "a finely drawn seed that's framed by its own outline goes on filling it as
   var sheet = framed([copy outline], outline)
   area = total_area(sheet)
   sheet.set_targets(_ => 2.0 * area)
-  expect grow(edit sheet, rules, 40) == []
+  expect grow(edit sheet, usual, 40) == []
   expect total_area(sheet) >= 0.99 * area and sheet.cells().all(is_compact)
 }
 
@@ -126,7 +123,7 @@ test "a frame is filled in any units, and far from the origin" {
   sheet.set_targets(_ => area)
   for _ in 0..110 {
     sheet.set_targets(cell => cell.target_area * 1.03)
-    _ = sheet.step(Rules.for_cells(area), (_, _) => 0.1 * scale, (n, _) => (n, n))
+    _ = step(edit sheet, Rules.for_cells(area), tension: 0.1 * scale)
   }
 
   expect total_area(sheet) / area >= 0.99 * 12.0 and sheet.cells().all(is_compact)
@@ -140,7 +137,7 @@ test "the rules hold in any frame, through uneven growth, death and shaking" (dr
   var sheet = framed(honeycomb(1).filter(_ => rng.chance(0.7)), frame)
   tensions = List.filled_by(7, _ => rng.float().powi(3) * 0.5)
   paced = Rules {
-    ..rules,
+    ..usual,
     swap_length: [0.0, 0.08, 0.08, 0.3][rng.below(4)],
     sweeps: rng.below(12),
   }

@@ -7,7 +7,7 @@ import vectors { vec2 }
 import ./helpers/audit { audit }
 import ./helpers/mosaics
 import ./helpers/shapes { grid, rectangle, shape, small_l, turned }
-import ./helpers/tissues { framed, numbered }
+import ./helpers/tissues { divide, framed, numbered }
 
 fn square_and_triangle() -> Tissue<Int> {
   numbered([rectangle(0.0, 0.0, 0.5, 0.5), shape([(1.0, 1.0), (3.5, 1.0), (1.0, 3.5)])])
@@ -67,7 +67,7 @@ test "a mosaic that's cut to fit a slanted frame is accepted, and its cells divi
     turned(rectangle(0.0, 0.0, 3.0, 3.0), angle).map(p => p + shift),
   )
 
-  for id in 0..9 { _ = sheet.divide(id, (n, _) => (n, n)) }
+  for id in 0..9 { _ = divide(edit sheet, id) }
   expect sheet.walls().all(wall => wall.is_along_frame == (wall.right is none))
 }
 

@@ -2,14 +2,14 @@
 
 import math { tau }
 import random { Rng }
-import tissue { Point, Rules, Tissue, honeycomb }
+import tissue { Point, Tissue, honeycomb }
 import vectors { vec2 }
 import ../core/exact
 import ./helpers/audit { audit }
 import ./helpers/measures { length_of, mismatch, rim_size }
 import ./helpers/mosaics { Mosaic }
 import ./helpers/shapes { grid, rectangle, shape, small_l, turned, whole }
-import ./helpers/tissues { framed, numbered, plant }
+import ./helpers/tissues { framed, numbered, plant, step }
 
 // The numbers of walls in all, and on the rim.
 fn wall_counts(sheet: Tissue<Int>) -> (Int, Int) { (sheet.walls().size, rim_size(sheet)) }
@@ -254,9 +254,7 @@ test "a seed fills the wedge where a corner has run into a wall" {
   _ = plant_gently(edit sheet, shape([(2.0, 1.0), (2.0, 0.0), (3.0, 0.0)]))
   expect sheet.cells()[2..].all(cell => cell.neighbors.has(0) and cell.neighbors.has(1))
   audit(sheet)
-  for _ in 0..20 {
-    _ = sheet.step(Rules.for_cells(1.0), (_, _) => 0.1, (n, _) => (n, n))
-  }
+  for _ in 0..20 { _ = step(edit sheet) }
 
   audit(sheet)
 }

@@ -1,12 +1,8 @@
 // How the cells against a frame trade neighbors, and get past its corners.
 
-import tissue { Rules }
 import ./helpers/audit { audit }
 import ./helpers/shapes { rectangle, shape, small_l }
-import ./helpers/tissues { framed }
-
-const unsplit = Rules { ..Rules.for_cells(1.0), split_area: none }
-const still = Rules { ..unsplit, sweeps: 0 }
+import ./helpers/tissues { framed, same_data, step, still_unsplit, unsplit }
 
 test "a cell whose wall along the frame shrinks away leaves the margin" {
   outlines = [
@@ -17,9 +13,9 @@ test "a cell whose wall along the frame shrinks away leaves the margin" {
 
   var sheet = framed(outlines, rectangle(0.0, 0.0, 2.0, 1.0))
   expect sheet.step(
-    still,
+    still_unsplit,
     (a, b) => if a == 0 and b == 2 { 0.0 } else if a == 1 and b is none { 1.0 } else { 0.1 },
-    (n, _) => (n, n),
+    same_data,
   ).swaps == 1
   expect sheet.cells()[0].neighbors.has(2) and sheet.cells()[1].outline.all(p => p.y > 0.1)
   audit(sheet)
@@ -33,7 +29,7 @@ test "a cell joins the margin when a slanted wall to the frame shrinks away" {
   ]
 
   var sheet = framed(outlines, rectangle(0.0, 0.0, 2.0, 1.0))
-  expect sheet.step(still, (_, _) => 0.1, (n, _) => (n, n)).swaps == 1
+  expect step(edit sheet, still_unsplit).swaps == 1
   expect sheet.cells()[0].neighbors == [2]
   audit(sheet)
 }
@@ -47,10 +43,10 @@ test "a wall slips past a dent or a tip, in either direction, and comes to rest"
   ].map(outline => shape(outline.map(p => (p.x * flip, p.y))))
 
   var sheet = framed(outlines[..2], outlines[2])
-  for step in 0..120 {
-    target = 4.0 + 0.2 * F64(min(step, 80))
+  for done in 0..120 {
+    target = 4.0 + 0.2 * F64(min(done, 80))
     sheet.set_targets(cell => if cell.id == 0 { target } else { 24.0 - target })
-    expect sheet.step(unsplit, (_, _) => 0.1, (n, _) => (n, n)).declined_moves == 0
+    expect step(edit sheet, unsplit).declined_moves == 0
   }
 
   expect sheet.walls().filter(wall => wall.right is not none) is [wall]
@@ -63,6 +59,6 @@ test "with no sweeps, a step leaves the rim as it is" {
   var sheet = framed([shape([(0.0, 0.0), (4.0, 0.0), (0.0, 4.0)])], small_l())
   sheet.set_targets(_ => 20.0)
   walls = sheet.walls()
-  _ = sheet.step(still, (_, _) => 0.1, (n, _) => (n, n))
+  _ = step(edit sheet, still_unsplit)
   expect sheet.walls() == walls
 }

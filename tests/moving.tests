@@ -3,7 +3,7 @@ import tissue { Rules, honeycomb }
 import vectors { vec2 }
 import ./helpers/audit { audit }
 import ./helpers/shapes { grid, rectangle, shape }
-import ./helpers/tissues { numbered }
+import ./helpers/tissues { numbered, step, still }
 
 test "the whole tissue can be stretched and carried far away" {
   var sheet = numbered(grid(2, 2))
@@ -38,9 +38,9 @@ test "an island can't jump into the middle of the sheet" {
 
 test "the corners that a declined swap leaves over are neither moved nor counted" {
   // So long a new wall would have its ends at infinity, or nowhere.
-  rules = Rules { ..Rules.for_cells(1.0), swap_length: each(100.0, F64.max_value()), sweeps: 0 }
+  rules = Rules { ..still, swap_length: each(100.0, F64.max_value()) }
   var squares = numbered(grid(2, 2)), asked = 0
-  expect squares.step(rules, (_, _) => 0.1, (n, _) => (n, n)).swaps == 0
+  expect step(edit squares, rules).swaps == 0
   declined = squares.move_corners(p => {
     asked += 1
     p

@@ -1,10 +1,10 @@
 // Planting a seed in a living tissue, and the reasons for refusing one.
 
 import math { tau }
-import tissue { BadPlanting, Life, Point, Rules, Seed, Tissue, honeycomb }
+import tissue { BadPlanting, Life, Point, Seed, Tissue, honeycomb }
 import ./helpers/audit { audit }
 import ./helpers/shapes { direction, grid, rectangle, shape, small_l }
-import ./helpers/tissues { framed, numbered, plant }
+import ./helpers/tissues { divide, framed, numbered, plant, step }
 
 test "a seed may stand alone" {
   var sheet = Tissue.new([Seed<Text> { outline: grid(1, 1)[0], target_area: 1.0, data: "A" }])
@@ -19,9 +19,9 @@ test "a seed may stand alone" {
 
 test "a planted cell's descendants trace back to it" {
   var sheet = numbered(grid(1, 1))
-  expect sheet.divide(0, (n, _) => (n, n)) == (1, 2)
+  expect divide(edit sheet, 0) == (1, 2)
   expect plant(edit sheet, rectangle(5.0, 0.0, 2.0, 1.0)) == 3
-  expect sheet.divide(3, (n, _) => (n, n)) == (4, 5)
+  expect divide(edit sheet, 3) == (4, 5)
   expect sheet.family.lives[5].generation == 1 and sheet.family.lives[5].founder == 3
   expect sheet.family.lineage(5) == [5, 3] and sheet.family.lineage(2) == [2, 0]
   audit(sheet)
@@ -32,9 +32,7 @@ test "a tissue that has died out can start over" {
   sheet.remove(0)
   expect sheet.plant(Seed<Int> { outline: grid(1, 1)[0], target_area: 3.0, data: 1 }) == 1
   expect sheet.family.lives[0].fate == :vanished
-  for _ in 0..100 {
-    _ = sheet.step(Rules.for_cells(1.0), (_, _) => 0.1, (n, _) => (n, n))
-  }
+  for _ in 0..100 { _ = step(edit sheet) }
 
   expect sheet.cells().size >= 2
   expect sheet.cells().all(cell => sheet.family.lives[cell.id].founder == 1)
@@ -140,8 +138,7 @@ test "a tissue grows just as it would have without a refused seed" {
   for _ in 0..10 {
     sheet.set_targets(_ => 3.0)
     twin.set_targets(_ => 3.0)
-    expect sheet.step(Rules.for_cells(1.0), (_, _) => 0.1, (n, _) => (n, n))
-      == twin.step(Rules.for_cells(1.0), (_, _) => 0.1, (n, _) => (n, n))
+    expect step(edit sheet) == step(edit twin)
   }
 
   expect sheet.walls() == twin.walls()

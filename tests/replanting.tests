@@ -1,14 +1,12 @@
 // Planting in tissues that have grown, and growing them afterward.
 
 import random
-import tissue { Point, Rules, Tissue, honeycomb }
+import tissue { Point, Tissue, honeycomb }
 import vectors { vec2 }
 import ./helpers/audit { audit }
 import ./helpers/measures { rim_walls }
 import ./helpers/shapes { rectangle, small_l }
-import ./helpers/tissues { framed, numbered, plant }
-
-const rules = Rules.for_cells(1.0)
+import ./helpers/tissues { framed, numbered, plant, step }
 
 // The edge of the gap that's nearest to the origin, as a user would read it from the walls.
 fn wound(sheet: Tissue<Int>) -> List<Point> {
@@ -28,7 +26,7 @@ test "a wound that has begun to close is patched, and no cell changes shape" (dr
   var rng = random.new(draw)
   var sheet = numbered(honeycomb(3).filter(outline => outline.all(p => p.length() > 0.7)))
   sheet.set_targets(_ => 0.7 + 0.6 * rng.float())
-  for _ in 0..rng.below(3) { _ = sheet.step(rules, (_, _) => 0.1, (n, _) => (n, n)) }
+  for _ in 0..rng.below(3) { _ = step(edit sheet) }
   (edge, walls) = (wound(sheet), sheet.walls())
   id = plant(edit sheet, edge.map(p => p + vec2(rng.float(), rng.float()) * 1e-8))
   expect sheet.walls().map(wall => (wall.start, wall.end))
@@ -45,8 +43,7 @@ test "a planted cell grows just as one that was there at the start" {
   for _ in 0..15 {
     early.set_targets(cell => cell.target_area * (1.02 + F64(cell.data) / 200.0))
     late.set_targets(cell => cell.target_area * (1.02 + F64(cell.data) / 200.0))
-    expect late.step(rules, (_, _) => 0.1, (n, _) => (n, n))
-      == early.step(rules, (_, _) => 0.1, (n, _) => (n, n))
+    expect step(edit late) == step(edit early)
   }
 
   expect late.walls() == early.walls() and late.family.lives == early.family.lives
@@ -71,7 +68,7 @@ test "the rules hold as buds are planted on the rim of a growing tissue, in a fr
     planted += 1
     audit(sheet)
     sheet.set_targets(cell => if rng.chance(0.03) { 0.0 } else { cell.target_area * 1.03 })
-    _ = sheet.step(rules, (_, _) => 0.1, (n, _) => (n, n))
+    _ = step(edit sheet)
     audit(sheet)
   }
 

@@ -2,19 +2,15 @@
 
 import math { tau }
 import random
-import tissue { Rules, Tissue, honeycomb }
+import tissue { Tissue, honeycomb }
 import ./helpers/audit { audit }
 import ./helpers/shapes { grid, rectangle, round_shape, shape, small_l, turned }
-import ./helpers/tissues { framed, numbered }
-
-const unsplit = Rules { ..Rules.for_cells(1.0), split_area: none }
+import ./helpers/tissues { framed, numbered, step, unsplit }
 
 // Returns the number of moves that were declined.
 fn take_steps(edit sheet: Tissue<Int>, count: Size) -> Int {
   var declined = 0
-  for _ in 0..count {
-    declined += sheet.step(unsplit, (_, _) => 0.1, (n, _) => (n, n)).declined_moves
-  }
+  for _ in 0..count { declined += step(edit sheet, unsplit).declined_moves }
 
   declined
 }
@@ -43,8 +39,8 @@ test "a cell that shrinks pulls away from its frame" {
 
 test "a cell that shrinks slowly leaves its frame with the corners that it had" {
   var sheet = framed(grid(1, 1), rectangle(0.0, 0.0, 1.0, 1.0))
-  for step in 0..100 {
-    sheet.set_targets(_ => 1.5 - 0.01 * F64(step))
+  for done in 0..100 {
+    sheet.set_targets(_ => 1.5 - 0.01 * F64(done))
     expect take_steps(edit sheet, 1) == 0 and sheet.walls().size == 4
   }
 
@@ -80,8 +76,7 @@ test "a frame that's always far away changes nothing" {
   for _ in 0..20 {
     free.set_targets(cell => cell.target_area * (0.7 + F64(cell.id % 6) / 10.0))
     boxed.set_targets(cell => cell.target_area * (0.7 + F64(cell.id % 6) / 10.0))
-    expect boxed.step(Rules.for_cells(1.0), (_, _) => 0.1, (n, _) => (n, n))
-      == free.step(Rules.for_cells(1.0), (_, _) => 0.1, (n, _) => (n, n))
+    expect step(edit boxed) == step(edit free)
     expect boxed.walls() == free.walls()
   }
 }

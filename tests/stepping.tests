@@ -5,12 +5,7 @@ import vectors { vec2 }
 import ./helpers/audit { audit }
 import ./helpers/measures { rim_size }
 import ./helpers/shapes { direction, grid, rectangle, shape }
-import ./helpers/tissues { numbered }
-
-const rules = Rules.for_cells(1.0)
-
-// With no sweeps nothing moves, so a step sees the areas and lengths that a test gave it.
-const still = Rules { ..rules, sweeps: 0 }
+import ./helpers/tissues { numbered, same_data, step, still, still_unsplit, unsplit, usual }
 
 test "the usual rules are those that the README gives" {
   expect Rules.for_cells(4.0) == Rules { split_area: 5.6, vanish_area: 0.12, swap_length: 0.16 }
@@ -18,16 +13,14 @@ test "the usual rules are those that the README gives" {
 
 test "a tissue at rest stays as it is" {
   var comb = numbered(honeycomb(1))
-  for _ in 0..10 {
-    expect comb.step(rules, (_, _) => 0.1, (n, _) => (n, n)) == Report {}
-  }
+  for _ in 0..10 { expect step(edit comb) == Report {} }
 }
 
 test "swelling cells divide, and each division adds one cell" {
   var sheet = numbered(grid(2, 1)), count = 2
   for _ in 0..30 {
     sheet.set_targets(cell => cell.target_area * 1.1)
-    report = sheet.step(rules, (_, _) => 0.1, (n, _) => (n, n))
+    report = step(edit sheet)
     count += report.divided.size
     expect sheet.cells().size == count
     expect report.divided.all(id => sheet.family.lives[id].fate is :divided(_, _))
@@ -41,7 +34,7 @@ test "swelling cells divide, and each division adds one cell" {
 test "with no split area, cells only swell" {
   var sheet = numbered(grid(1, 1))
   sheet.set_targets(_ => 9.0)
-  _ = sheet.step(Rules { ..rules, split_area: none }, (_, _) => 0.0, (_, _) => panic("no division"))
+  _ = sheet.step(unsplit, (_, _) => 0.0, (_, _) => panic("no division"))
   expect sheet.cells()[0].area.is_near(9.0, 0.01)
 }
 
@@ -50,14 +43,14 @@ test "cells divide and vanish by their actual areas, whatever their targets" {
   var sheet = numbered(List.filled_by(5, i => rectangle(0.0, 2.0 * F64(i), widths[i], 1.0)))
   target = each(0.0, 1.0, 9.0)
   sheet.set_targets(_ => target)
-  expect sheet.step(Rules { ..still, swap_length: 0.0 }, (_, _) => 0.1, (n, _) => (n, n))
+  expect step(edit sheet, Rules { ..still, swap_length: 0.0 })
     == Report { divided: [0], vanished: [4] }
 }
 
 test "a huge cell divides just once in a step" {
   var sheet = numbered([rectangle(0.0, 0.0, 8.0, 8.0)])
-  expect sheet.step(still, (_, _) => 0.1, (n, _) => (n, n)).divided == [0]
-  expect sheet.step(still, (_, _) => 0.1, (n, _) => (n, n)).divided == [1, 2]
+  expect step(edit sheet, still).divided == [0]
+  expect step(edit sheet, still).divided == [1, 2]
 }
 
 test "a split that's declined isn't reported, and doesn't stop the others" {
@@ -65,7 +58,7 @@ test "a split that's declined isn't reported, and doesn't stop the others" {
   far = F64(1 << 52)
   triangle = shape([(far, far), (far + 1.0, far), (far, far + 1.0)])
   var sheet = numbered([triangle, rectangle(far + 8.0, far, 8.0, 4.0)])
-  report = sheet.step(Rules { ..still, split_area: 0.1 }, (_, _) => 0.1, (n, _) => (n, n))
+  report = step(edit sheet, Rules { ..still, split_area: 0.1 })
   expect report == Report { divided: [1] }
   expect sheet.cells().map(cell => cell.id) == [0, 2, 3]
 }
@@ -74,21 +67,17 @@ test "a step reports the moves that relaxing declined" {
   var islands = numbered([rectangle(0.0, 0.0, 1.0, 1.0), rectangle(1.1, 0.3, 1.0, 1.0)])
   islands.set_targets(_ => 3.0)
   var twin = copy islands
-  declined = twin.relax(rules, (_, _) => 0.0)
+  declined = twin.relax(usual, (_, _) => 0.0)
   expect declined > 0
-  expect islands.step(rules, (_, _) => 0.0, (n, _) => (n, n)).declined_moves == declined
+  expect step(edit islands, tension: 0.0).declined_moves == declined
 }
 
 test "tension gets the older cell first, even for a wall that doesn't exist yet" {
   var squares = numbered(grid(2, 2)), asked = Set<(Int, Int?)>()
-  _ = squares.step(
-    still,
-    (a, b) => {
-      asked.add((a, b.map(n => n)))
-      0.1
-    },
-    (n, _) => (n, n),
-  )
+  _ = squares.step(still, (a, b) => {
+    asked.add((a, b.map(n => n)))
+    0.1
+  }, same_data)
 
   expect asked.filter(((_, b)) => b is not none).size == 6
   expect asked.all(((a, b)) => a < (b else 4))
@@ -97,11 +86,7 @@ test "tension gets the older cell first, even for a wall that doesn't exist yet"
 test "a tense wall shrinks away, and neighbors are swapped" {
   var comb = numbered(honeycomb(1)), swaps = 0
   for _ in 0..10 {
-    swaps += comb.step(
-      rules,
-      (a, b) => if a == 3 and b == 4 { 0.4 } else { 0.1 },
-      (n, _) => (n, n),
-    ).swaps
+    swaps += comb.step(usual, (a, b) => if a == 3 and b == 4 { 0.4 } else { 0.1 }, same_data).swaps
   }
 
   expect swaps == 1
@@ -112,9 +97,7 @@ test "a tense wall shrinks away, and neighbors are swapped" {
 test "a cell with no target vanishes, and leaves no gap" {
   var comb = numbered(honeycomb(2)), vanished = List<Size>()
   comb.set_targets(cell => if cell.id == 9 { 0.0 } else { 1.0 })
-  for _ in 0..10 {
-    vanished.append(comb.step(rules, (_, _) => 0.1, (n, _) => (n, n)).vanished)
-  }
+  for _ in 0..10 { vanished.append(step(edit comb).vanished) }
 
   expect vanished == [9] and rim_size(comb) == 30
   audit(comb)
@@ -123,9 +106,9 @@ test "a cell with no target vanishes, and leaves no gap" {
 test "two neighbors with no target both vanish, and the rest settle" {
   var comb = numbered(honeycomb(2))
   comb.set_targets(cell => if cell.id == 9 or cell.id == 10 { 0.0 } else { 1.0 })
-  for _ in 0..20 { _ = comb.step(rules, (_, _) => 0.1, (n, _) => (n, n)) }
+  for _ in 0..20 { _ = step(edit comb) }
   expect [9, 10].filter(id => comb.family.is_living(id)) == []
-  expect comb.cells().size == 17 and comb.step(rules, (_, _) => 0.1, (n, _) => (n, n)) == Report {}
+  expect comb.cells().size == 17 and step(edit comb) == Report {}
   audit(comb)
 }
 
@@ -134,10 +117,10 @@ test "a dying cell isn't removed while it's still shrinking" {
   comb.set_targets(cell => if cell.id == 3 { 0.0 } else { 1.0 })
   while comb.cell(3)?.area is some(area) {
     last_area = area
-    _ = comb.step(Rules { ..rules, sweeps: 1 }, (_, _) => 0.1, (n, _) => (n, n))
+    _ = step(edit comb, Rules { ..usual, sweeps: 1 })
   }
 
-  expect last_area < 2.0 * rules.vanish_area
+  expect last_area < 2.0 * usual.vanish_area
 }
 
 fn try_dying(draw: u32) {
@@ -146,10 +129,10 @@ fn try_dying(draw: u32) {
   (share, tension) = (rng.float(), [0.0, 0.03, 0.1, 0.2][rng.below(4)])
   sheet.set_targets(_ => if rng.chance(share) { [0.0, 0.01][rng.below(2)] } else { 1.0 })
   healthy = sheet.cells().filter(cell => cell.target_area == 1.0).map(cell => cell.id)
-  paced = Rules { ..rules, split_area: none, sweeps: rng.between(1, 20) }
+  paced = Rules { ..unsplit, sweeps: rng.between(1, 20) }
   for _ in 0..400 {
     if sheet.cells().size <= healthy.size { break }
-    _ = sheet.step(paced, (_, _) => tension, (n, _) => (n, n))
+    _ = step(edit sheet, paced, tension)
   }
 
   expect sheet.cells().map(cell => cell.id) == healthy
@@ -168,12 +151,12 @@ test "a sliver that vanishes doesn't take its neighbor with it" {
   sliver = shape([(0.0, -1.0), (0.0, 1.0), (-0.01, 0.0)])
   kite = shape([(0.0, -1.0), (0.5, -0.01), (1.0, 0.0), (0.0, 1.0)])
   var sheet = numbered([sliver, kite])
-  expect sheet.step(still, (_, _) => 0.1, (n, _) => (n, n)).vanished == [0]
+  expect step(edit sheet, still).vanished == [0]
 }
 
 test "four-way corners open into pairs of three-way ones" {
   var squares = numbered(grid(3, 3))
-  expect squares.step(rules, (_, _) => 0.1, (n, _) => (n, n)).swaps == 4
+  expect step(edit squares).swaps == 4
   expect squares.walls().count(wall => wall.right is not none) == 16
   audit(squares)
 }
@@ -181,14 +164,10 @@ test "four-way corners open into pairs of three-way ones" {
 test "a four-way corner opens the way that costs less, or not at all" {
   (rising, falling) = (each(0.1, 0.2), each(0.12, 0.2))
   var squares = numbered(grid(2, 2))
-  _ = squares.step(
-    rules,
-    (a, b) => {
-      if a == 0 and b == 3 { return rising }
-      if a == 1 and b == 2 { falling } else { 0.1 }
-    },
-    (n, _) => (n, n),
-  )
+  _ = squares.step(usual, (a, b) => {
+    if a == 0 and b == 3 { return rising }
+    if a == 1 and b == 2 { falling } else { 0.1 }
+  }, same_data)
 
   walls = squares.walls()
   expect walls.any(wall => wall.left == 0 and wall.right == 3) == (rising == 0.1)
@@ -200,7 +179,7 @@ test "a step copes with cells that share a corner, and have all but closed the g
   var squares = numbered([rectangle(-1.0, -1.0, 1.0, 1.0), rectangle(0.0, 0.0, 1.0, 1.0)])
   expect squares.move_corners(p => if p == vec2(0.0, 1.0) { vec2(-0.5, 1e-20) } else { p }) == 0
   walls = squares.walls()
-  expect squares.step(still, (_, _) => 0.0, (n, _) => (n, n)) == Report {}
+  expect step(edit squares, still, tension: 0.0) == Report {}
   expect squares.walls() == walls
 }
 
@@ -208,7 +187,7 @@ test "a gap shrinks and closes" {
   var outlines = honeycomb(2)
   _ = outlines.remove(9)
   var comb = numbered(outlines)
-  for _ in 0..15 { _ = comb.step(rules, (_, _) => 0.1, (n, _) => (n, n)) }
+  for _ in 0..15 { _ = step(edit comb) }
   expect comb.walls().all(wall => wall.right is not none or wall.start.length() > 1.5)
   audit(comb)
 }
@@ -221,15 +200,14 @@ fn around_a_gap(gap: [Point]) -> List<List<Point>> {
 
 test "a gap that's a triangle of short walls closes at its center, without a swap" {
   var sheet = numbered(around_a_gap(shape([(-0.03, -0.01), (0.03, -0.01), (0.0, 0.02)])))
-  expect sheet.step(Rules { ..still, split_area: none }, (_, _) => 0.1, (n, _) => (n, n))
-    == Report {}
+  expect step(edit sheet, still_unsplit) == Report {}
   expect sheet.cells()
     .all(cell => cell.outline.size == 3 and cell.outline.any(p => p.length() < 1e-12))
 }
 
 test "a gap with only one short wall doesn't pull in its far corner" {
   var sheet = numbered(around_a_gap(shape([(-0.03, 0.0), (0.03, 0.0), (0.0, 1.0)])))
-  _ = sheet.step(Rules { ..still, split_area: none }, (_, _) => 0.1, (n, _) => (n, n))
+  _ = step(edit sheet, still_unsplit)
   expect sheet.cells()[1..].all(cell => cell.outline.has(vec2(0.0, 1.0)))
   audit(sheet)
 }
@@ -239,14 +217,14 @@ test "a triangle on the rim keeps its short wall" {
   outlines = [rectangle(0.0, 0.0, 1.0, 1.0), shape([(1.0, 0.0), (1.07, 0.0), (1.0, 1.0)])]
   var sheet = numbered(outlines.map(outline => outline.map(p => vec2(p.x, flip * p.y))))
   walls = sheet.walls()
-  expect sheet.step(still, (_, _) => 0.1, (n, _) => (n, n)) == Report {} and sheet.walls() == walls
+  expect step(edit sheet, still) == Report {} and sheet.walls() == walls
 }
 
 test "a finely drawn circle is thinned, and stays round" {
   turn = each(-1.0, 1.0) * math.tau / 150.0
   circle = List.filled_by(150, i => direction(F64(i) * turn) * 0.5)
   var sheet = numbered([circle])
-  _ = sheet.step(rules, (_, _) => 0.1, (n, _) => (n, n))
+  _ = step(edit sheet)
   [cell] = sheet.cells() else panic("there's one cell")
   expect 30 < cell.outline.size < 40
   expect cell.outline.all(point => point.length().is_near(0.5, 0.03))
@@ -265,7 +243,7 @@ test "the rules hold through uneven growth, death and collisions" {
     })
 
     count = sheet.cells().size
-    report = sheet.step(rules, (a, b) => tensions[(a + (b else 3)) % 7], (n, _) => (n, n + 1))
+    report = sheet.step(usual, (a, b) => tensions[(a + (b else 3)) % 7], (n, _) => (n, n + 1))
     expect sheet.cells().size == count + report.divided.size - report.vanished.size
     audit(sheet)
   }

@@ -3,7 +3,7 @@ import tissue { Declined, Rules, Tissue, honeycomb }
 import vectors { vec2 }
 import ./helpers/audit { audit }
 import ./helpers/shapes { grid, rectangle, shape }
-import ./helpers/tissues { numbered }
+import ./helpers/tissues { numbered, step }
 
 fn pairs(sheet: Tissue<Int>) -> Set<(Size, Size)> {
   Set.of(sheet.walls().filter_map(wall => wall.right.map(right => (wall.left, right))))
@@ -18,7 +18,7 @@ fn wall_length(sheet: Tissue<Int>, left: Size, right: Size) -> F64 {
 // Takes a step in which nothing moves, divides or vanishes, and returns the number of swaps.
 fn swap_walls_under(edit sheet: Tissue<Int>, swap_length: F64) -> Size {
   rules = Rules { split_area: none, vanish_area: 0.0, swap_length, sweeps: 0 }
-  sheet.step(rules, (_, _) => 0.1, (n, _) => (n, n)).swaps
+  step(edit sheet, rules).swaps
 }
 
 test "two neighbors part, and the cells at the ends of their wall meet" {

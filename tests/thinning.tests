@@ -2,20 +2,17 @@
 // far longer than joining the seeds did.
 
 import random
-import tissue { Rules }
 import vectors { vec2 }
 import ./helpers/audit { audit }
 import ./helpers/measures { total_area }
 import ./helpers/shapes { grid, round_shape, shape }
-import ./helpers/tissues { numbered }
-
-const still = Rules { ..Rules.for_cells(1.0), sweeps: 0 }
+import ./helpers/tissues { numbered, step, still }
 
 test "a leaf that's drawn with 4,000 corners is thinned promptly" {
   leaf = round_shape(4000, angle => 0.55 + 0.1 * (5.0 * angle).sin())
   var sheet = numbered([leaf])
   area = total_area(sheet)
-  _ = sheet.step(still, (_, _) => 0.1, (n, _) => (n, n))
+  _ = step(edit sheet, still)
   expect 40 < sheet.walls().size < 60 and total_area(sheet).is_near(area, 0.02)
 }
 
@@ -32,7 +29,7 @@ fn try_thinning(draw: Int, per_side: Size) {
   }))
 
   earlier = sheet.cells().map(cell => (cell.neighbors.sorted(), cell.area))
-  _ = sheet.step(still, (_, _) => 0.0, (n, _) => (n, n))
+  _ = step(edit sheet, still, tension: 0.0)
   audit(sheet)
   expect sheet.cells().size == earlier.size
   for cell in sheet.cells() {
@@ -54,7 +51,7 @@ test "a bend that can't be dropped doesn't keep the others" {
   top = shape([(1.0, 1.0), (0.55, 1.0), (0.5, 0.95), (0.4, 1.0), (0.0, 1.0)])
   spike = shape([(0.5, 0.96), (0.6, 2.0), (0.4, 2.0)])
   var sheet = numbered([bottom + top, spike])
-  _ = sheet.step(still, (_, _) => 0.1, (n, _) => (n, n))
+  _ = step(edit sheet, still)
   audit(sheet)
   expect sheet.cell(0) is some(cell) and cell.outline.has(top[2]) and cell.outline.size < 20
 }

@@ -4,7 +4,7 @@ import vectors { vec2 }
 import ./helpers/audit { audit }
 import ./helpers/measures { total_area }
 import ./helpers/shapes { grid, shape, small_l }
-import ./helpers/tissues { framed, numbered }
+import ./helpers/tissues { divide, framed, numbered }
 
 test "the neighbors of a removed cell fill its place" {
   var comb = numbered(honeycomb(1))
@@ -54,7 +54,7 @@ fn make(edit sheet: Tissue<Int>, change: Edit) -> Int {
   ids = sheet.cells().map(cell => cell.id)
   match change {
     :divide(pick) => {
-      _ = sheet.divide(ids[Int(pick) % ids.size], (n, _) => (n, n))
+      _ = divide(edit sheet, ids[Int(pick) % ids.size])
       return 1
     }
     :remove(pick) => {
