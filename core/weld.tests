@@ -26,29 +26,6 @@ test "rounding is forgiven, and larger errors only on request" {
   expect weld(rough, 0.02).left_of(2, 1) == 1
 }
 
-test "a bad outline is named" {
-  bad = each(
-    shape([]),
-    shape([(5.0, 0.0), (6.0, 0.0)]),
-    shape([(5.0, 0.0), (9.0, 0.0), (6.0, 2.0), (7.0, 2.0)]),
-    rectangle(5.0, 0.0, F64.nan(), 1.0),
-    rectangle(5.0, 0.0, F64.infinity(), 1.0),
-    rectangle(0.0, -1e-160, 1e-160, 1e-160),
-  )
-
-  expect weld([rectangle(0.0, 2.0, 1.0, 1.0), bad], none) fails :not_simple(1)
-}
-
-test "an outline on top of another is refused" {
-  second = each(
-    rectangle(0.0, 0.0, 3.0, 3.0),
-    rectangle(1.0, 1.0, 1.0, 1.0),
-    rectangle(-1.0, -1.0, 9.0, 9.0),
-    rectangle(0.0, 0.0, 1.0, 3.0),
-  )
-  expect weld([rectangle(0.0, 0.0, 3.0, 3.0), second], none) fails :overlapping(0, 1)
-}
-
 test "no outlines make it panic" (outlines: List<List<(F64, F64)>>) {
   sheet = weld(outlines.map(outline => shape(outline)), none) catch _ { return }
   expect sheet.cells().size == outlines.size

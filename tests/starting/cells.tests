@@ -1,8 +1,10 @@
+// The cells that seeds become, if they fit exactly.
+
 import tissue { Seed, Tissue, honeycomb }
-import ./helpers/audit { audit }
-import ./helpers/measures { rim_size }
-import ./helpers/shapes { grid, rectangle }
-import ./helpers/tissues { numbered }
+import ../helpers/audit { audit }
+import ../helpers/measures { rim_size }
+import ../helpers/shapes { grid }
+import ../helpers/tissues { numbered }
 
 test "a honeycomb's cells are joined" {
   comb = numbered(honeycomb(1, 4.0))
@@ -34,12 +36,6 @@ test "each cell starts with its own seed's target and data" {
 
 test "a tissue may be empty" {
   expect numbered([]).cells().is_empty() and numbered([]).walls().is_empty()
-}
-
-test "a refusal names the seeds" {
-  var message = ""
-  _ = numbered(grid(2, 1) + [rectangle(1.5, 0.5, 1.0, 1.0)]) catch e { message = "{e}" }
-  expect message == "seeds 1 and 2 overlap"
 }
 
 test "data and targets can be changed" {

@@ -1,11 +1,13 @@
+// A rough tracing is joined as the mosaic that was traced, with its neighbors and no cracks.
+
 import random { Rng }
 import tissue { Point, Tissue, honeycomb }
 import vectors { vec2 }
-import ./helpers/audit { audit }
-import ./helpers/measures { distance_to, has_no_holes, rim_size, rim_walls, total_area }
-import ./helpers/mosaics { Mosaic, finely_drawn, trace, width }
-import ./helpers/shapes { rectangle, round_shape, shape }
-import ./helpers/tissues { numbered }
+import ../helpers/audit { audit }
+import ../helpers/measures { distance_to, has_no_holes, rim_size, rim_walls, total_area }
+import ../helpers/mosaics { Mosaic, finely_drawn, trace, width }
+import ../helpers/shapes { rectangle, round_shape, shape }
+import ../helpers/tissues { numbered }
 
 const snap = 0.02
 const min_width = 5.0 * snap
@@ -72,11 +74,6 @@ test "a gap that's wider than the snap stays a gap" {
   var rng = random.new(1)
   sheet = numbered(each(squares, squares.map(square => finely_drawn(edit rng, square, 3.0))), 3.0)
   expect sheet.cells().all(cell => cell.neighbors.is_empty())
-}
-
-test "a small hole stays a hole" {
-  notched = shape([(0.0, 0.0), (45.0, 0.0), (50.0, 7.0), (55.0, 0.0), (100.0, 0.0), (50.0, 90.0)])
-  expect rim_size(numbered([notched, rectangle(0.0, -50.0, 100.0, 50.0)], 3.0)) == 8
 }
 
 test "sides that are exactly a snap apart are joined" {

@@ -1,14 +1,68 @@
-// Seeds that overlap at the start.
+// Seeds that overlap are refused as that, and the two that are named do overlap.
 
 import math { tau }
 import random { Rng }
 import tissue { Point }
 import vectors { vec2 }
-import ../core/exact { Spot }
-import ./helpers/measures { distance_to_outline, is_inside }
-import ./helpers/mosaics { trace }
-import ./helpers/shapes { turned, whole }
-import ./helpers/tissues { numbered }
+import ../../core/exact { Spot }
+import ../helpers/measures { distance_to_outline, is_inside }
+import ../helpers/mosaics { finely_drawn, trace }
+import ../helpers/shapes { direction, grid, rectangle, shape, turned, whole }
+import ../helpers/tissues { numbered, refusal }
+
+test "a refusal names the seeds" {
+  var message = ""
+  _ = numbered(grid(2, 1) + [rectangle(1.5, 0.5, 1.0, 1.0)]) catch e { message = "{e}" }
+  expect message == "seeds 1 and 2 overlap"
+}
+
+test "an outline on top of another is refused" {
+  second = each(
+    rectangle(0.0, 0.0, 3.0, 3.0),
+    rectangle(1.0, 1.0, 1.0, 1.0),
+    rectangle(-1.0, -1.0, 9.0, 9.0),
+    rectangle(0.0, 0.0, 1.0, 3.0),
+  )
+  expect numbered([rectangle(0.0, 0.0, 3.0, 3.0), second]) fails :overlapping(0, 1)
+}
+
+test "seeds that overlap by well over the snap are refused" {
+  second = each(
+    rectangle(90.0, 0.0, 100.0, 100.0),
+    rectangle(95.0, 0.0, 100.0, 100.0),
+    rectangle(95.0, 95.0, 100.0, 100.0),
+    shape([(94.0, 50.0), (150.0, 0.0), (150.0, 100.0)]),
+    rectangle(0.0, 0.0, 100.0, 100.0),
+    rectangle(1.0, 1.0, 30.0, 30.0),
+  )
+
+  expect refusal([rectangle(0.0, 0.0, 100.0, 100.0), second], 3.0) == "seeds 0 and 1 overlap"
+}
+
+// Pushes the middle square of a grid by four snaps.
+fn expect_overlap(draw: u32, spacing: F64) {
+  var rng = random.new(draw), squares = grid(3, 3)
+  push = direction(tau * rng.float()) * 0.2
+  squares[4] = squares[4].map(point => point + push)
+  traced = squares.map(square => {
+    drawn = finely_drawn(edit rng, square, spacing)
+    trace(edit rng, drawn, 0.025)
+  })
+
+  expect refusal(traced, 0.05) is some(message)
+    and message.contains("4")
+    and message.ends_with("overlap")
+}
+
+test "small repairs don't add up to hide an overlap" (draw: u32) {
+  expect_overlap(draw, each(0.1, 100.0))
+}
+
+test "a deep overlap isn't mended away, or blamed on the snap or on other seeds" {
+  expect_overlap(3, 100.0)
+  expect_overlap(17, 0.1)
+  expect_overlap(221394266, 0.1)
+}
 
 fn expect_overlap_at_any_angle(seeds: [List<Spot>], pair: (Size, Size)) {
   snap = each(none, 0.0, 1e-12, 0.001)
