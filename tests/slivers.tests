@@ -1,8 +1,9 @@
-// Seeds that are too thin to tell from a line.
+// A seed that's too thin to tell from a line is refused, both at the start and in planting.
 
 import math { tau }
 import random
 import vectors { vec2 }
+import ./helpers/audit { audit }
 import ./helpers/measures { length_of }
 import ./helpers/shapes { grid, rectangle, shape, turned, whole }
 import ./helpers/tissues { framed, numbered, plant }
@@ -56,4 +57,12 @@ test "a thin seed that has another fault is refused for that" {
   expect plant(edit sheet, sliver.map(point => point + vec2(0.0, 2.0))) fails :outside_frame
   expect numbered(grid(1, 1) + [sliver]) fails :overlapping(0, 1)
   expect numbered([rectangle(0.0, 0.0, 1.0, 1e-8)]) fails :snap_too_large(0)
+}
+
+test "a seed that's thinner than the allowance is refused as that" {
+  var sheet = numbered(grid(1, 1))
+  walls = sheet.walls()
+  expect plant(edit sheet, rectangle(each(1.0, 3.0), 0.25, 1e-8, 0.5)) fails :too_fine
+  expect sheet.walls() == walls and plant(edit sheet, rectangle(1.0, 0.0, 1.0, 1.0)) == 1
+  audit(sheet)
 }

@@ -1,10 +1,10 @@
-// Planting beside a cell that has many corners.
+// Planting stays prompt beside a cell that has many corners.
 
 import math { tau }
 import random
-import ./helpers/measures { rim_size }
-import ./helpers/shapes { rectangle, turned }
-import ./helpers/tissues { numbered, plant }
+import ../helpers/measures { rim_size }
+import ../helpers/shapes { rectangle, turned }
+import ../helpers/tissues { numbered, plant }
 
 // This runs out of time if each seed costs the square of the long cell's corners.
 test "a row of 2,000 seeds is planted promptly along one cell" {

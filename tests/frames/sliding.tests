@@ -3,9 +3,9 @@
 import math { tau }
 import random
 import tissue { Tissue, honeycomb }
-import ./helpers/audit { audit }
-import ./helpers/shapes { grid, rectangle, round_shape, shape, small_l, turned }
-import ./helpers/tissues { framed, numbered, step, unsplit }
+import ../helpers/audit { audit }
+import ../helpers/shapes { grid, rectangle, round_shape, shape, small_l, turned }
+import ../helpers/tissues { framed, numbered, step, unsplit }
 
 // Returns the number of moves that were declined.
 fn take_steps(edit sheet: Tissue<Int>, count: Size) -> Int {

@@ -1,8 +1,8 @@
 // How the cells against a frame trade neighbors, and get past its corners.
 
-import ./helpers/audit { audit }
-import ./helpers/shapes { rectangle, shape, small_l }
-import ./helpers/tissues { framed, same_data, step, still_unsplit, unsplit }
+import ../helpers/audit { audit }
+import ../helpers/shapes { rectangle, shape, small_l }
+import ../helpers/tissues { framed, same_data, step, still_unsplit, unsplit }
 
 test "a cell whose wall along the frame shrinks away leaves the margin" {
   outlines = [

@@ -4,12 +4,12 @@ import math { tau }
 import random { Rng }
 import tissue { Point, Tissue, honeycomb }
 import vectors { vec2 }
-import ../core/exact
-import ./helpers/audit { audit }
-import ./helpers/measures { length_of, mismatch, rim_size }
-import ./helpers/mosaics { Mosaic }
-import ./helpers/shapes { grid, rectangle, shape, small_l, turned, whole }
-import ./helpers/tissues { framed, numbered, plant, step }
+import ../../core/exact
+import ../helpers/audit { audit }
+import ../helpers/measures { length_of, mismatch, rim_size }
+import ../helpers/mosaics { Mosaic }
+import ../helpers/shapes { grid, rectangle, shape, small_l, turned, whole }
+import ../helpers/tissues { framed, numbered, plant, step }
 
 // The numbers of walls in all, and on the rim.
 fn wall_counts(sheet: Tissue<Int>) -> (Int, Int) { (sheet.walls().size, rim_size(sheet)) }
@@ -229,7 +229,9 @@ test "a seed is planted just if it overlaps no cell, and is joined as at the sta
   plant_on_a_lattice(draw)
 }
 
-test "that includes an overlap that `Tissue.new` would mend away" { plant_on_a_lattice(1053058161) }
+test "an overlap is found on a slanted lattice, however its corners are rounded" {
+  plant_on_a_lattice(1053058161)
+}
 
 // Two cells that have met, and are a hair apart.
 fn pressed_together(other: [Point], hair: F64) -> Tissue<Int> {
@@ -256,13 +258,5 @@ test "a seed fills the wedge where a corner has run into a wall" {
   audit(sheet)
   for _ in 0..20 { _ = step(edit sheet) }
 
-  audit(sheet)
-}
-
-test "a seed that's thinner than the allowance is refused as that" {
-  var sheet = numbered(grid(1, 1))
-  walls = sheet.walls()
-  expect plant(edit sheet, rectangle(each(1.0, 3.0), 0.25, 1e-8, 0.5)) fails :too_fine
-  expect sheet.walls() == walls and plant(edit sheet, rectangle(1.0, 0.0, 1.0, 1.0)) == 1
   audit(sheet)
 }

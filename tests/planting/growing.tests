@@ -3,10 +3,10 @@
 import random
 import tissue { Point, Tissue, honeycomb }
 import vectors { vec2 }
-import ./helpers/audit { audit }
-import ./helpers/measures { rim_walls }
-import ./helpers/shapes { rectangle, small_l }
-import ./helpers/tissues { framed, numbered, plant, step }
+import ../helpers/audit { audit }
+import ../helpers/measures { rim_walls }
+import ../helpers/shapes { rectangle, small_l }
+import ../helpers/tissues { framed, numbered, plant, step }
 
 // The edge of the gap that's nearest to the origin, as a user would read it from the walls.
 fn wound(sheet: Tissue<Int>) -> List<Point> {

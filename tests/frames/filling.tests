@@ -4,10 +4,10 @@ import math { tau }
 import random
 import tissue { Cell, Point, Rules, Tissue, honeycomb }
 import vectors { vec2 }
-import ./helpers/audit { audit, audit_frame }
-import ./helpers/measures { rim_size, total_area }
-import ./helpers/shapes { grid, rectangle, round_shape, shape, small_l }
-import ./helpers/tissues { framed, step, unsplit, usual }
+import ../helpers/audit { audit, audit_frame }
+import ../helpers/measures { rim_size, total_area }
+import ../helpers/shapes { grid, rectangle, round_shape, shape, small_l }
+import ../helpers/tissues { framed, step, unsplit, usual }
 
 // Multiplies every target by `growth` before each step. Returns the cells that vanished.
 fn grow(edit sheet: Tissue<Int>, paced: Rules, steps: Size, growth: F64 = 1.0) -> List<Size> {
