@@ -1,9 +1,11 @@
+// A corner that's moved by hand reaches its goal, unless that would fold or overlap a cell.
+
 import random
 import tissue { Rules, honeycomb }
 import vectors { vec2 }
-import ./helpers/audit { audit }
-import ./helpers/shapes { grid, rectangle, shape }
-import ./helpers/tissues { numbered, step, still }
+import ../helpers/audit { audit }
+import ../helpers/shapes { grid, rectangle, shape }
+import ../helpers/tissues { numbered, step, still }
 
 test "the whole tissue can be stretched and carried far away" {
   var sheet = numbered(grid(2, 2))

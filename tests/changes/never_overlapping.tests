@@ -1,13 +1,15 @@
+// No change leaves two cells overlapping, as judged by the exact model.
+//
 // Far from the origin every float is a whole number. So corners often land exactly on walls and on
 // each other, many changes have to be declined, and a model in whole numbers can judge the rest.
 
 import random
 import tissue { Point, Rules, Tissue }
 import vectors { vec2 }
-import ../core/exact
-import ./helpers/audit { audit_walls }
-import ./helpers/shapes { grid }
-import ./helpers/tissues { numbered }
+import ../../core/exact
+import ../helpers/audit { audit_walls }
+import ../helpers/shapes { grid }
+import ../helpers/tissues { numbered }
 
 const far = F64(3 << 51)
 

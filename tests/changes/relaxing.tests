@@ -1,8 +1,10 @@
+// Pressure and tension come to a balance.
+
 import math
 import tissue { Rules, Tissue, honeycomb }
-import ./helpers/audit { audit }
-import ./helpers/shapes { grid, rectangle }
-import ./helpers/tissues { numbered, usual }
+import ../helpers/audit { audit }
+import ../helpers/shapes { grid, rectangle }
+import ../helpers/tissues { numbered, usual }
 
 fn settle(edit sheet: Tissue<Int>, tension: F64, area: F64 = 1.0) {
   for _ in 0..40 { _ = sheet.relax(Rules.for_cells(area), (_, _) => tension) }

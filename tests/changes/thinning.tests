@@ -1,12 +1,13 @@
 // The first step thins finely drawn seeds. The largest tests run out of time if that takes
 // far longer than joining the seeds did.
 
+import math
 import random
 import vectors { vec2 }
-import ./helpers/audit { audit }
-import ./helpers/measures { total_area }
-import ./helpers/shapes { grid, round_shape, shape }
-import ./helpers/tissues { numbered, step, still }
+import ../helpers/audit { audit }
+import ../helpers/measures { total_area }
+import ../helpers/shapes { direction, grid, round_shape, shape }
+import ../helpers/tissues { numbered, step, still }
 
 test "a leaf that's drawn with 4,000 corners is thinned promptly" {
   leaf = round_shape(4000, angle => 0.55 + 0.1 * (5.0 * angle).sin())
@@ -54,4 +55,14 @@ test "a bend that can't be dropped doesn't keep the others" {
   _ = step(edit sheet, still)
   audit(sheet)
   expect sheet.cell(0) is some(cell) and cell.outline.has(top[2]) and cell.outline.size < 20
+}
+
+test "a finely drawn circle is thinned, and stays round" {
+  turn = each(-1.0, 1.0) * math.tau / 150.0
+  circle = List.filled_by(150, i => direction(F64(i) * turn) * 0.5)
+  var sheet = numbered([circle])
+  _ = step(edit sheet)
+  [cell] = sheet.cells() else panic("there's one cell")
+  expect 30 < cell.outline.size < 40
+  expect cell.outline.all(point => point.length().is_near(0.5, 0.03))
 }

@@ -1,12 +1,14 @@
+// Where a cell is cut, and what its daughters and neighbors get.
+
 import math
 import random
 import tissue { Division, Seed, Tissue, honeycomb }
 import vectors { vec2 }
-import ../core/exact
-import ./helpers/audit { audit }
-import ./helpers/measures { total_area }
-import ./helpers/shapes { grid, rectangle, shape, turned, whole }
-import ./helpers/tissues { divide, numbered }
+import ../../core/exact
+import ../helpers/audit { audit }
+import ../helpers/measures { total_area }
+import ../helpers/shapes { grid, rectangle, shape, turned, whole }
+import ../helpers/tissues { divide, numbered }
 
 test "a long cell is cut across its short width, however it's turned" {
   var sheet = numbered([turned(rectangle(-2.0, -0.5, 4.0, 1.0), each(0.0, 0.3, 2.0))])

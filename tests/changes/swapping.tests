@@ -1,9 +1,11 @@
+// Cells trade neighbors, by hand or in a step, without folding a cell or tearing the sheet.
+
 import random
-import tissue { Declined, Rules, Tissue, honeycomb }
+import tissue { Declined, Report, Rules, Tissue, honeycomb }
 import vectors { vec2 }
-import ./helpers/audit { audit }
-import ./helpers/shapes { grid, rectangle, shape }
-import ./helpers/tissues { numbered, step }
+import ../helpers/audit { audit }
+import ../helpers/shapes { grid, rectangle, shape }
+import ../helpers/tissues { numbered, same_data, step, still, usual }
 
 fn pairs(sheet: Tissue<Int>) -> Set<(Size, Size)> {
   Set.of(sheet.walls().filter_map(wall => wall.right.map(right => (wall.left, right))))
@@ -174,4 +176,52 @@ test "each refusal has its own words" {
   for at, word in ["living", "fold", "tear", "one wall"] {
     expect reasons.filter(reason => "{reason}".contains(word)) == [reasons[at]]
   }
+}
+
+test "a tense wall shrinks away, and neighbors are swapped" {
+  var comb = numbered(honeycomb(1)), swaps = 0
+  for _ in 0..10 {
+    swaps += comb.step(usual, (a, b) => if a == 3 and b == 4 { 0.4 } else { 0.1 }, same_data).swaps
+  }
+
+  expect swaps == 1
+  expect comb.walls().any(wall => wall.left == 1 and wall.right == 6)
+  expect not comb.walls().any(wall => wall.left == 3 and wall.right == 4)
+}
+
+test "four-way corners open into pairs of three-way ones" {
+  var squares = numbered(grid(3, 3))
+  expect step(edit squares).swaps == 4
+  expect squares.walls().count(wall => wall.right is not none) == 16
+  audit(squares)
+}
+
+test "a four-way corner opens the way that costs less, or not at all" {
+  (rising, falling) = (each(0.1, 0.2), each(0.12, 0.2))
+  var squares = numbered(grid(2, 2))
+  _ = squares.step(usual, (a, b) => {
+    if a == 0 and b == 3 { return rising }
+    if a == 1 and b == 2 { falling } else { 0.1 }
+  }, same_data)
+
+  walls = squares.walls()
+  expect walls.any(wall => wall.left == 0 and wall.right == 3) == (rising == 0.1)
+  expect walls.any(wall => wall.left == 1 and wall.right == 2)
+    == (rising == 0.2 and falling == 0.12)
+}
+
+test "a step copes with cells that share a corner, and have all but closed the gap beside it" {
+  var squares = numbered([rectangle(-1.0, -1.0, 1.0, 1.0), rectangle(0.0, 0.0, 1.0, 1.0)])
+  expect squares.move_corners(p => if p == vec2(0.0, 1.0) { vec2(-0.5, 1e-20) } else { p }) == 0
+  walls = squares.walls()
+  expect step(edit squares, still, tension: 0.0) == Report {}
+  expect squares.walls() == walls
+}
+
+test "a triangle on the rim keeps its short wall" {
+  flip = each(1.0, -1.0)
+  outlines = [rectangle(0.0, 0.0, 1.0, 1.0), shape([(1.0, 0.0), (1.07, 0.0), (1.0, 1.0)])]
+  var sheet = numbered(outlines.map(outline => outline.map(p => vec2(p.x, flip * p.y))))
+  walls = sheet.walls()
+  expect step(edit sheet, still) == Report {} and sheet.walls() == walls
 }
