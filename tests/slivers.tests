@@ -66,3 +66,12 @@ test "a seed that's thinner than the allowance is refused as that" {
   expect sheet.walls() == walls and plant(edit sheet, rectangle(1.0, 0.0, 1.0, 1.0)) == 1
   audit(sheet)
 }
+
+test "a sliver becomes a cell if a snap is given" {
+  sliver = shape([(5.0, 0.0), (7.0, 0.0), (6.0, 1e-9)])
+  expect numbered([copy sliver]) fails :not_simple(0)
+  expect numbered([sliver], each(0.001, 0.1)).cells() is [cell]
+    and cell.id == 0
+    and cell.outline.size == 3
+    and cell.area == 1e-9
+}

@@ -6,9 +6,9 @@ import tissue { Division, Seed, Tissue, honeycomb }
 import vectors { vec2 }
 import ../../core/exact
 import ../helpers/audit { audit }
-import ../helpers/measures { total_area }
+import ../helpers/measures { rim_size, total_area }
 import ../helpers/shapes { grid, rectangle, shape, turned, whole }
-import ../helpers/tissues { divide, numbered }
+import ../helpers/tissues { divide, numbered, plant }
 
 test "a long cell is cut across its short width, however it's turned" {
   var sheet = numbered([turned(rectangle(-2.0, -0.5, 4.0, 1.0), each(0.0, 0.3, 2.0))])
@@ -106,6 +106,24 @@ test "the neighbors at the ends of the cut each gain a corner" {
   _ = divide(edit comb, 3)
   audit(comb)
   expect comb.cells().map(cell => cell.outline.size).sorted() == [5, 5, 6, 6, 6, 6, 7, 7]
+}
+
+test "a planted cell gains a corner at the end of a cut too" {
+  var sheet = numbered([rectangle(0.0, 0.0, 4.0, 1.0)])
+  _ = plant(edit sheet, rectangle(0.5, 1.0, 3.0, 1.0))
+  expect divide(edit sheet, 0) == (2, 3)
+  expect sheet.walls().filter(wall => wall.left == 2 and wall.right == 3) is [cut]
+    and [cut.start, cut.end].sorted_by(end => end.y) == whole([(2, 0), (2, 1)])
+  expect sheet.cells().map(cell => cell.area) == [3.0, 2.0, 2.0]
+  expect sheet.cell(1)?.neighbors.sorted() == [2, 3] and sheet.cell(1)?.outline.size == 5
+  expect sheet.walls().size == 12 and rim_size(sheet) == 9
+}
+
+test "a neighbor whose last wall is cut starts at its new corner" {
+  above = whole([(4, 1), (4, 2), (0, 2), (0, 1)])
+  var sheet = numbered([rectangle(0.0, 0.0, 4.0, 1.0), copy above])
+  _ = divide(edit sheet, 0)
+  expect sheet.cell(1)?.outline == whole([(2, 1)]) + above
 }
 
 test "a horseshoe, whose center is outside it, is cut at its bend" {

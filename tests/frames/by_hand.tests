@@ -1,5 +1,6 @@
 // No move, swap or removal by hand puts any part of a cell outside the frame.
 
+import tissue { Declined }
 import vectors { vec2 }
 import ../helpers/audit { audit }
 import ../helpers/shapes { grid, rectangle, shape, small_l }
@@ -37,6 +38,7 @@ test "a swap that would leave the frame is declined for that reason" {
   var sheet = framed(outlines, rectangle(0.0, 0.0, 5.0, 2.0))
   walls = sheet.walls()
   expect sheet.swap(0, 1) fails :would_leave_frame
+  expect "{Declined.would_leave_frame}" == "it would put part of a cell outside the frame"
   expect sheet.walls() == walls
   sheet.set_frame(rectangle(0.0, -1.0, 5.0, 3.0))
   sheet.swap(0, 1)

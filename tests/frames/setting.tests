@@ -2,7 +2,7 @@
 
 import math { tau }
 import random
-import tissue { Tissue }
+import tissue { BadFrame, Tissue }
 import vectors { vec2 }
 import ../helpers/mosaics
 import ../helpers/shapes { grid, rectangle, shape, small_l, turned }
@@ -75,4 +75,10 @@ test "a wall is along the frame only if all of it is, however many sides that ta
   floor = shape([(0.0, 0.0), (0.1, 0.0), (0.2, depth), (0.3, 0.0), (2.0, 0.0)])
   sheet = framed(grid(1, 1), floor + shape([(2.0, 2.0), (-1.0, 2.0)]))
   expect sheet.walls().map(wall => wall.is_along_frame) == [depth == 0.0, false, false, false]
+}
+
+test "a refused frame says what's wrong" {
+  expect "{BadFrame.cell_outside(0)}" == "part of cell 0 is outside the frame"
+  expect "{BadFrame.not_simple}"
+    == "the frame crosses or touches itself, has no area, or has a coordinate that isn't within 1e150 of 0"
 }

@@ -50,6 +50,12 @@ test "a cell gains corners where a seed lies partway along its wall" {
   audit(sheet)
 }
 
+test "a cell whose last wall is planted against still starts where it did" {
+  var sheet = numbered([rectangle(0.0, 0.0, 3.0, 3.0)])
+  _ = plant_gently(edit sheet, rectangle(-1.0, 1.0, 1.0, 1.0))
+  expect sheet.cell(0)?.outline == rectangle(0.0, 0.0, 3.0, 3.0) + whole([(0, 2), (0, 1)])
+}
+
 test "a seed patches a hole that it only fits to within rounding" {
   var outlines = honeycomb(1)
   middle = outlines.remove(3)

@@ -3,7 +3,8 @@
 import math { tau }
 import tissue { BadPlanting, Point, Tissue, honeycomb }
 import ../helpers/audit { audit }
-import ../helpers/shapes { direction, grid, rectangle, shape, small_l }
+import ../helpers/measures { rim_size, rim_walls }
+import ../helpers/shapes { direction, grid, rectangle, shape, sides, small_l, whole }
 import ../helpers/tissues { framed, numbered, plant, step }
 
 // Also checks that nothing has changed.
@@ -76,10 +77,32 @@ test "a seed has to be inside the frame, even in the middle of a side" {
   audit(sheet)
 }
 
+test "a bad outline comes before an overlap, and an overlap before the frame" {
+  var sheet = framed(grid(1, 1), rectangle(0.0, 0.0, 3.0, 3.0))
+  expect plant(edit sheet, rectangle(0.5, 0.5, 4.0, 1.0)) fails :overlapping(0)
+  expect plant(edit sheet, whole([(0, 0), (9, 0), (3, 4), (5, 4)])) fails :not_simple
+  expect plant(edit sheet, rectangle(2.0, 2.0, 2.0, 2.0)) fails :outside_frame
+  expect plant(edit sheet, rectangle(1.0, 0.0, 2.0, 1.0)) == 1
+  expect sheet.walls().size == 7 and sheet.walls().count(wall => wall.is_along_frame) == 4
+}
+
+test "seeds fill a frame of many straight corners, and can't stick out of it" {
+  frame = sides(rectangle(0.0, 0.0, 4.0, 4.0))
+    .flat_map(((start, end)) => List.filled_by(40, i => start.mix(end, F64(i) / 40.0)))
+  var sheet = framed([rectangle(0.0, 0.0, 2.0, 2.0)], frame)
+  expect plant(edit sheet, rectangle(2.0, 0.0, 2.0, 4.0)) == 1
+  expect plant(edit sheet, rectangle(0.0, 2.0, 2.0, 2.001)) fails :outside_frame
+  expect plant(edit sheet, rectangle(0.0, 2.0, 2.0, 2.0)) == 2
+  expect sheet.walls().size == 10 and rim_size(sheet) == 7
+  expect rim_walls(sheet).all(wall => wall.is_along_frame)
+}
+
 test "a refusal says what's wrong" {
   expect "{BadPlanting.overlapping(4)}" == "the seed overlaps cell 4"
   expect "{BadPlanting.outside_frame}" == "part of the seed is outside the frame"
   expect "{BadPlanting.not_simple}".starts_with("the seed crosses or touches itself")
+  expect "{BadPlanting.too_fine}"
+    == "the seed, or what it touches, has detail that's too fine to tell from rounding"
 }
 
 test "a tissue grows just as it would have without a refused seed" {
