@@ -4,7 +4,7 @@ import ../family { CellId }
 import ./frame { Frame }
 import ./patch { Patch }
 import ./polygon { Point }
-import ./sheet { Corner, Sheet, Wall }
+import ./sheet { Corner, Sheet, Wall, insert_corner }
 
 // A gap between a wall and the frame is slight if its depth is under this share of the wall's
 // length, and a quarter of a short length. Chasing those would fill a curved margin with bends.
@@ -36,8 +36,7 @@ fn plan(edit sheet: Sheet, wall: Wall, bend: Point, spacing: F64) -> Patch {
   claim sheet.looks_like(old sheet) and every cell, _ in result { cell == wall.left }
 
   var ring = copy sheet.rings[wall.left]
-  at = ring.find(wall.start) else panic("a wall's cell has its start")
-  ring.insert(at + 1, sheet.add_corner(bend))
+  insert_corner(edit ring, sheet.add_corner(bend), :after(wall.start))
   for end in [wall.start, wall.end] {
     if is_spare(sheet, wall, end, bend, spacing) { ring.retain(corner => corner != end) }
   }

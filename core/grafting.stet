@@ -4,7 +4,7 @@
 import ../family { CellId }
 import ./patch { Patch }
 import ./polygon { Point, after, before, distance_to_segment, nearest_on_segment }
-import ./sheet { Corner, Sheet }
+import ./sheet { Corner, Sheet, insert_corner }
 
 // In snaps. A corner that touches both walls of a notch may be this far from its point.
 const notch_reach = 4.0
@@ -159,8 +159,7 @@ pub fn plan(edit sheet: Sheet, stops: [Stop], cell: CellId) -> Patch {
     }
 
     edit grown = changes.get_or_insert(wall.cell, sheet.rings[wall.cell])
-    at = grown.find(wall.start) else panic("a wall's cell has its start")
-    grown.insert(at + 1, corner)
+    insert_corner(edit grown, corner, :after(wall.start))
   }
 
   changes[cell] = ring

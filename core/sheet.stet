@@ -21,6 +21,24 @@ pub fn without_repeats(take ring: Ring) -> Ring {
   ring
 }
 
+// Names a wall of a ring by one of its ends. Either end will do, but on the wall that closes the
+// ring, `after` puts a corner last and `before` puts it first. A user sees where an outline starts,
+// and its area is rounded by that.
+pub type Place = after(Corner) | before(Corner)
+
+// Puts a corner partway along one of a ring's walls.
+pub fn insert_corner(edit ring: Ring, corner: Corner, place: Place) {
+  claim every kept in old ring { ring.has(kept) }
+
+  (known, offset) = match place {
+    :after(start) => (start, 1)
+    :before(end) => (end, 0)
+  }
+
+  at = ring.find(known) else panic("a wall's cells have both of its ends")
+  ring.insert(at + offset, corner)
+}
+
 // One cell's share of a corner, between its walls from `previous` and to `next`.
 pub data Wedge { cell: CellId, previous: Corner, next: Corner }
 

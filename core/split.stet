@@ -5,7 +5,7 @@ import math
 import ../family { CellId }
 import ./patch { Patch }
 import ./polygon { Point, after, before }
-import ./sheet { Corner, Sheet }
+import ./sheet { Corner, Sheet, insert_corner }
 
 // Cuts are tried every five degrees.
 const direction_count = 36
@@ -49,8 +49,7 @@ fn add_junction(edit sheet: Sheet, edit changes: Patch, cell: CellId, spot: Spot
   junction = sheet.add_corner(spot.point)
   if sheet.left_of(end, start) is some(neighbor) {
     edit ring = changes.get_or_insert(neighbor, sheet.rings[neighbor])
-    at = ring.find(start) else panic("neighbors share the ends of their wall")
-    ring.insert(at, junction)
+    insert_corner(edit ring, junction, :before(start))  // The neighbor goes the other way along it.
   }
 
   junction
