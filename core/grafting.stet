@@ -6,7 +6,7 @@ import ./patch { Patch }
 import ./polygon { Point, after, before, distance_to_segment, nearest_on_segment }
 import ./sheet { Corner, Sheet, insert_corner }
 
-// In snaps. A corner that touches both walls of a notch may be this far from its point.
+// In allowances. A corner that touches both walls of a notch may be this far from its point.
 const notch_reach = 4.0
 
 // A wall with the outside on its right, and the places of its ends.
@@ -18,12 +18,13 @@ type Contact = free | at_corner(Corner) | on_wall(RimWall)
 // A corner of the new cell.
 pub data Stop { point: Point, contact: Contact }
 
-// Joins a counterclockwise outline to these cells, wherever it comes within `snap` of their rim.
-pub fn join(sheet: Sheet, hosts: [CellId], outline: [Point], snap: F64) -> List<Stop> {
+// Joins a counterclockwise outline to these cells, wherever it comes within the allowance of their
+// rim.
+pub fn join(sheet: Sheet, hosts: [CellId], outline: [Point], allowance: F64) -> List<Stop> {
   rim = hosts.flat_map(host => rim_of(sheet, host))
   var stops = List<Stop>()
-  for at in 0..outline.size { stops.append(landings(rim, outline, at, snap)) }
-  with_rim_corners(sheet, rim, without_repeats(stops, snap), snap)
+  for at in 0..outline.size { stops.append(landings(rim, outline, at, allowance)) }
+  with_rim_corners(sheet, rim, without_repeats(stops, allowance), allowance)
 }
 
 fn rim_of(sheet: Sheet, cell: CellId) -> List<RimWall> {
@@ -42,36 +43,36 @@ fn RimWall.gap(self, point: Point) -> F64 { distance_to_segment(point, @from, @t
 
 // What one of the seed's corners becomes. Parts of the rim that have met are still a hair apart, so
 // each of its two sides goes to the wall that it runs along.
-fn landings(rim: [RimWall], outline: [Point], at: Size, snap: F64) -> List<Stop> {
+fn landings(rim: [RimWall], outline: [Point], at: Size, allowance: F64) -> List<Stop> {
   (previous, point, next) = (before(outline, at), outline[at], after(outline, at))
-  touched = rim.filter(wall => wall.gap(point) <= snap).sorted_by(wall => wall.gap(point))
+  touched = rim.filter(wall => wall.gap(point) <= allowance).sorted_by(wall => wall.gap(point))
   nearest = touched.first() else return [Stop { point, contact: :free }]
   borders = [(previous, point), (point, next)].filter_map(((start, end)) => {
-    touched.first_where(wall => wall.runs_along(start, end, snap))
+    touched.first_where(wall => wall.runs_along(start, end, allowance))
   })
 
   if borders is [one, other]
       and one.start == other.end
-      and (one.from - point).length() <= notch_reach * snap {
+      and (one.from - point).length() <= notch_reach * allowance {
     return [Stop { point: one.from, contact: :at_corner(one.start) }]
   }
 
-  if borders.is_empty() { return [nearest.landing(point, snap)] }
-  borders.map(wall => wall.landing(point, snap))
+  if borders.is_empty() { return [nearest.landing(point, allowance)] }
+  borders.map(wall => wall.landing(point, allowance))
 }
 
 // Whether a wall faces one of the seed's sides, and touches it for more than a point.
-fn RimWall.runs_along(self, start: Point, end: Point, snap: F64) -> Bool {
-  first = if @gap(start) <= snap { start } else { @to }
-  last = if @gap(end) <= snap { end } else { @from }
+fn RimWall.runs_along(self, start: Point, end: Point, allowance: F64) -> Bool {
+  first = if @gap(start) <= allowance { start } else { @to }
+  last = if @gap(end) <= allowance { end } else { @from }
   (end - start).dot(@to - @from) < 0.0
-    and (last - first).length() > 2.0 * snap
-    and [first, last].all(point => distance_to_segment(point, start, end) <= snap)
+    and (last - first).length() > 2.0 * allowance
+    and [first, last].all(point => distance_to_segment(point, start, end) <= allowance)
 }
 
-fn RimWall.landing(self, point: Point, snap: F64) -> Stop {
+fn RimWall.landing(self, point: Point, allowance: F64) -> Stop {
   (to_start, to_end) = ((@from - point).length(), (@to - point).length())
-  if min(to_start, to_end) > snap {
+  if min(to_start, to_end) > allowance {
     Stop { point: nearest_on_segment(point, @from, @to), contact: :on_wall(self) }
   } else if to_start < to_end {
     Stop { point: @from, contact: :at_corner(@start) }
@@ -81,23 +82,23 @@ fn RimWall.landing(self, point: Point, snap: F64) -> Stop {
 }
 
 // Drops each stop that only repeats the one before it, or that ends where the first began.
-fn without_repeats(stops: [Stop], snap: F64) -> List<Stop> {
+fn without_repeats(stops: [Stop], allowance: F64) -> List<Stop> {
   var kept: List<Stop> = [stops[0]]
   for stop in stops {
-    if not stop.repeats(kept[kept.size - 1], snap) { kept.push(stop) }
+    if not stop.repeats(kept[kept.size - 1], allowance) { kept.push(stop) }
   }
 
-  while kept.size > 1 and kept[kept.size - 1].repeats(kept[0], snap) { _ = kept.pop() }
+  while kept.size > 1 and kept[kept.size - 1].repeats(kept[0], allowance) { _ = kept.pop() }
   kept
 }
 
 // Two corners of the sheet stay two, however close they are.
-fn Stop.repeats(self, other: Stop, snap: F64) -> Bool {
-  @contact == other.contact and (@point - other.point).length() <= snap
+fn Stop.repeats(self, other: Stop, allowance: F64) -> Bool {
+  @contact == other.contact and (@point - other.point).length() <= allowance
 }
 
 // Bends the seed's sides through the corners of the rim that touch them.
-fn with_rim_corners(sheet: Sheet, rim: [RimWall], stops: [Stop], snap: F64) -> List<Stop> {
+fn with_rim_corners(sheet: Sheet, rim: [RimWall], stops: [Stop], allowance: F64) -> List<Stop> {
   open_sides = List
     .filled_by(stops.size, at => Size(at))
     .filter(at => not is_on_rim(sheet, stops[at], after(stops, at)))
@@ -106,7 +107,7 @@ fn with_rim_corners(sheet: Sheet, rim: [RimWall], stops: [Stop], snap: F64) -> L
     stop = Stop { point: sheet.points[corner], contact: :at_corner(corner) }
     if stops.has(stop) { continue }
     at = open_sides.min_by(side => gap_to_side(stop.point, stops, side)) else break
-    if gap_to_side(stop.point, stops, at) <= snap { gained[at].push(stop) }
+    if gap_to_side(stop.point, stops, at) <= allowance { gained[at].push(stop) }
   }
 
   var all = List<Stop>()

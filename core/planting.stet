@@ -1,13 +1,14 @@
 // Adds a seed to a sheet that already has cells.
 
 import ../family { CellId }
+import ./allowance { allowance_for }
 import ./clearance { is_thinner_than, overlap_deeply }
 import ./grafting
 import ./nearby { Bounds }
 import ./patch
 import ./polygon { Boxed, Point }
 import ./sheet { Sheet }
-import ./weld { default_snap }
+import ./weld
 
 // Why a seed wasn't planted. The tissue is as it was.
 pub type BadPlanting = not_simple | overlapping(CellId) | outside_frame | too_fine
@@ -39,41 +40,36 @@ pub fn plant(edit sheet: Sheet, cell: CellId, outline: [Point]) fails BadPlantin
 
   if not polygon.has_area(outline) { fail :not_simple }
   bounds = Bounds.around(outline)
-  near = sheet.cells_near(bounds.widened(default_snap * bounds.longer_side()))
-  var smallest = bounds.longer_side()
-  for other in near {
-    smallest = min(smallest, Bounds.around(sheet.outline(other)).longer_side())
-  }
-
-  snap = default_snap * smallest
-
-  seed = untangled(outline, snap) else fail :not_simple
+  near = sheet.cells_near(bounds.widened(allowance_for([bounds])))
+  allowance = allowance_for(near.map(other => Bounds.around(sheet.outline(other))) + [bounds])
+  seed = untangled(outline, allowance) else fail :not_simple
 
   // The sheet would refuse any overlap, but it might blame a cell that the seed only touches.
   boxed = Boxed.of(seed)
   for other in near {
     host = sheet.outline(other)
-    if boxed.overlaps(host) and overlap_deeply(boxed, Boxed.of(host), snap) {
+    if boxed.overlaps(host) and overlap_deeply(boxed, Boxed.of(host), allowance) {
       fail :overlapping(other)
     }
   }
 
   // Joining may bring a corner back inside.
-  stops = grafting.join(sheet, near, seed, snap)
+  stops = grafting.join(sheet, near, seed, allowance)
   if not sheet.is_in_frame(seed) and not sheet.is_in_frame(stops.map(stop => stop.point)) {
     fail :outside_frame
   }
 
-  if is_thinner_than(outline, snap) { fail :too_fine }
+  if is_thinner_than(outline, allowance) { fail :too_fine }
 
   sheet.recycle_corners_if_due()
   changes = grafting.plan(edit sheet, stops, cell)
   patch.apply(edit sheet, changes) catch _ { fail :too_fine }
 }
 
-// Makes an outline simple and counterclockwise. As at the start, it may cross itself by a snap.
-fn untangled(outline: [Point], snap: F64) -> List<Point>? {
+// Makes an outline simple and counterclockwise. It may cross itself by the allowance, as it may
+// by the snap at the start.
+fn untangled(outline: [Point], allowance: F64) -> List<Point>? {
   if polygon.is_sound(outline) { return polygon.counterclockwise(copy outline) }
-  alone = weld.weld([copy outline], snap) catch _ { return none }
+  alone = weld.weld([copy outline], allowance) catch _ { return none }
   alone.outline(0)
 }

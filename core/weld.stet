@@ -1,5 +1,6 @@
 // Joins separate polygons into one sheet.
 
+import ./allowance { allowance_for }
 import ./clearance { is_thinner_than, overlap_deeply, stay_close }
 import ./draft { Draft, SeedId }
 import ./gathering { gather }
@@ -24,14 +25,11 @@ pub BadSeed is Shown {
   }
 }
 
-// As a share of the smallest outline's size. It's enough to hide the rounding in sines and cosines.
-pub const default_snap = 1e-6
-
 // In snaps. Trimming may take six from a tip, and joining another two. README.md promises this.
 const max_mismatch = 8.0
 
-// Makes a sheet whose cell n has outline n. Outlines are joined where they come within `snap`.
-pub fn weld(outlines: [List<Point>], snap: F64?) -> Sheet fails BadSeed {
+// Makes a sheet whose cell n has outline n. Outlines are joined where they come within the snap.
+pub fn weld(outlines: [List<Point>], given_snap: F64?) -> Sheet fails BadSeed {
   claim if succeeds {
     every cell: CellId { result.has(cell) == (cell < outlines.size) }
   }
@@ -39,7 +37,7 @@ pub fn weld(outlines: [List<Point>], snap: F64?) -> Sheet fails BadSeed {
   claim if fails :not_simple(seed) {
     seed < outlines.size
       and (not polygon.is_sound(outlines[seed])
-        or (snap is none and is_thinner_than(outlines[seed], allowance_for(outlines))))
+        or (given_snap is none and is_thinner_than(outlines[seed], default_snap(outlines))))
   }
 
   var index = Index.new()
@@ -47,26 +45,24 @@ pub fn weld(outlines: [List<Point>], snap: F64?) -> Sheet fails BadSeed {
     if not polygon.has_area(outline) { fail :not_simple(seed) }
 
     bounds = Bounds.around(outline)
-    if snap is some(given) and bounds.longer_side() <= given { fail :snap_too_large(seed) }
+    if given_snap is some(given) and bounds.longer_side() <= given { fail :snap_too_large(seed) }
     index.put(seed, bounds)
   }
 
-  allowance = allowance_for(outlines)
-
   // The excess is for points that are exactly a snap apart, but for rounding.
-  reach = (snap else allowance) * (1.0 + 1e-9)
-  near = outlines.map(outline => index.near(Bounds.around(outline).widened(search_range * reach)))
+  snap = (given_snap else default_snap(outlines)) * (1.0 + 1e-9)
+  near = outlines.map(outline => index.near(Bounds.around(outline).widened(search_range * snap)))
 
-  var draft = Draft.new(outlines, reach / 2.0)
+  var draft = Draft.new(outlines, snap / 2.0)
   for seed, outline in outlines {
     // A scribble would be refused after mending too, but that could take minutes.
-    if is_past_mending(draft, seed, reach) { fail refusal(seed, outline, is_twisted: true) }
+    if is_past_mending(draft, seed, snap) { fail refusal(seed, outline, is_twisted: true) }
   }
 
   drawn = outlines.map(outline => Boxed.of(polygon.counterclockwise(copy outline)))
-  refuse_deep_overlaps(drawn, near, 2.0 * reach)
-  gather(edit draft, near, reach)
-  mend(edit draft, near, reach)
+  refuse_deep_overlaps(drawn, near, 2.0 * snap)
+  gather(edit draft, near, snap)
+  mend(edit draft, near, snap)
 
   var bodies = List<Ring>()
   for seed, outline in outlines { bodies.push(body_of(draft, seed, outline)) }
@@ -83,7 +79,7 @@ pub fn weld(outlines: [List<Point>], snap: F64?) -> Sheet fails BadSeed {
     sheet.place(seed, ring) catch misfit {
       match misfit {
         :folded => fail refusal(seed, outlines[seed], is_twisted: true)
-        :overlaps(other) => fail overlap_refusal(draft, drawn, other, seed, reach)
+        :overlaps(other) => fail overlap_refusal(draft, drawn, other, seed, snap)
         :outside => panic("a new sheet has no frame")
       }
     }
@@ -91,18 +87,21 @@ pub fn weld(outlines: [List<Point>], snap: F64?) -> Sheet fails BadSeed {
 
   // This comes late, since mending can also thin a seed whose real fault is an overlap.
   for seed, outline in outlines {
-    if loses_too_much(draft, bodies, seed, reach) { fail refusal(seed, outline, is_twisted: false) }
+    if loses_too_much(draft, bodies, seed, snap) { fail refusal(seed, outline, is_twisted: false) }
   }
 
   // Rounding gives a straight line some area, and joining may leave it a triangle.
-  for seed, outline in outlines {
-    if snap is none and is_thinner_than(outline, allowance) { fail :not_simple(seed) }
+  if given_snap is none {
+    least_width = default_snap(outlines)
+    for seed, outline in outlines {
+      if is_thinner_than(outline, least_width) { fail :not_simple(seed) }
+    }
   }
 
   // No repair knows of the others, so it's their result that's compared with the drawing.
   for seed, outline in drawn {
     cell = Boxed.of(sheet.outline(seed))
-    if not stay_close(cell, outline, max_mismatch * reach) { fail :snap_too_large(seed) }
+    if not stay_close(cell, outline, max_mismatch * snap) { fail :snap_too_large(seed) }
   }
 
   var rim = List<Corner>()
@@ -110,21 +109,15 @@ pub fn weld(outlines: [List<Point>], snap: F64?) -> Sheet fails BadSeed {
     if number is some(placed) and sheet.is_rim_corner(placed) { rim.push(corner) }
   }
 
-  if seed_beside_a_new_hole(draft, rim, drawn, near, reach) is some(seed) {
+  if seed_beside_a_new_hole(draft, rim, drawn, near, snap) is some(seed) {
     fail :snap_too_large(seed)
   }
 
   sheet
 }
 
-// The snap, if none is given.
-fn allowance_for(outlines: [List<Point>]) -> F64 {
-  var smallest = F64.infinity()
-  for outline in outlines {
-    smallest = min(smallest, Bounds.around(outline).longer_side())
-  }
-
-  smallest * default_snap
+fn default_snap(outlines: [List<Point>]) -> F64 {
+  allowance_for(outlines.map(outline => Bounds.around(outline)))
 }
 
 // Mending could hide a deep overlap a little at a time, or spread it to innocent seeds.
