@@ -1,6 +1,5 @@
 // How far apart a seed and its neighbor may be and still touch, if the user gives no distance. It's
-// the allowance in planting, and the default snap at the start. A frame has an allowance of its
-// own.
+// the allowance in planting, and the default snap at the start. A frame has its own allowance.
 
 import ./nearby { Bounds }
 

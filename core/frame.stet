@@ -62,13 +62,13 @@ pub fn Frame.around(outline: [Point]) -> Frame? {
   frame
 }
 
-fn Frame.square_side(self) -> F64 { @runs[0].bounds.longer_side() / F64(@columns) }
+fn Frame.square_width(self) -> F64 { @runs[0].bounds.longer_side() / F64(@columns) }
 
 fn Frame.inland_squares(self) -> List<Bool> {
   List.filled_by(@columns * @columns, at => {
     place = Point { x: F64(at % @columns) + 0.5, y: F64(at / @columns) + 0.5 }
-    middle = @runs[0].bounds.low + place * @square_side()
-    square = Bounds { low: middle, high: middle }.widened(@square_side() / 2.0 + @rounding)
+    middle = @runs[0].bounds.low + place * @square_width()
+    square = Bounds { low: middle, high: middle }.widened(@square_width() / 2.0 + @rounding)
     @sides_near(square).is_empty() and @encloses(middle, Point.zero())
   })
 }
@@ -78,7 +78,7 @@ fn Frame.is_all_inland(self, bounds: Bounds) -> Bool {
   whole = @runs[0].bounds
   if not whole.has(bounds.low) or not whole.has(bounds.high) { return false }
   (low, high) =
-    ((bounds.low - whole.low) / @square_side(), (bounds.high - whole.low) / @square_side())
+    ((bounds.low - whole.low) / @square_width(), (bounds.high - whole.low) / @square_width())
   last = @columns - 1
   for row in low.y.to_int_clamped(0, last)..=high.y.to_int_clamped(0, last) {
     for column in low.x.to_int_clamped(0, last)..=high.x.to_int_clamped(0, last) {

@@ -101,7 +101,7 @@ fn Stop.repeats(self, other: Stop, allowance: F64) -> Bool {
 fn with_rim_corners(sheet: Sheet, rim: [RimWall], stops: [Stop], allowance: F64) -> List<Stop> {
   open_sides = List
     .filled_by(stops.size, at => Size(at))
-    .filter(at => not is_on_rim(sheet, stops[at], after(stops, at)))
+    .filter(at => not lies_along_rim(sheet, stops[at], after(stops, at)))
   var gained = List.filled(stops.size, List<Stop>())
   for corner in Set.of(rim.map(wall => wall.start) + rim.map(wall => wall.end)) {
     stop = Stop { point: sheet.points[corner], contact: :at_corner(corner) }
@@ -120,7 +120,7 @@ fn with_rim_corners(sheet: Sheet, rim: [RimWall], stops: [Stop], allowance: F64)
 }
 
 // Whether a side is already all or part of one of the rim's walls.
-fn is_on_rim(sheet: Sheet, start: Stop, end: Stop) -> Bool {
+fn lies_along_rim(sheet: Sheet, start: Stop, end: Stop) -> Bool {
   match (start.contact, end.contact) {
     (:at_corner(a), :at_corner(b)) => sheet.is_rim_wall(b, a)
     (:at_corner(a), :on_wall(wall)) => a == wall.end

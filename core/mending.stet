@@ -135,8 +135,8 @@ fn is_crack(draft: Draft, joint: Joint, seed: SeedId, snap: F64) -> Bool {
   draft.traced_gap(draft.traced_at(corner, others), seed, start, end) <= snap
 }
 
-// One seed's side of a wall.
-data Side { seed: SeedId, start: Corner, end: Corner }
+// A wall as one of the seeds beside it has it.
+data HalfWall { seed: SeedId, start: Corner, end: Corner }
 
 // Where two walls cross slightly, joins an end of one to the other. A deep crossing is left alone.
 fn undo_crossings(
@@ -150,7 +150,7 @@ fn undo_crossings(
 
   var joined = List<Corner>()
   for (one, other) in found {
-    if not [one, other].all(side => draft.has_wall(side.seed, side.start, side.end)) { continue }
+    if not [one, other].all(wall => draft.has_wall(wall.seed, wall.start, wall.end)) { continue }
     if slight_repair(draft, one, other, snap) is some(joint) {
       joined.push(join(edit draft, joint))
     }
@@ -174,25 +174,25 @@ pub fn is_past_mending(draft: Draft, seed: SeedId, snap: F64) -> Bool {
 }
 
 // Where a seed crosses itself or an earlier one.
-fn crossings(draft: Draft, seed: SeedId, near: [SeedId]) -> List<(Side, Side)> {
+fn crossings(draft: Draft, seed: SeedId, near: [SeedId]) -> List<(HalfWall, HalfWall)> {
   area = Bounds.around(draft.outline(draft.rings[seed]))
-  var sides = List<(Side, Bounds)>()
+  var walls = List<(HalfWall, Bounds)>()
   for other in near {
     if other > seed { continue }
     for at, start in draft.rings[other] {
       end = after(draft.rings[other], at)
       bounds = Bounds.around([draft.points[start], draft.points[end]])
-      if bounds.touches(area) { sides.push((Side { seed: other, start, end }, bounds)) }
+      if bounds.touches(area) { walls.push((HalfWall { seed: other, start, end }, bounds)) }
     }
   }
 
-  // Going from left to right, each side is only tried against those that start before it ends.
-  sides.sort_by(((_, bounds)) => bounds.low.x)
-  own = sides.filter(((side, _)) => side.seed == seed)
-  var found = Set<(Side, Side)>(), own_passed = 0
-  for at, (one, bounds) in sides {
+  // Going from left to right, each wall is only tried against those that start before it ends.
+  walls.sort_by(((_, bounds)) => bounds.low.x)
+  own = walls.filter(((wall, _)) => wall.seed == seed)
+  var found = Set<(HalfWall, HalfWall)>(), own_passed = 0
+  for at, (one, bounds) in walls {
     own_passed += Int(one.seed == seed)
-    rest = if one.seed == seed { sides[at + 1..] } else { own[own_passed..] }
+    rest = if one.seed == seed { walls[at + 1..] } else { own[own_passed..] }
     for (other, later) in rest {
       if later.low.x > bounds.high.x { break }
       if cross(draft, one, other) { found.add((one, other)) }
@@ -203,18 +203,18 @@ fn crossings(draft: Draft, seed: SeedId, near: [SeedId]) -> List<(Side, Side)> {
 }
 
 // Touching counts too, unless it's at a corner that they share.
-fn cross(draft: Draft, one: Side, other: Side) -> Bool {
+fn cross(draft: Draft, one: HalfWall, other: HalfWall) -> Bool {
   if one.start == other.end and one.end == other.start { return false }
   (a, b) = (draft.points[one.start], draft.points[one.end])
   (c, d) = (draft.points[other.start], draft.points[other.end])
   segments_cross(a, b, c, d) or (a == c and one.start != other.start)
 }
 
-// Each end of each side with the other side and its seed, nearest first.
-fn ways_to_uncross(draft: Draft, one: Side, other: Side) -> List<(Joint, SeedId)> {
+// Each end of each wall with the other wall and its seed, nearest first.
+fn ways_to_uncross(draft: Draft, one: HalfWall, other: HalfWall) -> List<(Joint, SeedId)> {
   var ways = List<(Joint, SeedId)>()
-  for (side, wall) in [(one, other), (other, one)] {
-    for corner in [side.start, side.end] {
+  for (crosser, wall) in [(one, other), (other, one)] {
+    for corner in [crosser.start, crosser.end] {
       if corner == wall.start or corner == wall.end { continue }
       ways.push((Joint { corner, start: wall.start, end: wall.end }, wall.seed))
     }
@@ -223,7 +223,7 @@ fn ways_to_uncross(draft: Draft, one: Side, other: Side) -> List<(Joint, SeedId)
   ways.sorted_by(((joint, _)) => joint.gap(draft))
 }
 
-fn slight_repair(draft: Draft, one: Side, other: Side, snap: F64) -> Joint? {
+fn slight_repair(draft: Draft, one: HalfWall, other: HalfWall, snap: F64) -> Joint? {
   ways = ways_to_uncross(draft, one, other)
   ways.first_where(((joint, seed)) => is_slight(draft, joint, seed, snap))?.0
 }

@@ -56,12 +56,12 @@ pub type Index { rooms: List<Bounds?>, grids: Map<Int, Grid> }
   }
 
 // An id is listed in the one square that has the low corner of its room.
-type Grid { side: Side, squares: Map<(Int, Int), List<Size>> }
+type Grid { width: SquareWidth, squares: Map<(Int, Int), List<Size>> }
 
-type Side = F64 where it > 0.0 and it.is_finite()
+type SquareWidth = F64 where it > 0.0 and it.is_finite()
 
 spec fn Grid.lists(self, id: Size, room: Bounds) -> Bool {
-  fits(room, @side) and @squares.get(square_at(room.low, @side)) is some(ids) and ids.has(id)
+  fits(room, @width) and @squares.get(square_at(room.low, @width)) is some(ids) and ids.has(id)
 }
 
 pub spec fn Index.room(self, id: Size) -> Bounds? {
@@ -91,11 +91,11 @@ pub fn Index.put(edit self, id: Size, bounds: Bounds) {
 
   room = bounds.widened(size / 8.0)
   level = level_of(room)
-  edit grid = @grids.get_or_insert(level, Grid { side: F64(1).ldexp(level), squares: Map() })
+  edit grid = @grids.get_or_insert(level, Grid { width: F64(1).ldexp(level), squares: Map() })
 
   // The prover can't follow `frexp` and `ldexp`, and `near` would miss a room that didn't fit.
-  if not fits(room, grid.side) { panic("a room is smaller than the squares of its grid") }
-  square = square_at(room.low, grid.side)
+  if not fits(room, grid.width) { panic("a room is smaller than the squares of its grid") }
+  square = square_at(room.low, grid.width)
   grid.squares.get_or_insert(square, []).push(id)
   @rooms[id] = room
 }
@@ -108,7 +108,7 @@ pub fn Index.remove(edit self, id: Size) {
 
   room = @rooms[id].take() else panic("only an id that was put is removed")
   edit grid = @grids.get(level_of(room)) else panic("every room has a grid")
-  square = square_at(room.low, grid.side)
+  square = square_at(room.low, grid.width)
   edit ids = grid.squares.get(square) else panic("every room has a square")
   ids.retain(other => other != id)
   if ids.is_empty() { _ = grid.squares.swap_remove(square) }
@@ -137,25 +137,25 @@ pub fn Index.near(self, bounds: Bounds) -> List<Size> {
 
 fn level_of(room: Bounds) -> Int { room.longer_side().frexp().1 }
 
-fn square_at(point: Point, side: Side) -> (Int, Int) {
-  (line_at(point.x, side), line_at(point.y, side))
+fn square_at(point: Point, width: SquareWidth) -> (Int, Int) {
+  (line_at(point.x, width), line_at(point.y, width))
 }
 
 // No room is this many of its own widths from the origin, as a float has only 53 bits.
 const edge = 1 << 60
 
 // The column or row that a coordinate is in.
-fn line_at(coordinate: F64, side: Side) -> Int {
-  (coordinate / side).floor().to_int_clamped(-edge, edge)
+fn line_at(coordinate: F64, width: SquareWidth) -> Int {
+  (coordinate / width).floor().to_int_clamped(-edge, edge)
 }
 
-proof fn lines_are_in_order(low: F64, high: F64, side: Side) {
-  claim if low <= high { line_at(low, side) <= line_at(high, side) }
+proof fn lines_are_in_order(low: F64, high: F64, width: SquareWidth) {
+  claim if low <= high { line_at(low, width) <= line_at(high, width) }
 
-  prove if low <= high { low / side <= high / side }
-  prove if low <= high { (low / side).floor() <= (high / side).floor() }
+  prove if low <= high { low / width <= high / width }
+  prove if low <= high { (low / width).floor() <= (high / width).floor() }
 
-  clamping_keeps_order((low / side).floor(), (high / side).floor())
+  clamping_keeps_order((low / width).floor(), (high / width).floor())
 }
 
 proof fn clamping_keeps_order(low: F64, high: F64) {
@@ -165,8 +165,8 @@ proof fn clamping_keeps_order(low: F64, high: F64) {
 }
 
 // Whether a room reaches no further than the squares that come just after its own.
-fn fits(room: Bounds, side: Side) -> Bool {
-  (low, high) = (square_at(room.low, side), square_at(room.high, side))
+fn fits(room: Bounds, width: SquareWidth) -> Bool {
+  (low, high) = (square_at(room.low, width), square_at(room.high, width))
   high.0 <= low.0 + 1 and high.1 <= low.1 + 1
 }
 
@@ -177,13 +177,13 @@ fn Grid.collect(self, bounds: Bounds, edit found: List<Size>) {
       if @lists(id, room) and room.touches(bounds) { found.has(id) }
     }
   } by {
-    lines_are_in_order(room.low.x, bounds.high.x, @side)
-    lines_are_in_order(room.low.y, bounds.high.y, @side)
-    lines_are_in_order(bounds.low.x, room.high.x, @side)
-    lines_are_in_order(bounds.low.y, room.high.y, @side)
+    lines_are_in_order(room.low.x, bounds.high.x, @width)
+    lines_are_in_order(room.low.y, bounds.high.y, @width)
+    lines_are_in_order(bounds.low.x, room.high.x, @width)
+    lines_are_in_order(bounds.low.y, room.high.y, @width)
   }
 
-  (low, high) = (square_at(bounds.low, @side), square_at(bounds.high, @side))
+  (low, high) = (square_at(bounds.low, @width), square_at(bounds.high, @width))
 
   // A room reaches into the next squares.
   @collect_between((low.0 - 1, low.1 - 1), high, edit found)

@@ -102,13 +102,14 @@ fn is_between(point: Point, a: Point, b: Point) -> Bool {
   a.x < point.x < b.x or b.x < point.x < a.x or a.y < point.y < b.y or b.y < point.y < a.y
 }
 
-fn are_apart(a: F64, b: F64, c: F64, d: F64) -> Bool {
+// Whether the range from a to b is wholly above or below the one from c to d.
+fn are_disjoint(a: F64, b: F64, c: F64, d: F64) -> Bool {
   ((a < c) & (a < d) & (b < c) & (b < d)) | ((a > c) & (a > d) & (b > c) & (b > d))
 }
 
 // Whether the segments ab and cd cross, or one has an end partway along the other.
 pub inline fn segments_cross(a: Point, b: Point, c: Point, d: Point) -> Bool {
-  if are_apart(a.x, b.x, c.x, d.x) | are_apart(a.y, b.y, c.y, d.y) { return false }
+  if are_disjoint(a.x, b.x, c.x, d.x) | are_disjoint(a.y, b.y, c.y, d.y) { return false }
   close_segments_cross(a, b, c, d)
 }
 
