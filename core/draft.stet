@@ -1,6 +1,7 @@
 // Seeds that are partway to being joined. Unlike a Sheet's cells, they may cross, overlap and
 // double back. Each remembers where it was traced, so that small moves can't add up to a large one.
 
+import math { tau }
 import ./polygon { Point, after, before, distance_to_segment, nearest_on_segment }
 import ./sheet { Corner, Ring }
 
@@ -114,6 +115,34 @@ pub fn Draft.unpaired_ends(self, corner: Corner) -> List<Corner> {
   ends
 }
 
+pub type Hand = left | right
+
+// The loops of unpaired walls that pass these corners. Where several such walls meet, keeping to
+// the right goes around a gap, and keeping to the left goes around an overlap.
+pub fn Draft.unpaired_loops(self, starts: [Corner], hand: Hand) -> List<Ring> {
+  var loops = List<Ring>(), unwalked = Map<Corner, List<Corner>>()
+  for first in starts {
+    var path = Ring(), corner = first
+    loop {
+      edit ends = unwalked.get_or_insert_by(corner, () => @unpaired_ends(corner))
+      back = @points[path.last() else corner] - @points[corner]
+      at = ends.find_min_by(end => sweep(hand, back, @points[end] - @points[corner])) else break
+      path.push(corner)
+      corner = ends.remove(at)
+    }
+
+    if not path.is_empty() { loops.append(loops_of(path)) }
+  }
+
+  loops
+}
+
+// The angle between the way back and the way on, on one side of a path.
+fn sweep(hand: Hand, back: Point, on: Point) -> F64 {
+  angle = back.cross(on).atan2(back.dot(on)) * if hand == :right { 1.0 } else { -1.0 }
+  if angle < 0.0 { angle + tau } else { angle }
+}
+
 // The points of these seeds' outlines that have become this corner.
 pub fn Draft.traced_at(self, corner: Corner, seeds: [SeedId]) -> List<Point> {
   var traced = List<Point>()
@@ -192,7 +221,7 @@ pub fn Draft.bend(edit self, start: Corner, end: Corner, corner: Corner) {
 }
 
 // Cuts a closed path wherever it comes back to a corner. Going out and back makes a loop of two.
-pub fn loops_of(path: [Corner]) -> List<Ring> {
+fn loops_of(path: [Corner]) -> List<Ring> {
   var loops = List<Ring>(), rest = Ring(), seen = Set<Corner>()
   for corner in path {
     if seen.has(corner) and rest.find(corner) is some(at) { loops.push(rest.split_off(at)) }

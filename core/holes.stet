@@ -1,10 +1,9 @@
-// Tells a hole that was drawn from one that joining has opened.
+// Finds the holes between joined seeds, and tells one that was drawn from one that joining opened.
 
 import ./clearance { has_gap }
 import ./draft { Draft, SeedId }
-import ./mending { holes_of }
 import ./polygon { Boxed, mean_width }
-import ./sheet { Corner }
+import ./sheet { Corner, Ring }
 
 // A gap is measured by a circle, but a triangle can be a snap wide and have no room for one that
 // is. So a small hole needs less. This is three quarters of the largest circle in a triangle.
@@ -31,4 +30,9 @@ pub fn seed_beside_a_new_hole(
   }
 
   none
+}
+
+// The clockwise edge of each hole that has any of these corners.
+fn holes_of(draft: Draft, corners: [Corner]) -> List<Ring> {
+  draft.unpaired_loops(corners, :right).filter(ring => polygon.area(draft.outline(ring)) < 0.0)
 }

@@ -3,10 +3,9 @@
 // Every repair joins a corner to a wall, for all of the seeds there at once, so they always agree.
 // It either removes a corner or replaces a wall with two shorter ones, so mending comes to an end.
 
-import math { tau }
-import ./draft { Draft, SeedId, loops_of }
+import ./draft { Draft, Hand, SeedId }
 import ./nearby { Bounds }
-import ./polygon { Point, after, before, distance_to_segment, mean_width, segments_cross }
+import ./polygon { after, before, distance_to_segment, mean_width, segments_cross }
 import ./sheet { Corner, Ring }
 
 // How far to search, in snaps. It's over one since joining can part corners that were traced close.
@@ -268,44 +267,10 @@ fn is_sliver(draft: Draft, ring: [Corner], snap: F64) -> Bool {
   width < snap and ring.any(corner => width <= 2.0 * draft.drift(corner))
 }
 
-type Hand = left | right
-
 // The loops of unpaired walls that pass these seeds.
 fn open_loops(draft: Draft, seeds: [SeedId]) -> List<Ring> {
   starts = seeds.flat_map(seed => open_corners_of(draft, seed))
-  Hand.all.flat_map(hand => loops_from(draft, starts, hand))
-}
-
-// The clockwise edge of each hole that has any of these corners.
-pub fn holes_of(draft: Draft, corners: [Corner]) -> List<Ring> {
-  loops_from(draft, corners, :right).filter(ring => polygon.area(draft.outline(ring)) < 0.0)
-}
-
-// Where several unpaired walls meet at a corner, keeping to the right goes around a gap, and
-// keeping to the left goes around an overlap.
-fn loops_from(draft: Draft, starts: [Corner], hand: Hand) -> List<Ring> {
-  var loops = List<Ring>(), unwalked = Map<Corner, List<Corner>>()
-  for first in starts {
-    var path = Ring(), corner = first
-    loop {
-      edit ends = unwalked.get_or_insert_by(corner, () => draft.unpaired_ends(corner))
-      back = draft.points[path.last() else corner] - draft.points[corner]
-      at = ends.find_min_by(end => sweep(hand, back, draft.points[end] - draft.points[corner]))
-        else break
-      path.push(corner)
-      corner = ends.remove(at)
-    }
-
-    if not path.is_empty() { loops.append(loops_of(path)) }
-  }
-
-  loops
-}
-
-// The angle between the way back and the way on, on one side of a path.
-fn sweep(hand: Hand, back: Point, on: Point) -> F64 {
-  angle = back.cross(on).atan2(back.dot(on)) * if hand == :right { 1.0 } else { -1.0 }
-  if angle < 0.0 { angle + tau } else { angle }
+  Hand.all.flat_map(hand => draft.unpaired_loops(starts, hand))
 }
 
 // Makes a corner of each wall that has two seeds on the same side, if it's short enough to have
