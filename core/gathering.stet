@@ -1,18 +1,19 @@
 // Merges the corners that were traced close together.
 
-import ./draft { Draft, SeedId }
+import ./draft { Draft }
+import ./drawing { Drawing }
 import ./nearby { Bounds }
 import ./sheet { Corner }
 
-// The closest go first, so the order of the seeds hardly matters. No group grows wider than `snap`,
-// or a finely drawn curve would run together into one point.
-pub fn gather(edit draft: Draft, near: [List<SeedId>], snap: F64) {
+// The closest go first, so the order of the seeds hardly matters. No group grows wider than the
+// snap, or a finely drawn curve would run together into one point.
+pub fn gather(edit draft: Draft, drawing: Drawing) {
   var became = List.filled_by(draft.points.size, corner => corner)
-  for (first, second) in close_pairs(draft, near, snap) {
+  for (first, second) in close_pairs(draft, drawing) {
     var a = first, b = second
     while became[a] != a { a = became[a] }
     while became[b] != b { b = became[b] }
-    if a != b and not would_pinch(draft, a, b) and were_traced_close(draft, a, b, snap) {
+    if a != b and not would_pinch(draft, a, b) and were_traced_close(draft, a, b, drawing.snap) {
       merged = draft.merge(a, b)
       became[a] = merged
       became[b] = merged
@@ -20,12 +21,13 @@ pub fn gather(edit draft: Draft, near: [List<SeedId>], snap: F64) {
   }
 }
 
-fn close_pairs(draft: Draft, near: [List<SeedId>], snap: F64) -> List<(Corner, Corner)> {
+fn close_pairs(draft: Draft, drawing: Drawing) -> List<(Corner, Corner)> {
+  snap = drawing.snap
   var pairs = List<(Corner, Corner)>()
   for seed, ring in draft.rings {
     bounds = Bounds.around(draft.outline(ring)).widened(2.0 * snap)
     by_x = ring.sorted_by(corner => draft.points[corner].x)
-    for other in near[seed] {
+    for other in drawing.near[seed] {
       if other > seed { continue }
       for a in draft.rings[other] {
         point = draft.points[a]

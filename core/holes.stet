@@ -2,6 +2,7 @@
 
 import ./clearance { has_gap }
 import ./draft { Draft, SeedId }
+import ./drawing { Drawing }
 import ./polygon { Boxed, mean_width }
 import ./sheet { Corner, Ring }
 
@@ -11,22 +12,18 @@ const least_gap_per_width = 1.5
 
 // The first seed that's beside a hole where the seeds left no gap as wide as the snap. `rim` has
 // every corner of the rim, and of the holes' edges.
-pub fn seed_beside_a_new_hole(
-  draft: Draft,
-  rim: [Corner],
-  drawn: [Boxed],
-  near: [List<SeedId>],
-  snap: F64,
-) -> SeedId? {
+pub fn seed_beside_a_new_hole(drawing: Drawing, draft: Draft, rim: [Corner]) -> SeedId? {
   for edge in holes_of(draft, rim) {
     // An edge that has hardly moved can't have made the hole, however narrow that is.
     hole = Boxed.of(draft.outline(edge).reversed())
     width = mean_width(hole.corners)
-    if edge.all(corner => draft.drift(corner) <= min(width, snap) / 4.0) { continue }
+    if edge.all(corner => draft.drift(corner) <= min(width, drawing.snap) / 4.0) { continue }
 
-    gap = min(snap, least_gap_per_width * width)
+    gap = min(drawing.snap, least_gap_per_width * width)
     around = Set.of(edge.flat_map(corner => copy draft.seeds_at[corner])).keys()
-    if not around.any(seed => has_gap(hole, drawn, seed, near[seed], gap)) { return around.min() }
+    if not around.any(seed => has_gap(hole, drawing.shapes, seed, drawing.near[seed], gap)) {
+      return around.min()
+    }
   }
 
   none

@@ -4,29 +4,27 @@
 // It either removes a corner or replaces a wall with two shorter ones, so mending comes to an end.
 
 import ./draft { Draft, Hand, SeedId }
+import ./drawing { Drawing, search_range }
 import ./nearby { Bounds }
 import ./polygon { after, before, distance_to_segment, mean_width, segments_cross }
 import ./sheet { Corner, Ring }
 
-// How far to search, in snaps. It's over one since joining can part corners that were traced close.
-pub const search_range = 4.0
-
 // In the order that they're mended, since mending one kind removes most of the later ones.
 type Flaw = crack | crossing | sliver | contested_wall
 
-pub fn mend(edit draft: Draft, near: [List<SeedId>], snap: F64) {
-  var suspects = Flaw.all.map(_ => List.filled_by(near.size, seed => Size(seed)))
+pub fn mend(edit draft: Draft, drawing: Drawing) {
+  var suspects = Flaw.all.map(_ => List.filled_by(draft.rings.size, seed => Size(seed)))
   while suspects.find_where(seeds => not seeds.is_empty()) is some(at) {
     seeds = Set.of(replace(edit suspects[at], [])).keys()
     joined = match Flaw.all[at] {
-      :crack => close_cracks(edit draft, seeds, near, snap)
-      :crossing => undo_crossings(edit draft, seeds, near, snap)
-      :sliver => shrink_slivers(edit draft, seeds, snap)
+      :crack => close_cracks(edit draft, seeds, drawing)
+      :crossing => undo_crossings(edit draft, seeds, drawing)
+      :sliver => shrink_slivers(edit draft, seeds, drawing.snap)
       :contested_wall => collapse_contested_walls(edit draft, seeds)
     }
 
     changed = Set.of(joined.flat_map(corner => copy draft.seeds_at[corner])).keys()
-    affected = Set.of(changed.flat_map(seed => copy near[seed])).keys()
+    affected = Set.of(changed.flat_map(seed => copy drawing.near[seed])).keys()
     for edit waiting in suspects { waiting.extend(affected) }
   }
 }
@@ -62,18 +60,14 @@ fn join(edit draft: Draft, joint: Joint) -> Corner {
 
 // Joins corners to the walls that they were traced beside. Both have to be open, so that a corner
 // isn't pulled through a thin part of a cell, to a wall that already fits.
-fn close_cracks(
-  edit draft: Draft,
-  seeds: [SeedId],
-  near: [List<SeedId>],
-  snap: F64,
-) -> List<Corner> {
+fn close_cracks(edit draft: Draft, seeds: [SeedId], drawing: Drawing) -> List<Corner> {
+  snap = drawing.snap
   var open_corners = Map<SeedId, List<Corner>>(), cracks = List<(Joint, SeedId)>()
   for seed in seeds {
     if open_corners_of(draft, seed).is_empty() { continue }
     bounds = Bounds.around(draft.outline(draft.rings[seed])).widened(search_range * snap)
     var nearby = Set<Corner>()
-    for other in near[seed] {
+    for other in drawing.near[seed] {
       for corner in open_corners.get_or_insert_by(other, () => open_corners_of(draft, other)) {
         if other != seed and bounds.has(draft.points[corner]) { nearby.add(corner) }
       }
@@ -138,19 +132,14 @@ fn is_crack(draft: Draft, joint: Joint, seed: SeedId, snap: F64) -> Bool {
 data HalfWall { seed: SeedId, start: Corner, end: Corner }
 
 // Where two walls cross slightly, joins an end of one to the other. A deep crossing is left alone.
-fn undo_crossings(
-  edit draft: Draft,
-  seeds: [SeedId],
-  near: [List<SeedId>],
-  snap: F64,
-) -> List<Corner> {
-  var found = seeds.flat_map(seed => crossings(draft, seed, near[seed]))
+fn undo_crossings(edit draft: Draft, seeds: [SeedId], drawing: Drawing) -> List<Corner> {
+  var found = seeds.flat_map(seed => crossings(draft, seed, drawing.near[seed]))
   found.sort_by(((one, other)) => ways_to_uncross(draft, one, other)[0].0.gap(draft))
 
   var joined = List<Corner>()
   for (one, other) in found {
     if not [one, other].all(wall => draft.has_wall(wall.seed, wall.start, wall.end)) { continue }
-    if slight_repair(draft, one, other, snap) is some(joint) {
+    if slight_repair(draft, one, other, drawing.snap) is some(joint) {
       joined.push(join(edit draft, joint))
     }
   }

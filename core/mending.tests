@@ -1,9 +1,9 @@
 import ../tests/helpers/shapes { rectangle, shape }
 
 fn rings_with_tip_at(x: F64) -> List<Ring> {
-  var draft =
-    Draft.new([rectangle(0.0, 0.0, 10.0, 10.0), shape([(x, 5.0), (20.0, 0.0), (20.0, 10.0)])], 0.0)
-  mend(edit draft, [[0, 1], [0, 1]], 1.0)
+  outlines = [rectangle(0.0, 0.0, 10.0, 10.0), shape([(x, 5.0), (20.0, 0.0), (20.0, 10.0)])]
+  var draft = Draft.new(outlines, 0.0)
+  mend(edit draft, Drawing.new(outlines, 1.0))
   draft.rings
 }
 
@@ -13,7 +13,8 @@ test "a corner is joined to a wall from either side, but only within the snap" {
 }
 
 test "a short wall that was traced backward is untangled" {
-  var draft = Draft.new([shape([(0.0, 0.0), (10.0, 0.0), (4.8, 10.0), (5.2, 10.0)])], 0.0)
-  mend(edit draft, [[0]], 1.0)
+  outlines = [shape([(0.0, 0.0), (10.0, 0.0), (4.8, 10.0), (5.2, 10.0)])]
+  var draft = Draft.new(outlines, 0.0)
+  mend(edit draft, Drawing.new(outlines, 1.0))
   expect polygon.is_simple(draft.outline(draft.body_and_offcuts(0).0))
 }

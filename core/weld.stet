@@ -3,10 +3,11 @@
 import ./allowance { allowance_for }
 import ./clearance { is_thinner_than, overlap_deeply, stay_close }
 import ./draft { Draft, SeedId }
+import ./drawing { Drawing }
 import ./gathering { gather }
 import ./holes { seed_beside_a_new_hole }
-import ./mending { is_past_mending, mend, search_range }
-import ./nearby { Bounds, Index }
+import ./mending { is_past_mending, mend }
+import ./nearby { Bounds }
 import ./polygon { Boxed, Point, after }
 import ./sheet { Corner, Ring, Sheet }
 import ./trimming { loses_too_much }
@@ -40,18 +41,16 @@ pub fn weld(outlines: [List<Point>], given_snap: F64?) -> Sheet fails BadSeed {
         or (given_snap is none and is_thinner_than(outlines[seed], default_snap(outlines))))
   }
 
-  var index = Index.new()
   for seed, outline in outlines {
     if not polygon.has_area(outline) { fail :not_simple(seed) }
-
-    bounds = Bounds.around(outline)
-    if given_snap is some(given) and bounds.longer_side() <= given { fail :snap_too_large(seed) }
-    index.put(seed, bounds)
+    if given_snap is some(given) and Bounds.around(outline).longer_side() <= given {
+      fail :snap_too_large(seed)
+    }
   }
 
   // The excess is for points that are exactly a snap apart, but for rounding.
   snap = (given_snap else default_snap(outlines)) * (1.0 + 1e-9)
-  near = outlines.map(outline => index.near(Bounds.around(outline).widened(search_range * snap)))
+  drawing = Drawing.new(outlines, snap)
 
   var draft = Draft.new(outlines, snap / 2.0)
   for seed, outline in outlines {
@@ -59,10 +58,9 @@ pub fn weld(outlines: [List<Point>], given_snap: F64?) -> Sheet fails BadSeed {
     if is_past_mending(draft, seed, snap) { fail refusal(seed, outline, is_twisted: true) }
   }
 
-  drawn = outlines.map(outline => Boxed.of(polygon.counterclockwise(copy outline)))
-  refuse_deep_overlaps(drawn, near, 2.0 * snap)
-  gather(edit draft, near, snap)
-  mend(edit draft, near, snap)
+  refuse_deep_overlaps(drawing, 2.0 * snap)
+  gather(edit draft, drawing)
+  mend(edit draft, drawing)
 
   var bodies = List<Ring>()
   for seed, outline in outlines { bodies.push(body_of(draft, seed, outline)) }
@@ -79,7 +77,7 @@ pub fn weld(outlines: [List<Point>], given_snap: F64?) -> Sheet fails BadSeed {
     sheet.place(seed, ring) catch misfit {
       match misfit {
         :folded => fail refusal(seed, outlines[seed], is_twisted: true)
-        :overlaps(other) => fail overlap_refusal(draft, drawn, other, seed, snap)
+        :overlaps(other) => fail overlap_refusal(drawing, draft, other, seed)
         :outside => panic("a new sheet has no frame")
       }
     }
@@ -99,7 +97,7 @@ pub fn weld(outlines: [List<Point>], given_snap: F64?) -> Sheet fails BadSeed {
   }
 
   // No repair knows of the others, so it's their result that's compared with the drawing.
-  for seed, outline in drawn {
+  for seed, outline in drawing.shapes {
     cell = Boxed.of(sheet.outline(seed))
     if not stay_close(cell, outline, max_mismatch * snap) { fail :snap_too_large(seed) }
   }
@@ -109,9 +107,7 @@ pub fn weld(outlines: [List<Point>], given_snap: F64?) -> Sheet fails BadSeed {
     if number is some(placed) and sheet.is_rim_corner(placed) { rim.push(corner) }
   }
 
-  if seed_beside_a_new_hole(draft, rim, drawn, near, snap) is some(seed) {
-    fail :snap_too_large(seed)
-  }
+  if seed_beside_a_new_hole(drawing, draft, rim) is some(seed) { fail :snap_too_large(seed) }
 
   sheet
 }
@@ -121,10 +117,10 @@ fn default_snap(outlines: [List<Point>]) -> F64 {
 }
 
 // Mending could hide a deep overlap a little at a time, or spread it to innocent seeds.
-fn refuse_deep_overlaps(drawn: [Boxed], near: [List<SeedId>], depth: F64) fails BadSeed {
-  for seed, others in near {
+fn refuse_deep_overlaps(drawing: Drawing, depth: F64) fails BadSeed {
+  for seed, others in drawing.near {
     for other in others {
-      if other < seed and overlap_deeply(drawn[seed], drawn[other], depth) {
+      if other < seed and overlap_deeply(drawing.shapes[seed], drawing.shapes[other], depth) {
         fail :overlapping(other, seed)
       }
     }
@@ -158,20 +154,15 @@ fn refusal(seed: SeedId, outline: [Point], is_twisted: Bool) -> BadSeed {
 
 // Says why two cells overlap. If their outlines don't, then mending dragged their corners or one
 // was too thin to trace, and the snap is too large for the thinnest seed there.
-fn overlap_refusal(
-  draft: Draft,
-  drawn: [Boxed],
-  first: SeedId,
-  second: SeedId,
-  snap: F64,
-) -> BadSeed {
-  is_real = overlap_deeply(drawn[first], drawn[second], snap)
+fn overlap_refusal(drawing: Drawing, draft: Draft, first: SeedId, second: SeedId) -> BadSeed {
+  Drawing { shapes, snap, .. } = drawing
+  is_real = overlap_deeply(shapes[first], shapes[second], snap)
   corners = draft.rings[first] + draft.rings[second]
   dragged = corners.filter(corner => draft.drift(corner) > snap / 2.0)
   involved = dragged.flat_map(corner => copy draft.seeds_at[corner])
-    + [first, second].filter(seed => polygon.mean_width(drawn[seed].corners) < snap)
+    + [first, second].filter(seed => polygon.mean_width(shapes[seed].corners) < snap)
   if not is_real
-      and involved.min_by(seed => polygon.mean_width(drawn[seed].corners)) is some(seed) {
+      and involved.min_by(seed => polygon.mean_width(shapes[seed].corners)) is some(seed) {
     return :snap_too_large(seed)
   }
 
