@@ -1,5 +1,7 @@
 // Joins separate polygons into one sheet.
 
+part refusing
+
 import ./allowance { allowance_for }
 import ./clearance { is_thinner_than, overlap_deeply, stay_close }
 import ./draft { Draft, SeedId }
@@ -13,23 +15,13 @@ import ./sheet { Corner, Ring, Sheet }
 import ./trimming { loses_too_much }
 import ../family { CellId }
 
-// Each number is a position in the list of seeds.
-pub type BadSeed = not_simple(Size) | overlapping(Size, Size) | snap_too_large(Size)
-
-pub BadSeed is Shown {
-  fn text(self) -> Text {
-    match self {
-      :not_simple(seed) => "seed {seed} crosses or touches itself, has no area, or has a coordinate that isn't within 1e150 of 0"
-      :overlapping(first, second) => "seeds {first} and {second} overlap"
-      :snap_too_large(seed) => "the snap is too large for seed {seed}"
-    }
-  }
-}
-
-// In snaps. Trimming may take six from a tip, and joining another two. README.md promises this.
-const max_mismatch = 8.0
+// Points that are exactly a snap apart, but for rounding, are still joined.
+const snap_stretch = 1.0 + 1e-9
 
 // Makes a sheet whose cell n has outline n. Outlines are joined where they come within the snap.
+//
+// The order of the checks decides which refusal a user gets. Each goes through all of the seeds, in
+// order, before the next one starts.
 pub fn weld(outlines: [List<Point>], given_snap: F64?) -> Sheet fails BadSeed {
   claim if succeeds {
     every cell: CellId { result.has(cell) == (cell < outlines.size) }
@@ -41,31 +33,61 @@ pub fn weld(outlines: [List<Point>], given_snap: F64?) -> Sheet fails BadSeed {
         or (given_snap is none and is_thinner_than(outlines[seed], default_snap(outlines))))
   }
 
-  for seed, outline in outlines {
-    if not polygon.has_area(outline) { fail :not_simple(seed) }
-    if given_snap is some(given) and Bounds.around(outline).longer_side() <= given {
-      fail :snap_too_large(seed)
-    }
-  }
+  // A seed's own faults come first. Nothing can be measured against a seed that has no area, and a
+  // scribble could take minutes to mend, only to be refused then.
+  refuse_specks(outlines, given_snap)
+  drawing = Drawing.new(outlines, (given_snap else default_snap(outlines)) * snap_stretch)
+  var draft = Draft.new(outlines, drawing.snap / 2.0)
+  refuse_scribbles(drawing, draft)
 
-  // The excess is for points that are exactly a snap apart, but for rounding.
-  snap = (given_snap else default_snap(outlines)) * (1.0 + 1e-9)
-  drawing = Drawing.new(outlines, snap)
+  // Mending could hide a deep overlap a little at a time, or spread it to innocent seeds.
+  refuse_deep_overlaps(drawing)
 
-  var draft = Draft.new(outlines, snap / 2.0)
-  for seed, outline in outlines {
-    // A scribble would be refused after mending too, but that could take minutes.
-    if is_past_mending(draft, seed, snap) { fail refusal(seed, outline, is_twisted: true) }
-  }
-
-  refuse_deep_overlaps(drawing, 2.0 * snap)
   gather(edit draft, drawing)
   mend(edit draft, drawing)
 
-  var bodies = List<Ring>()
-  for seed, outline in outlines { bodies.push(body_of(draft, seed, outline)) }
+  // These two fail for a seed that can't be a cell by itself, and then for one that doesn't fit.
+  bodies = List.filled_by(outlines.size, seed => body_of(drawing, draft, seed))
+  (sheet, numbers) = sheet_of(drawing, draft, bodies)
 
-  var sheet = Sheet.new(), numbers = List<Corner?>()
+  // Thinness comes after that, as mending can thin a seed whose real fault is an overlap. A sliver
+  // that has any of the faults above is refused for that fault.
+  refuse_heavy_trimming(drawing, draft, bodies)
+  if given_snap is none { refuse_slivers(outlines) }
+
+  // No repair knows of the others, so it's their result that's compared with the drawing. These are
+  // last because they can only blame the snap.
+  refuse_mismatches(drawing, sheet)
+  refuse_new_holes(drawing, draft, rim_of(sheet, numbers))
+  sheet
+}
+
+fn default_snap(outlines: [List<Point>]) -> F64 {
+  allowance_for(outlines.map(outline => Bounds.around(outline)))
+}
+
+// A seed's ring, without any thin parts that have closed up. It fails if joining has collapsed the
+// seed, or pinched it in two.
+fn body_of(drawing: Drawing, draft: Draft, seed: SeedId) -> Ring fails BadSeed {
+  (body, offcuts) = draft.body_and_offcuts(seed)
+  if polygon.area(draft.outline(body)) <= 0.0 { fail :snap_too_large(seed) }
+  if offcuts.first_where(ring => ring.size > 2) is some(ring) {
+    // Pinching a neck leaves a lobe outside the body, and pinching a notch leaves a hole inside it.
+    offcut = draft.outline(ring)
+    is_hole = polygon.area(offcut) < 0.0
+    is_inside = polygon.overlap(draft.outline(body), polygon.counterclockwise(offcut))
+    fail refusal(seed, drawing.outlines[seed], is_twisted: is_hole != is_inside)
+  }
+
+  body
+}
+
+// The sheet's number for each of the draft's corners, or none for one that was merged away.
+type Numbers = List<Corner?>
+
+// Makes a cell of each body. It fails at the first that's folded, or overlaps an earlier one.
+fn sheet_of(drawing: Drawing, draft: Draft, bodies: [Ring]) -> (Sheet, Numbers) fails BadSeed {
+  var sheet = Sheet.new(), numbers = Numbers()
   for corner, point in draft.points {
     numbers.push(if draft.seeds_at[corner].is_empty() { none } else { sheet.add_corner(point) })
   }
@@ -76,109 +98,22 @@ pub fn weld(outlines: [List<Point>], given_snap: F64?) -> Sheet fails BadSeed {
     ring = body.map(corner => numbers[corner] else panic("a ring's corners are in use"))
     sheet.place(seed, ring) catch misfit {
       match misfit {
-        :folded => fail refusal(seed, outlines[seed], is_twisted: true)
+        :folded => fail refusal(seed, drawing.outlines[seed], is_twisted: true)
         :overlaps(other) => fail overlap_refusal(drawing, draft, other, seed)
         :outside => panic("a new sheet has no frame")
       }
     }
   }
 
-  // This comes late, since mending can also thin a seed whose real fault is an overlap.
-  for seed, outline in outlines {
-    if loses_too_much(draft, bodies, seed, snap) { fail refusal(seed, outline, is_twisted: false) }
-  }
+  (sheet, numbers)
+}
 
-  // Rounding gives a straight line some area, and joining may leave it a triangle.
-  if given_snap is none {
-    least_width = default_snap(outlines)
-    for seed, outline in outlines {
-      if is_thinner_than(outline, least_width) { fail :not_simple(seed) }
-    }
-  }
-
-  // No repair knows of the others, so it's their result that's compared with the drawing.
-  for seed, outline in drawing.shapes {
-    cell = Boxed.of(sheet.outline(seed))
-    if not stay_close(cell, outline, max_mismatch * snap) { fail :snap_too_large(seed) }
-  }
-
+// The draft's corners that have ended up on the sheet's rim, or on a hole's edge.
+fn rim_of(sheet: Sheet, numbers: Numbers) -> List<Corner> {
   var rim = List<Corner>()
   for corner, number in numbers {
     if number is some(placed) and sheet.is_rim_corner(placed) { rim.push(corner) }
   }
 
-  if seed_beside_a_new_hole(drawing, draft, rim) is some(seed) { fail :snap_too_large(seed) }
-
-  sheet
-}
-
-fn default_snap(outlines: [List<Point>]) -> F64 {
-  allowance_for(outlines.map(outline => Bounds.around(outline)))
-}
-
-// Mending could hide a deep overlap a little at a time, or spread it to innocent seeds.
-fn refuse_deep_overlaps(drawing: Drawing, depth: F64) fails BadSeed {
-  for seed, others in drawing.near {
-    for other in others {
-      if other < seed and overlap_deeply(drawing.shapes[seed], drawing.shapes[other], depth) {
-        fail :overlapping(other, seed)
-      }
-    }
-  }
-}
-
-// A seed's ring, without any thin parts that have closed up.
-fn body_of(draft: Draft, seed: SeedId, outline: [Point]) -> Ring fails BadSeed {
-  (body, offcuts) = draft.body_and_offcuts(seed)
-  if polygon.area(draft.outline(body)) <= 0.0 { fail :snap_too_large(seed) }
-  if offcuts.first_where(ring => ring.size > 2) is some(ring) {
-    // Pinching a neck leaves a lobe outside the body, and pinching a notch leaves a hole inside it.
-    offcut = draft.outline(ring)
-    is_hole = polygon.area(offcut) < 0.0
-    is_inside = polygon.overlap(draft.outline(body), polygon.counterclockwise(offcut))
-    fail refusal(seed, outline, is_twisted: is_hole != is_inside)
-  }
-
-  body
-}
-
-// Says why a seed couldn't be made into a cell. Tracing can make the sides of a thin part cross, so
-// the outline is only blamed for a crossing that left the seed twisted, or for an exact touch.
-fn refusal(seed: SeedId, outline: [Point], is_twisted: Bool) -> BadSeed {
-  if not polygon.is_sound(outline) and (is_twisted or touches_itself(outline)) {
-    :not_simple(seed)
-  } else {
-    :snap_too_large(seed)
-  }
-}
-
-// Says why two cells overlap. If their outlines don't, then mending dragged their corners or one
-// was too thin to trace, and the snap is too large for the thinnest seed there.
-fn overlap_refusal(drawing: Drawing, draft: Draft, first: SeedId, second: SeedId) -> BadSeed {
-  Drawing { shapes, snap, .. } = drawing
-  is_real = overlap_deeply(shapes[first], shapes[second], snap)
-  corners = draft.rings[first] + draft.rings[second]
-  dragged = corners.filter(corner => draft.drift(corner) > snap / 2.0)
-  involved = dragged.flat_map(corner => copy draft.seeds_at[corner])
-    + [first, second].filter(seed => polygon.mean_width(shapes[seed].corners) < snap)
-  if not is_real
-      and involved.min_by(seed => polygon.mean_width(shapes[seed].corners)) is some(seed) {
-    return :snap_too_large(seed)
-  }
-
-  :overlapping(first, second)
-}
-
-fn touches_itself(outline: [Point]) -> Bool {
-  corners = polygon.counterclockwise(copy outline)
-  corners.any(point => sides_through(corners, point) > 2)
-}
-
-fn sides_through(outline: [Point], point: Point) -> Int {
-  var count = 0
-  for at, start in outline {
-    if polygon.distance_to_segment(point, start, after(outline, at)) == 0.0 { count += 1 }
-  }
-
-  count
+  rim
 }
