@@ -5,9 +5,7 @@
 
 import ./nearby { Bounds }
 import ./polygon { Boxed, Point, distance_to_segment }
-import ./stretches { Stretch }
-
-type Line = (Point, Point)
+import ./stretches { Line, Stretch }
 
 // Whether some point of either outline, or of what it goes around, is more than `depth` inside the
 // other. The only point that can be missed is one that's on neither, and under 1.5 times as deep.
@@ -169,14 +167,9 @@ fn is_all_within(line: Line, point: Point, distance: F64) -> Bool {
   max((line.0 - point).length_squared(), (line.1 - point).length_squared()) < distance * distance
 }
 
-// The stretch of a line that's within `distance` of a side, and not off either of its ends.
+// It has no overhang, since these are true distances, and `stretch_near` rounds off the corners.
 fn stretch_beside(line: Line, side: Line, distance: F64) -> Stretch? {
-  direction = try (side.1 - side.0).normalize()
-  (start, end, length) = (line.0 - side.0, line.1 - side.0, direction.dot(side.1 - side.0))
-  stretches.common(
-    try stretches.between(direction.cross(start), direction.cross(end), -distance, distance),
-    try stretches.between(direction.dot(start), direction.dot(end), 0.0, length),
-  )
+  stretches.beside(line, side, try (side.1 - side.0).normalize(), distance, overhang: 0.0)
 }
 
 fn stretch_near(line: Line, point: Point, distance: F64) -> Stretch? {

@@ -190,25 +190,16 @@ fn Frame.loose_middles(self, near: [Size], margin: F64, start: Point, end: Point
   for at in near {
     side = @sides[at]
     if not Bounds.between(side.start, side.end).touches(reach) { continue }
-    stretch = side.stretch_within(margin, start, end) else continue
+
+    // The overhang squares off the corners, which is why the allowance reaches further there.
+    line = (side.start, side.end)
+    stretch =
+      stretches.beside((start, end), line, side.direction, margin, overhang: margin) else continue
     if stretch == (0.0, 1.0) { return [] }
     touching.push(stretch)
   }
 
   stretches.middles_between(touching)
-}
-
-// The stretch of a wall that's in the box that goes `margin` past this side, in each direction.
-fn Side.stretch_within(self, margin: F64, start: Point, end: Point) -> Stretch? {
-  across = try stretches.between(@height_of(start), @height_of(end), -margin, margin)
-  along = try stretches.between(
-    @direction.dot(start - @start),
-    @direction.dot(end - @start),
-    -margin,
-    @direction.dot(@end - @start) + margin,
-  )
-
-  stretches.common(across, along)
 }
 
 // Whether base + offset, which touches no side, is inside. The sum isn't worked out, since far from

@@ -1,5 +1,10 @@
 // Parts of a straight line, measured in shares of its length.
 
+import ./polygon { Point }
+
+// Where it starts and ends.
+pub type Line = (Point, Point)
+
 // Where it begins and ends, from 0 to 1.
 pub type Stretch = (F64, F64)
 
@@ -10,8 +15,13 @@ pub fn between(start: F64, end: F64, low: F64, high: F64) -> Stretch? {
   ((start.clamp(low, high) - start) / (end - start), (end.clamp(low, high) - start) / (end - start))
 }
 
-pub fn common(one: Stretch, other: Stretch) -> Stretch? {
-  (from, to) = (max(one.0, other.0), min(one.1, other.1))
+// The stretch of a line that's in a box around a side. The box goes `margin` to the side's left and
+// right, and `overhang` past each of its ends. `direction` is the side's, and has a length of 1.
+pub fn beside(line: Line, side: Line, direction: Point, margin: F64, overhang: F64) -> Stretch? {
+  (start, end, length) = (line.0 - side.0, line.1 - side.0, direction.dot(side.1 - side.0))
+  across = try between(direction.cross(start), direction.cross(end), -margin, margin)
+  along = try between(direction.dot(start), direction.dot(end), -overhang, length + overhang)
+  (from, to) = (max(across.0, along.0), min(across.1, along.1))
   if from <= to { (from, to) } else { none }
 }
 
