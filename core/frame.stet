@@ -1,7 +1,7 @@
 // A rigid outline, and what counts as being inside it.
 
 import ./nearby { Bounds }
-import ./polygon { Point, after, before }
+import ./polygon { Boxed, Point, after, before }
 import ./stretches { Stretch }
 
 // The allowance for rounding, as a share of the frame's length.
@@ -18,22 +18,13 @@ pub data Side {
 // How far a point is on the inner side of this side's line.
 pub fn Side.height_of(self, point: Point) -> F64 { @direction.cross(point - @start) }
 
-// The sides from `first` up to `end`. A run of several is followed by its first half's runs, and
-// then its second half's.
-data Run { bounds: Bounds, first: Size, end: Size }
-
-fn Run.is_one_side(self) -> Bool { @end == @first + 1 }
-
-// How many runs to skip, to pass this one and all of its parts.
-fn Run.span(self) -> Int { 2 * (@end - @first) - 1 }
-
 pub type Frame {
   pub readonly outline: List<Point>,  // just as it was given
   pub readonly sides: List<Side>,
   pub readonly allowance: F64,  // Anything that's this close to a side is touching it.
-  pub readonly rounding: F64,   // how far off a point may be, if it's worked out to be on a side
-  runs: List<Run>,
-  columns: Size,          // of a square grid over the frame, which answers quickly for most cells
+  pub readonly rounding: F64,  // how far off a point may be, if it's worked out to be on a side
+  boxed: Boxed,  // of the same sides
+  columns: Size,  // of a square grid over the frame, which answers quickly for most cells
   is_inland: List<Bool>,  // by square, row by row
 }
 
@@ -46,14 +37,15 @@ pub fn Frame.around(outline: [Point]) -> Frame? {
   bounds = Bounds.around(outline)
   length = bounds.longer_side()
   sides = sides_of(polygon.counterclockwise(copy outline), 16.0 * F64.epsilon() * length)
-  var runs = List<Run>()
-  add_runs(edit runs, sides, 0, sides.size)
+
+  // A frame is boxed once and searched in every sweep, so it pays to split it down to single sides.
+  boxed = Boxed.of(sides.map(side => side.start), longest: 1)
   var frame = Frame {
     outline: copy outline,
     sides,
     allowance: allowed_share * length,
     rounding: 8.0 * F64.epsilon() * bounds.farthest(),
-    runs,
+    boxed,
     columns: 3 * sides.size.isqrt(),
     is_inland: [],
   }
@@ -62,12 +54,12 @@ pub fn Frame.around(outline: [Point]) -> Frame? {
   frame
 }
 
-fn Frame.square_width(self) -> F64 { @runs[0].bounds.longer_side() / F64(@columns) }
+fn Frame.square_width(self) -> F64 { @boxed.bounds.longer_side() / F64(@columns) }
 
 fn Frame.inland_squares(self) -> List<Bool> {
   List.filled_by(@columns * @columns, at => {
     place = Point { x: F64(at % @columns) + 0.5, y: F64(at / @columns) + 0.5 }
-    middle = @runs[0].bounds.low + place * @square_width()
+    middle = @boxed.bounds.low + place * @square_width()
     square = Bounds { low: middle, high: middle }.widened(@square_width() / 2.0 + @rounding)
     @sides_near(square).is_empty() and @encloses(middle, Point.zero())
   })
@@ -75,7 +67,7 @@ fn Frame.inland_squares(self) -> List<Bool> {
 
 // Whether these bounds only reach squares that are well inside.
 fn Frame.is_all_inland(self, bounds: Bounds) -> Bool {
-  whole = @runs[0].bounds
+  whole = @boxed.bounds
   if not whole.has(bounds.low) or not whole.has(bounds.high) { return false }
   (low, high) =
     ((bounds.low - whole.low) / @square_width(), (bounds.high - whole.low) / @square_width())
@@ -112,29 +104,9 @@ fn sides_of(corners: [Point], rounding: F64) -> List<Side> {
   })
 }
 
-fn add_runs(edit runs: List<Run>, sides: [Side], first: Size, end: Size) {
-  decreases end - first
-
-  corners = sides[first..end].map(side => side.start) + [sides[end - 1].end]
-  runs.push(Run { bounds: Bounds.around(corners), first, end })
-  if end - first > 1 {
-    add_runs(edit runs, sides, first, (first + end) / 2)
-    add_runs(edit runs, sides, (first + end) / 2, end)
-  }
-}
-
 // The position of each side that anything in these bounds could be touching, in order.
 pub fn Frame.sides_near(self, bounds: Bounds) -> List<Size> {
-  reach = bounds.widened(2.0 * @allowance)
-  var near = List<Size>(), at = 0
-  while at < @runs.size {
-    run = @runs[at]
-    is_near = run.bounds.touches(reach)
-    if is_near and run.is_one_side() { near.push(run.first) }
-    at += if is_near { 1 } else { run.span() }
-  }
-
-  near
+  @boxed.sides_near(bounds.widened(2.0 * @allowance))
 }
 
 pub fn Frame.corners_near(self, point: Point, distance: F64) -> List<Point> {
@@ -203,16 +175,17 @@ fn Frame.loose_middles(self, near: [Size], margin: F64, start: Point, end: Point
 }
 
 // Whether base + offset, which touches no side, is inside. The sum isn't worked out, since far from
-// the origin it could be rounded across a side.
+// the origin it could be rounded across a side. So there's no point to give `Boxed.encloses`, and
+// this moves the frame by -base instead. That rounds too, but by far less than the allowance.
 fn Frame.encloses(self, base: Point, offset: Point) -> Bool {
   // This counts the crossings of a ray to the right. If a run is wholly to the right, its ends tell
   // whether it has an odd number of them.
-  var is_inside = false, at = 0
-  while at < @runs.size {
-    run = @runs[at]
+  var is_inside = false, left = @boxed.runs.size
+  while left > 0 {
+    run = @boxed.runs[left - 1]
     bounds = Bounds { low: run.bounds.low - base, high: run.bounds.high - base }
     if bounds.has(offset) and not run.is_one_side() {
-      at += 1
+      left -= 1
       continue
     }
 
@@ -228,7 +201,7 @@ fn Frame.encloses(self, base: Point, offset: Point) -> Bool {
       if is_crossed { is_inside = not is_inside }
     }
 
-    at += run.span()
+    left = run.rest
   }
 
   is_inside

@@ -24,10 +24,12 @@ pub fn Sheet.move_corners(edit self, goals: [Point]) -> Size {
   var changed = @undo_misfits(edit moved, @cells())
   var suspects = changed.filter(cell => @is_on_rim(cell))
   spec inner = range_list(0, @rings.size).filter(cell => @has(cell) and not suspects.has(cell))
+  prove every cell in inner { @is_surrounded(cell) }
   prove are_all_apart(@rings, moved, inner, suspects)
   while not changed.is_empty() {
     // Each pair that's left to check has a suspect in it, and the loop only ends when there's none.
     invariant are_all_apart(@rings, moved, inner, suspects)
+    invariant if changed.is_empty() { suspects.is_empty() }
 
     @refile(edit index, changed, moved)
     spec checked = moved
@@ -46,6 +48,8 @@ pub fn Sheet.move_corners(edit self, goals: [Point]) -> Size {
     prove every cell in changed { suspects.has(cell) }
     proof only_moved_cells_become_suspects(@rings, checked, moved, inner, were_held, suspects)
   }
+
+  prove are_all_apart(@rings, moved, inner, [])
 
   // A corner that no cell has may be left over from a failed plan, and not even be a number.
   var declined: Size = 0

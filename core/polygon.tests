@@ -187,3 +187,20 @@ test "both checks agree with the model on outlines of many corners" (draw: u32) 
     expect overlap(whole(other), whole(sound[0])) == expected
   }
 }
+
+test "the sides near an area are those whose bounds touch it, however long a run is" (draw: u32) {
+  var rng = random.new(draw)
+  spots = List.filled_by(rng.between(1, 100), i => (i / 2 + rng.below(4), rng.below(9)))
+  (left, bottom) = (rng.below(50), rng.below(9))
+  (right, top) = (left + rng.below(9), bottom + rng.below(3))
+  expected = List.filled_by(spots.size, at => Size(at)).filter(at => {
+    (a, b) = (spots[at], spots[(at + 1) % spots.size])
+    max(a.0, b.0) >= left
+      and min(a.0, b.0) <= right
+      and max(a.1, b.1) >= bottom
+      and min(a.1, b.1) <= top
+  })
+
+  area = Bounds.around(whole([(left, bottom), (right, top)]))
+  expect Boxed.of(whole(spots), longest: each(1, 3, 16)).sides_near(area) == expected
+}
