@@ -20,6 +20,7 @@
 ## Other rules
 
 **Seeds at the start**
+- If the seeds have several faults, the first of these is named: a seed with no area or one that's no larger than the snap, a seed that crosses itself too deeply to mend, a deep overlap, and then whatever joining finds.
 - Corners that are joined take the place of the earliest seed's.
 - A tip or whisker that's thinner than the snap may be trimmed. The seed is refused instead if that would lose more than about five snaps of rim, or of its only border with a neighbor.
 - An outline that crosses itself by no more than about the snap is untangled, and not refused, unless it's under five snaps across and has over ten crossings for each corner.
