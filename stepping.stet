@@ -200,8 +200,9 @@ fn Tissue.divide_large_cells(
       every i in at..cells.size { gone < cells[i] }
     }
 
-    // A later division doesn't disturb what an earlier one passed on.
     invariant ask_inherit<T>.calls.size == divided.size
+
+    // A later division doesn't disturb what an earlier one passed on.
     invariant every gone in divided {
       any ask_inherit<T>(mother, _, _) returned daughters {
         @has_passed_on(gone, mother, daughters)

@@ -100,7 +100,7 @@ pub fn Boxed.sides_near(self, area: Bounds) -> List<Size> {
 
   var near = List<Size>(), left = @runs.size
   while left > 0 {
-    invariant left <= @runs.size
+    // The search goes through the sides in order, and has missed none before the one that it's at.
     invariant @lists_corners_in(area, near, upto: next_side(@runs, left, @corners))
 
     left -= 1

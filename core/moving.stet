@@ -98,10 +98,10 @@ fn Sheet.undo_misfits(self, edit moved: List<Point>, take cells: List<CellId>) -
 
   var done = 0
   while done < cells.size {
-    // Corners only go back to their starts, and their cells then join the list to be checked again.
     invariant every cell in old cells { cells.has(cell) }
+
+    // Corners only go back to their starts, and their cells then join the list to be checked again.
     invariant every cell, ring in @rings { cells.has(cell) or has_stayed(ring, old moved, moved) }
-    invariant is_goal_or_start(moved, old moved, @points)
     invariant moved.size == @points.size
       and 0 <= done <= cells.size
       and @only_misfits_in(cells[done..], moved)

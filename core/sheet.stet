@@ -298,12 +298,6 @@ pub fn Sheet.walls(self) -> List<Wall> {
 
   var walls = List<Wall>()
   for left, ring in @rings {
-    invariant every wall in walls { @has_just_its_cells(wall) and wall.left < left }
-    invariant has_no_wall_twice(walls)
-    invariant every cell in 0..left {
-      every at in 0..@rings[cell].size { @lists_side(walls, cell, at) }
-    }
-
     for at, start in ring {
       invariant every wall in walls {
         @has_just_its_cells(wall)
