@@ -175,8 +175,8 @@ fn Frame.loose_middles(self, near: [Size], margin: F64, start: Point, end: Point
 }
 
 // Whether base + offset, which touches no side, is inside. The sum isn't worked out, since far from
-// the origin it could be rounded across a side. So there's no point to give `Boxed.encloses`, and
-// this moves the frame by -base instead. That rounds too, but by far less than the allowance.
+// the origin it could be rounded across a side. That rules out `Boxed.encloses`, which takes one
+// point. This moves the frame by -base instead, which rounds by far less than the allowance.
 fn Frame.encloses(self, base: Point, offset: Point) -> Bool {
   // This counts the crossings of a ray to the right. If a run is wholly to the right, its ends tell
   // whether it has an odd number of them.

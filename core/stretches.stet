@@ -2,7 +2,7 @@
 
 import ./polygon { Point }
 
-// Where it starts and ends.
+// The points at its two ends.
 pub type Line = (Point, Point)
 
 // Where it begins and ends, from 0 to 1.
