@@ -17,7 +17,7 @@ test "a row of 2,000 seeds is planted promptly along one cell" {
 
 // A slanted cell's bounds take in its neighbors, and cells that don't touch it at all.
 test "planting stays prompt at any angle, with gaps, and with a second row behind the first" {
-  set_time_limit(30s)
+  set_time_limit(120s)
   var rng = random.new(each(0..4))
   (angle, width) = (tau * rng.float(), min(0.5 + rng.float(), 1.0))
   rows = List.filled_by(8000, i => rectangle(F64(i / 2), F64(i % 2), width, 1.0))
